@@ -1,0 +1,73 @@
+// A client's claims, and which of them count against the discount.
+import json { Json }
+import time { Date }
+
+pub type Name = Text where not it.is_blank(), "can't be blank"
+pub type Money = Decimal(2)
+
+// Never zero, or a claim that hasn't been paid yet would look fully recovered.
+pub type Amount = Money where it > 0, "must be above 0, or be left out"
+
+pub type Fault = at_fault | not_at_fault | undecided
+
+pub data Claim {
+  id: Name,
+  vehicle: Name,
+  date: Date,
+  fault: Fault,
+  cost: Amount? = none,           // what the insurer paid out, if that's known
+  recoveries: List<Amount> = [],  // what it got back from other parties
+} where cost is not none or recoveries.is_empty(), "has recoveries, so it needs a cost"
+
+pub Claim is Json
+
+pub type Effect = counts | cleared | open
+
+// Whether every open claim goes the client's way, or none does.
+pub type Outlook = best | worst
+
+pub spec fn is_made_good(item: Claim) -> Bool {
+  item.cost is some(cost) and item.recoveries.sum(amount => amount.units) >= cost.units
+}
+
+pub spec fn is_held_against(item: Claim, outlook: Outlook) -> Bool {
+  not is_made_good(item)
+    and (item.fault == :at_fault or (item.fault == :undecided and outlook == :worst))
+}
+
+pub fn Claim.is_fully_recovered(self) -> Bool {
+  claim result == is_made_good(self)
+
+  // Counting down from the cost can't overflow, as adding up the recoveries could.
+  cost = @cost else return false
+  var outstanding = cost.units
+  for at, recovery in @recoveries {
+    invariant outstanding > 0
+    invariant outstanding == cost.units - @recoveries[..at].sum(amount => amount.units)
+
+    if recovery.units >= outstanding { return true }
+    outstanding -= recovery.units
+  }
+
+  false
+}
+
+pub fn Claim.effect(self) -> Effect {
+  if @is_fully_recovered() { return :cleared }
+
+  match @fault {
+    :at_fault => :counts
+    :not_at_fault => :cleared
+    :undecided => :open
+  }
+}
+
+pub fn Claim.counts(self, outlook: Outlook) -> Bool {
+  claim result == is_held_against(self, outlook)
+
+  match @effect() {
+    :counts => true
+    :cleared => false
+    :open => outlook == :worst
+  }
+}

@@ -1,0 +1,40 @@
+fn crash(fault: Fault, cost: Amount?, take recoveries: List<Amount>) -> Claim {
+  date = Date { year: 2025, month: 6, day: 1 }
+  Claim { id: "C1", vehicle: "Golf", date, fault, cost, recoveries }
+}
+
+test "without a recovery, fault decides" {
+  cost: Amount? = each(none, 900)
+  expect crash(:at_fault, cost, []).effect() == :counts
+  expect crash(:not_at_fault, cost, []).effect() == :cleared
+  expect crash(:undecided, cost, []).effect() == :open
+}
+
+test "a full recovery clears a claim, whoever was at fault" {
+  fault = each(Fault.all)
+  expect crash(fault, 900, [900]).effect() == :cleared
+  expect crash(fault, 900, [600.50, 299.50]).effect() == :cleared
+  expect crash(fault, 900, [950]).effect() == :cleared
+}
+
+test "a recovery that's a penny short changes nothing" {
+  expect crash(:at_fault, 900, [600, 299.99]).effect() == :counts
+  expect crash(:undecided, 900, [899.99]).effect() == :open
+}
+
+test "huge recoveries don't overflow" {
+  huge = Money.units(Int.max_value())
+  expect crash(:at_fault, huge, [1, huge]).effect() == :cleared
+}
+
+test "an open claim counts only at worst" {
+  expect crash(:undecided, none, []).counts(:worst)
+  expect not crash(:undecided, none, []).counts(:best)
+}
+
+test "a claim is refused if it can't be told whether it was recovered" {
+  start = `{"id":"C1","vehicle":"Golf","date":"2025-06-01","fault":"undecided",`
+  expect json.decode<Claim>(start + `"cost":0}`) fails json.Error { path: "cost", .. }
+  expect json.decode<Claim>(start + `"recoveries":[10]}`) fails json.Error { .. }
+  expect json.decode<Claim>(start + `"cost":10,"recoveries":[10]}`).effect() == :cleared
+}
