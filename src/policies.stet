@@ -1,0 +1,52 @@
+// A policy, and the years that it divides into.
+import json { Json }
+import time { Date }
+import ./calendar
+import ./claims { Name }
+
+const end_of_calendar = Date { year: 9999, month: 12, day: 31 }
+
+// Cover runs through both of its days. A policy of over a year is renewed on each anniversary.
+pub data Policy {
+  id: Name,
+  vehicle: Name,
+  first_day: Date,
+  last_day: Date,
+  protected: Bool = false,  // whether the client bought protection for the bonus
+}
+  where first_day <= last_day, "ends before it begins",
+    last_day < end_of_calendar, "has to end before 9999-12-31"
+
+pub Policy is Json
+
+// The cover from one renewal up to the day before the next. It's short if the policy ended early.
+pub data PolicyYear { start: Date, renewal: Date, is_full: Bool, is_protected: Bool }
+
+pub fn PolicyYear.includes(self, date: Date) -> Bool { @start <= date < @renewal }
+
+pub fn Policy.is_in_force(self, date: Date) -> Bool { @first_day <= date <= @last_day }
+
+pub fn Policy.insures(self, vehicle: Str, date: Date) -> Bool {
+  @is_in_force(date) and @vehicle == vehicle
+}
+
+// The first day without this policy's cover.
+pub fn Policy.expiry(self) -> Date {
+  @last_day.plus_days(1) else panic("a policy ends before the calendar does")
+}
+
+pub fn Policy.years(self) -> List<PolicyYear> {
+  expiry = @expiry()
+  var years = List<PolicyYear>(), start = @first_day
+  while start < expiry {
+    (renewal, is_full) = match calendar.anniversary(@first_day, years.size + 1) {
+      some(anniversary) if anniversary <= expiry => (anniversary, true)
+      else => (expiry, false)
+    }
+
+    years.push(PolicyYear { start, renewal, is_full, is_protected: @protected })
+    start = renewal
+  }
+
+  years
+}
