@@ -1,0 +1,68 @@
+// A client's history as the broker enters it, and the slips that it's checked for.
+import json { Json }
+import time { Date }
+import ./claims { Claim, Name }
+import ./policies { Policy }
+
+// The lists may be in any order.
+pub data History is Json { vehicles: List<Name>, policies: List<Policy>, claims: List<Claim> = [] }
+
+pub type Problem =
+  | repeated_vehicle(vehicle: Text)
+  | repeated_policy(policy_id: Text)
+  | repeated_claim(claim_id: Text)
+  | unknown_vehicle(vehicle: Text)
+  | insured_twice(vehicle: Text, date: Date)
+  | claim_without_cover(claim_id: Text)
+
+Problem is Shown {
+  fn text(self) -> Text {
+    match self {
+      :repeated_vehicle(vehicle) => "vehicle {vehicle} is listed twice"
+      :repeated_policy(id) => "policy {id} is listed twice"
+      :repeated_claim(id) => "claim {id} is listed twice"
+      :unknown_vehicle(vehicle) => "{vehicle} isn't one of the client's vehicles"
+      :insured_twice(vehicle, date) => "{vehicle} is on two policies on {date}"
+      :claim_without_cover(id) => "no policy covers the vehicle of claim {id} on its date"
+    }
+  }
+}
+
+// Fails on anything that would quietly lose a claim, count it twice or split a car's record.
+pub fn History.check(self) {
+  if first_repeat(@vehicles) is some(vehicle) { fail Problem.repeated_vehicle(vehicle) }
+  if first_repeat(@policies.map(policy => policy.id)) is some(id) {
+    fail Problem.repeated_policy(id)
+  }
+
+  if first_repeat(@claims.map(item => item.id)) is some(id) { fail Problem.repeated_claim(id) }
+
+  for policy in @policies { @check_start_of_cover(policy.vehicle, policy.first_day) }
+  for item in @claims {
+    @check_vehicle(item.vehicle)
+    if @policies_on(item.vehicle, item.date) == 0 { fail Problem.claim_without_cover(item.id) }
+  }
+}
+
+// If two spells of cover overlap at all, they do on the day that the later one begins.
+fn History.check_start_of_cover(self, vehicle: Str, date: Date) {
+  @check_vehicle(vehicle)
+  if @policies_on(vehicle, date) > 1 { fail Problem.insured_twice(vehicle, date) }
+}
+
+fn History.check_vehicle(self, vehicle: Str) {
+  if not @vehicles.any(listed => listed == vehicle) { fail Problem.unknown_vehicle(vehicle) }
+}
+
+fn History.policies_on(self, vehicle: Str, date: Date) -> Int {
+  @policies.count(policy => policy.insures(vehicle, date))
+}
+
+fn first_repeat(names: [Name]) -> Text? {
+  var seen = Set<Text>()
+  for name in names {
+    if not seen.add(name) { return name }
+  }
+
+  none
+}
