@@ -2,7 +2,7 @@
 import time { Date }
 import ./claims { Claim }
 import ./history { History }
-import ./policies { Policy }
+import ./policies { Policy, PolicyYear }
 
 // A run of policies that hand one bonus on, with the claims made on them. Both are oldest first.
 pub type Entitlement { pub readonly policies: Policies, pub readonly claims: List<Claim> = [] }
@@ -43,6 +43,17 @@ pub fn from_history(history: History) -> List<Entitlement> {
 
 pub fn Entitlement.insures(self, vehicle: Str, date: Date) -> Bool {
   @policies.any(policy => policy.insures(vehicle, date))
+}
+
+pub fn Entitlement.years_begun_by(self, date: Date) -> List<PolicyYear> {
+  var years = List<PolicyYear>()
+  for policy in @policies {
+    for year in policy.years() {
+      if year.start <= date { years.push(year) }
+    }
+  }
+
+  years
 }
 
 fn Entitlement.latest(self) -> read Policy { @policies[@policies.size - 1] }

@@ -2,6 +2,8 @@
 import time { Date }
 import ./claims { Claim, Fault }
 import ./history { History }
+import ./insurers { Insurer }
+import ./ladder { Ladder, Rung }
 import ./policies { Policy }
 
 pub fn day(text: Str) -> Date { Date.parse(text) else panic("a test has a bad date") }
@@ -21,4 +23,17 @@ pub fn crash(vehicle: Str, date: Str, fault: Fault = :at_fault) -> Claim {
 
 pub fn client(take policies: List<Policy>, take claims: List<Claim> = []) -> History {
   History { vehicles: ["Golf", "Mini", "Polo"], policies, claims }
+}
+
+// Has levels 0 to 5, and takes off two for each claim.
+pub fn acme() -> Insurer {
+  ladder = Ladder.new([
+    Rung { discount: 0, step_back: [0] },
+    Rung { discount: 30, step_back: [0] },
+    Rung { discount: 40, step_back: [0] },
+    Rung { discount: 50, step_back: [1, 0] },
+    Rung { discount: 60, step_back: [2, 0] },
+    Rung { discount: 65, step_back: [3, 1, 0] },
+  ])
+  Insurer { name: "Acme", ladder, lapse_months: 24 }
 }

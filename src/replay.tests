@@ -1,0 +1,66 @@
+import ./policies { Policy }
+import ./samples { acme, client, crash, day, policy }
+
+fn replayed(
+  take policies: List<Policy>,
+  take claims: List<Claim>,
+  date: Str,
+  outlook: Outlook = :worst,
+  insurer: Insurer = acme(),
+) -> Outcome {
+  outcome(insurer, entitlements.from_history(client(policies, claims))[0], day(date), outlook)
+}
+
+fn Outcome.levels(self) -> List<Int> { @steps.map(step => step.closing) }
+
+fn since_2018() -> Policy { policy("Golf", "2018-01-01", "2024-12-31") }
+
+test "claim-free years climb to the top of the ladder" {
+  found = replayed([since_2018()], [], "2024-06-01")
+  expect found.levels() == [1, 2, 3, 4, 5, 5, 5]
+  expect found.renewal == day("2025-01-01")
+  expect found.discount == 65
+}
+
+test "the renewal is the one that ends the year running on the date" {
+  expect replayed([since_2018()], [], "2019-12-31").levels() == [1, 2]
+  expect replayed([since_2018()], [], "2020-01-01").renewal == day("2021-01-01")
+  expect replayed([since_2018()], [], "2025-01-01").renewal == day("2025-01-01")
+}
+
+test "claims step back in the year that they happened" {
+  eve = crash("Golf", "2023-12-31")
+  expect replayed([since_2018()], [eve, crash("Golf", "2024-01-01")], "2024-06-01").levels()
+    == [1, 2, 3, 4, 5, 3, 1]
+  expect replayed([since_2018()], [eve, crash("Golf", "2023-01-01")], "2024-06-01").levels()
+    == [1, 2, 3, 4, 5, 1, 2]
+}
+
+test "a short year earns nothing, but its claims count" {
+  cancelled = policy("Golf", "2018-01-01", "2022-12-30")
+  expect replayed([cancelled], [], "2023-01-01").level == 4
+  expect replayed([cancelled], [crash("Golf", "2022-12-30")], "2023-01-01").level == 2
+}
+
+test "a gap loses the level only once it reaches the insurer's limit" {
+  before = policy("Golf", "2015-01-01", "2017-12-31")
+  expect replayed([before, policy("Golf", "2019-12-31", "2020-12-30")], [], "2020-06-01").level == 4
+  expect replayed([before, policy("Golf", "2020-01-01", "2020-12-31")], [], "2020-06-01").level == 1
+}
+
+test "an entitlement that's still unused lapses too" {
+  expect replayed([since_2018()], [], "2026-12-31") is Outcome { level: 5, has_lapsed: false, .. }
+  expect replayed([since_2018()], [], "2027-01-01") is Outcome { level: 0, has_lapsed: true, .. }
+}
+
+test "an open claim has a best and a worst outcome, even years later" {
+  open = crash("Golf", "2023-05-05", :undecided)
+  expect replayed([since_2018()], [open], "2024-06-01", :best).level == 5
+  expect replayed([since_2018()], [open], "2024-06-01", :worst).level == 4
+}
+
+test "a fully recovered claim leaves no trace" {
+  recovered = Claim { ..crash("Golf", "2020-05-05"), cost: 900, recoveries: [400, 500] }
+  expect replayed([since_2018()], [recovered], "2021-06-01")
+    == replayed([since_2018()], [], "2021-06-01")
+}
