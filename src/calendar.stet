@@ -2,6 +2,8 @@
 // the 30th, the count is complete on the first of the next month.
 import time { Date }
 
+pub type Months = Int where it >= 1
+
 // Numbers the days as if every month had 31, so that the same date next month is always 31 later.
 pub fn position(date: Date) -> Int { (date.year * 12 + date.month) * 31 + date.day }
 

@@ -1,11 +1,12 @@
 // Each insurer's terms.
+import ./calendar { Months }
 import ./claims { Name }
 import ./ladder { Ladder }
-
-pub type Months = Int where it >= 1
+import ./protection { Protection }
 
 pub data Insurer {
   name: Name,
   ladder: Ladder,
-  lapse_months: Months,  // a gap in cover this long loses the entitlement's level
+  lapse_months: Months,            // a gap in cover this long loses the entitlement's level
+  protection: Protection? = none,  // none if the insurer doesn't offer it
 }

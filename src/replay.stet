@@ -4,7 +4,7 @@ import ./calendar
 import ./claims { Claim, Outlook }
 import ./entitlements { Entitlement }
 import ./insurers { Insurer }
-import ./ladder { Level, Percent }
+import ./ladder { Ladder, Level, Percent }
 import ./policies { PolicyYear }
 
 // What one policy year did to the level.
@@ -12,7 +12,8 @@ pub data Step {
   year: PolicyYear,
   had_lapsed: Bool,  // whether the gap before this year was too long
   opening: Level,
-  claims: Int,  // how many of the year's claims count
+  claims: Int,           // how many of the year's claims count
+  forgiven: List<Date>,  // the dates of those that protection forgave
   closing: Level,
 }
 
@@ -45,22 +46,38 @@ fn counted_dates(claims: [Claim], outlook: Outlook) -> List<Date> {
 }
 
 fn walk(insurer: Insurer, years: [PolicyYear], claim_dates: [Date]) -> List<Step> {
+  forgivable = insurer.protection?.forgivable(claim_dates) else []
   var steps = List<Step>()
   for year in years {
     (opening, had_lapsed) = carried_over(insurer, steps, year.start)
     claims = claim_dates.count(date => year.includes(date))
-    closing = if claims > 0 {
-      insurer.ladder.step_back(opening, claims)
-    } else if year.is_full {
-      insurer.ladder.climb(opening)
+    forgiven = if is_protected(insurer, year, opening) {
+      forgivable.filter(date => year.includes(date))
     } else {
-      opening
+      []
     }
 
-    steps.push(Step { year, had_lapsed, opening, claims, closing })
+    closing = closing_level(insurer.ladder, year, opening, claims, forgiven.size)
+    steps.push(Step { year, had_lapsed, opening, claims, forgiven, closing })
   }
 
   steps
+}
+
+fn is_protected(insurer: Insurer, year: PolicyYear, opening: Level) -> Bool {
+  year.is_protected and insurer.protection is some(terms) and opening >= terms.min_level
+}
+
+// A year whose claims were all forgiven holds the level, since it wasn't claim-free.
+fn closing_level(
+  ladder: Ladder,
+  year: PolicyYear,
+  opening: Level,
+  claims: Int,
+  forgiven: Int,
+) -> Level {
+  if claims > forgiven { return ladder.step_back(opening, claims - forgiven) }
+  if claims == 0 and year.is_full { ladder.climb(opening) } else { opening }
 }
 
 // The level that's left on `date` after these steps, and whether a gap has lost it.

@@ -64,3 +64,27 @@ test "a fully recovered claim leaves no trace" {
   expect replayed([since_2018()], [recovered], "2021-06-01")
     == replayed([since_2018()], [], "2021-06-01")
 }
+
+fn protected_levels(dates: Str, insurer: Insurer = acme()) -> List<Int> {
+  claims = dates.words().map(date => crash("Golf", date))
+  replayed([Policy { ..since_2018(), protected: true }], claims, "2024-06-01", :worst, insurer)
+    .levels()
+}
+
+test "a forgiven claim holds the level, and the next in its window steps back" {
+  expect protected_levels("2022-05-05") == [1, 2, 3, 4, 4, 5, 5]
+  expect protected_levels("2022-05-05 2024-05-05") == [1, 2, 3, 4, 4, 5, 3]
+  expect protected_levels("2023-05-05 2023-06-06") == [1, 2, 3, 4, 5, 3, 4]
+}
+
+test "protection needs the insurer to offer it, at the level that the year began on" {
+  expect protected_levels("2021-05-05") == [1, 2, 3, 1, 2, 3, 4]
+  expect protected_levels("2022-05-05", Insurer { ..acme(), protection: none })
+    == [1, 2, 3, 4, 2, 3, 4]
+}
+
+test "a recovered claim doesn't use up protection" {
+  recovered = Claim { ..crash("Golf", "2023-05-05"), cost: 900, recoveries: [900] }
+  protected = Policy { ..since_2018(), protected: true }
+  expect replayed([protected], [recovered, crash("Golf", "2024-05-05")], "2024-06-01").level == 5
+}

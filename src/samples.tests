@@ -5,6 +5,7 @@ import ./history { History }
 import ./insurers { Insurer }
 import ./ladder { Ladder, Rung }
 import ./policies { Policy }
+import ./protection { Protection }
 
 pub fn day(text: Str) -> Date { Date.parse(text) else panic("a test has a bad date") }
 
@@ -25,7 +26,8 @@ pub fn client(take policies: List<Policy>, take claims: List<Claim> = []) -> His
   History { vehicles: ["Golf", "Mini", "Polo"], policies, claims }
 }
 
-// Has levels 0 to 5, and takes off two for each claim.
+// Has levels 0 to 5, and takes off two for each claim. From level 4, it forgives 1 claim in 3
+// years.
 pub fn acme() -> Insurer {
   ladder = Ladder.new([
     Rung { discount: 0, step_back: [0] },
@@ -35,5 +37,6 @@ pub fn acme() -> Insurer {
     Rung { discount: 60, step_back: [2, 0] },
     Rung { discount: 65, step_back: [3, 1, 0] },
   ])
-  Insurer { name: "Acme", ladder, lapse_months: 24 }
+  protection = Protection { min_level: 4, claims: 1, window_months: 36 }
+  Insurer { name: "Acme", ladder, lapse_months: 24, protection }
 }
