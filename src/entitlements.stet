@@ -1,7 +1,7 @@
 // Sorts a client's policies into entitlements, each of which earns its own discount.
 import time { Date }
 import ./claims { Claim }
-import ./history { History }
+import ./history { History, Problem }
 import ./policies { Policy, PolicyYear }
 
 // A run of policies that hand one bonus on, with the claims made on them. Both are oldest first.
@@ -26,10 +26,13 @@ pub fn from_history(history: History) -> List<Entitlement> {
   history.check()
 
   var found = List<Entitlement>()
-  for policy in history.policies.sorted_by(policy => (policy.first_day, policy.id[..])) {
-    match find_free(found, policy.vehicle, policy.first_day) {
-      some(at) => found[at].hand_on_to(policy)
-      none => found.push(Entitlement { policies: [policy] })
+  for policy in history.policies.sorted_by(policy => turn(policy)) {
+    if find_free(found, policy.bonus_from else policy.vehicle, policy.first_day) is some(at) {
+      found[at].hand_on_to(policy)
+    } else if policy.bonus_from is some(vehicle) {
+      fail Problem.no_free_entitlement(policy.id, vehicle)
+    } else {
+      found.push(Entitlement { policies: [policy] })
     }
   }
 
@@ -64,9 +67,21 @@ fn Entitlement.hand_on_to(edit self, policy: Policy) {
   @policies.push(policy)
 }
 
-// Finds the entitlement that was last used on this vehicle, if it's no longer in use on this date.
+// A transfer goes before a renewal on the same day, which would otherwise keep the entitlement.
+fn turn(policy: Policy) -> (Date, Bool, Text) {
+  (policy.first_day, policy.bonus_from is none, policy.id)
+}
+
+// Finds an entitlement that was last used on this vehicle, and is out of use on this date. If
+// transfers have left the vehicle with several, it's the one that was used most recently.
 fn find_free(entitlements: [Entitlement], vehicle: Str, date: Date) -> Int? {
-  entitlements.find_where(entitlement => {
-    entitlement.latest().vehicle == vehicle and entitlement.latest().last_day < date
-  })
+  var found: Int? = none
+  for at, entitlement in entitlements {
+    latest = entitlement.latest()
+    if latest.vehicle != vehicle or latest.last_day >= date { continue }
+    if found is some(other) and entitlements[other].latest().last_day > latest.last_day { continue }
+    found = at
+  }
+
+  found
 }

@@ -14,6 +14,7 @@ pub type Problem =
   | unknown_vehicle(vehicle: Text)
   | insured_twice(vehicle: Text, date: Date)
   | claim_without_cover(claim_id: Text)
+  | no_free_entitlement(policy_id: Text, vehicle: Text)
 
 Problem is Shown {
   fn text(self) -> Text {
@@ -24,6 +25,8 @@ Problem is Shown {
       :unknown_vehicle(vehicle) => "{vehicle} isn't one of the client's vehicles"
       :insured_twice(vehicle, date) => "{vehicle} is on two policies on {date}"
       :claim_without_cover(id) => "no policy covers the vehicle of claim {id} on its date"
+      :no_free_entitlement(id, vehicle) =>
+        "policy {id} takes its bonus from {vehicle}, which has none that's out of use by then"
     }
   }
 }
@@ -37,7 +40,11 @@ pub fn History.check(self) {
 
   if first_repeat(@claims.map(item => item.id)) is some(id) { fail Problem.repeated_claim(id) }
 
-  for policy in @policies { @check_start_of_cover(policy.vehicle, policy.first_day) }
+  for policy in @policies {
+    @check_start_of_cover(policy.vehicle, policy.first_day)
+    if policy.bonus_from is some(vehicle) { @check_vehicle(vehicle) }
+  }
+
   for item in @claims {
     @check_vehicle(item.vehicle)
     if @policies_on(item.vehicle, item.date) == 0 { fail Problem.claim_without_cover(item.id) }

@@ -12,7 +12,8 @@ pub data Policy {
   vehicle: Name,
   first_day: Date,
   last_day: Date,
-  protected: Bool = false,  // whether the client bought protection for the bonus
+  protected: Bool = false,   // whether the client bought protection for the bonus
+  bonus_from: Name? = none,  // another vehicle, whose entitlement this policy takes over
 }
   where first_day <= last_day, "ends before it begins",
     last_day < end_of_calendar, "has to end before 9999-12-31"
