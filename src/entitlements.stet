@@ -78,7 +78,7 @@ fn find_free(entitlements: [Entitlement], vehicle: Str, date: Date) -> Int? {
   var found: Int? = none
   for at, entitlement in entitlements {
     latest = entitlement.latest()
-    if latest.vehicle != vehicle or latest.last_day >= date { continue }
+    if latest.vehicle_on(date) != vehicle or latest.last_day >= date { continue }
     if found is some(other) and entitlements[other].latest().last_day > latest.last_day { continue }
     found = at
   }

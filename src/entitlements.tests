@@ -1,4 +1,4 @@
-import ./samples { client, crash, policy }
+import ./samples { changed_to, client, crash, policy }
 
 // Lists each entitlement's policies.
 fn chains(take policies: List<Policy>) -> List<Text> {
@@ -71,4 +71,10 @@ test "a car renews its latest entitlement, and one that was set aside can still 
     Policy { ..policy("Polo", "2022-06-01", "2023-05-31"), id: "Polo2022", bonus_from: "Golf" },
   ]
   expect chains(policies) == ["Golf2020 Polo2022", "Mini2020 Golf2021 Golf2022"]
+}
+
+test "an entitlement follows a change of vehicle, and leaves the old car with none" {
+  changed = changed_to("Mini", "2020-09-01", year_of("Golf", 2020))
+  expect chains([changed, year_of("Golf", 2021), year_of("Mini", 2021)])
+    == ["Golf2020 Mini2021", "Golf2021"]
 }

@@ -42,6 +42,7 @@ pub fn History.check(self) {
 
   for policy in @policies {
     @check_start_of_cover(policy.vehicle, policy.first_day)
+    for change in policy.vehicle_changes { @check_start_of_cover(change.vehicle, change.date) }
     if policy.bonus_from is some(vehicle) { @check_vehicle(vehicle) }
   }
 

@@ -1,4 +1,4 @@
-import ./samples { client, crash, day, policy }
+import ./samples { changed_to, client, crash, day, policy }
 
 fn golf() -> Policy { policy("Golf", "2020-03-01", "2021-02-28") }
 
@@ -30,4 +30,14 @@ test "a vehicle can't be on two policies, even for a day" {
 test "a claim needs cover for its own vehicle on its own date" {
   item = each(crash("Golf", "2020-02-29"), crash("Golf", "2021-03-01"), crash("Mini", "2020-06-01"))
   expect client([golf()], [item]).check() fails :claim_without_cover(_)
+}
+
+test "a policy can't change to a vehicle that's insured already, or unknown" {
+  mini = policy("Mini", "2020-01-01", "2020-09-01")
+  expect client([changed_to("Mini", "2020-09-01", golf()), mini]).check() fails :insured_twice(
+    "Mini",
+    _,
+  )
+  expect client([changed_to("Mino", "2020-09-01", golf())]).check() fails :unknown_vehicle("Mino")
+  client([changed_to("Mini", "2020-09-02", golf()), mini]).check()
 }

@@ -6,6 +6,9 @@ import ./claims { Name }
 
 const end_of_calendar = Date { year: 9999, month: 12, day: 31 }
 
+// From `date`, the policy and its entitlement are on this vehicle instead.
+pub data VehicleChange is Json { date: Date, vehicle: Name }
+
 // Cover runs through both of its days. A policy of over a year is renewed on each anniversary.
 pub data Policy {
   id: Name,
@@ -14,11 +17,24 @@ pub data Policy {
   last_day: Date,
   protected: Bool = false,   // whether the client bought protection for the bonus
   bonus_from: Name? = none,  // another vehicle, whose entitlement this policy takes over
+  vehicle_changes: List<VehicleChange> = [],
 }
   where first_day <= last_day, "ends before it begins",
-    last_day < end_of_calendar, "has to end before 9999-12-31"
+    last_day < end_of_calendar, "has to end before 9999-12-31",
+    are_in_order(vehicle_changes, first_day, last_day),
+    "needs its vehicle changes in date order, after its first day and by its last"
 
 pub Policy is Json
+
+fn are_in_order(changes: [VehicleChange], first_day: Date, last_day: Date) -> Bool {
+  var previous = first_day
+  for change in changes {
+    if change.date <= previous or change.date > last_day { return false }
+    previous = change.date
+  }
+
+  true
+}
 
 // The cover from one renewal up to the day before the next. It's short if the policy ended early.
 pub data PolicyYear { start: Date, renewal: Date, is_full: Bool, is_protected: Bool }
@@ -27,8 +43,13 @@ pub fn PolicyYear.includes(self, date: Date) -> Bool { @start <= date < @renewal
 
 pub fn Policy.is_in_force(self, date: Date) -> Bool { @first_day <= date <= @last_day }
 
+pub fn Policy.vehicle_on(self, date: Date) -> Str {
+  change = @vehicle_changes.last_where(change => change.date <= date) else return @vehicle
+  change.vehicle
+}
+
 pub fn Policy.insures(self, vehicle: Str, date: Date) -> Bool {
-  @is_in_force(date) and @vehicle == vehicle
+  @is_in_force(date) and @vehicle_on(date) == vehicle
 }
 
 // The first day without this policy's cover.

@@ -1,4 +1,4 @@
-import ./samples { day, policy }
+import ./samples { changed_to, day, policy }
 
 fn renewals(first_day: Str, last_day: Str) -> Text {
   years = policy("Golf", first_day, last_day).years()
@@ -31,4 +31,22 @@ test "a policy with impossible dates is refused" {
   start = `{"id":"P1","vehicle":"Golf","first_day":"2020-03-01","last_day":`
   last_day = each("2020-02-29", "2021-02-29", "9999-12-31")
   expect json.decode<Policy>("{start}\"{last_day}\"}") fails json.Error { .. }
+}
+
+test "a change of vehicle moves the cover on its date" {
+  changed = changed_to("Mini", "2020-09-01", policy("Golf", "2020-03-01", "2021-02-28"))
+  expect changed.insures("Golf", day("2020-08-31"))
+    and not changed.insures("Mini", day("2020-08-31"))
+  expect changed.insures("Mini", day("2020-09-01"))
+    and not changed.insures("Golf", day("2020-09-01"))
+}
+
+test "a change outside the policy, or out of order, is refused" {
+  start = `{"id":"P1","vehicle":"Golf","first_day":"2020-03-01","last_day":"2021-02-28",`
+  dates = each("2020-03-01", "2021-03-01", "2020-06-01 2020-06-01", "2020-07-01 2020-06-01")
+  changes = dates.words().map(date => `{"vehicle":"Mini","date":"` + date + `"}`).join(",")
+  expect json.decode<Policy>(start + `"vehicle_changes":[` + changes + "]}") fails json.Error {
+    path: "",
+    ..,
+  }
 }

@@ -4,7 +4,7 @@ import ./claims { Claim, Fault }
 import ./history { History }
 import ./insurers { Insurer }
 import ./ladder { Ladder, Rung }
-import ./policies { Policy }
+import ./policies { Policy, VehicleChange }
 import ./protection { Protection }
 
 pub fn day(text: Str) -> Date { Date.parse(text) else panic("a test has a bad date") }
@@ -16,6 +16,11 @@ pub fn policy(vehicle: Str, first_day: Str, last_day: Str) -> Policy {
     first_day: day(first_day),
     last_day: day(last_day),
   }
+}
+
+pub fn changed_to(vehicle: Str, date: Str, take before: Policy) -> Policy {
+  change = VehicleChange { date: day(date), vehicle }
+  Policy { ..before, vehicle_changes: before.vehicle_changes + [change] }
 }
 
 pub fn crash(vehicle: Str, date: Str, fault: Fault = :at_fault) -> Claim {
