@@ -1,7 +1,8 @@
 // Each insurer's terms.
+import json { Json }
 import ./calendar { Months }
 import ./claims { Name }
-import ./ladder { Ladder }
+import ./ladder { Ladder, Rungs }
 import ./protection { Protection }
 
 pub data Insurer {
@@ -9,4 +10,37 @@ pub data Insurer {
   ladder: Ladder,
   lapse_months: Months,            // a gap in cover this long loses the entitlement's level
   protection: Protection? = none,  // none if the insurer doesn't offer it
+}
+
+// An insurer as it's written in a file, before its ladder has been checked.
+data Entry is Json {
+  name: Name,
+  ladder: Rungs,
+  lapse_months: Months,
+  protection: Protection? = none,
+}
+
+pub type Problem = bad_ladder(name: Text, ladder.Problem) | protection_out_of_reach(name: Text)
+
+Problem is Shown {
+  fn text(self) -> Text {
+    match self {
+      :bad_ladder(name, problem) => "{name}: {problem}"
+      :protection_out_of_reach(name) => "{name}: protection's min_level is above the top level"
+    }
+  }
+}
+
+// Reads a JSON list of insurers. A misspelled field is refused, since it could drop a term.
+pub fn parse(source: [u8]) -> List<Insurer> {
+  json.decode_strict<List<Entry>>(source).map(entry => entry.to_insurer())
+}
+
+fn Entry.to_insurer(self) -> Insurer {
+  checked = Ladder.new(@ladder) catch problem { fail Problem.bad_ladder(@name, problem) }
+  if @protection is some(terms) and terms.min_level > checked.top() {
+    fail Problem.protection_out_of_reach(@name)
+  }
+
+  Insurer { name: @name, ladder: checked, lapse_months: @lapse_months, protection: @protection }
 }

@@ -19,8 +19,7 @@ pub data Step {
 
 pub data Outcome {
   steps: List<Step>,
-  renewal: Date,
-  has_lapsed: Bool,  // whether the gap between the last step and the renewal is too long
+  has_lapsed: Bool,  // whether the gap between the last step and the date asked about is too long
   level: Level,
   discount: Percent,
 }
@@ -33,11 +32,10 @@ pub fn outcome(
   date: Date,
   outlook: Outlook,
 ) -> Outcome {
-  years = entitlement.years_begun_by(date)
-  steps = walk(insurer, years, counted_dates(entitlement.claims, outlook))
-  renewal = if years.last() is some(year) and year.renewal > date { year.renewal } else { date }
-  (level, has_lapsed) = carried_over(insurer, steps, renewal)
-  Outcome { steps, renewal, has_lapsed, level, discount: insurer.ladder.discount(level) }
+  claim_dates = counted_dates(entitlement.claims, outlook)
+  steps = walk(insurer, entitlement.years_begun_by(date), claim_dates)
+  (level, has_lapsed) = carried_over(insurer, steps, date)
+  Outcome { steps, has_lapsed, level, discount: insurer.ladder.discount(level) }
 }
 
 // This is all that the walk learns of the claims, so one that doesn't count leaves no trace.

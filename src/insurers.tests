@@ -1,0 +1,28 @@
+const two_rungs = `
+  [{"name": "Acme", "lapse_months": 24,
+    "protection": {"min_level": 1, "claims": 2, "window_months": 60},
+    "ladder": [{"discount": 0, "step_back": [0]}, {"discount": 32.5, "step_back": [1, 0]}]}]
+  `
+
+test "an insurer's terms are read" {
+  [acme] = parse(two_rungs) else panic("there's one insurer")
+  expect acme.name == "Acme" and acme.lapse_months == 24
+  expect acme.protection == Protection { min_level: 1, claims: 2, window_months: 60 }
+  expect acme.ladder.discount(1) == 32.5
+}
+
+test "terms that make no sense are refused, with the insurer's name" {
+  expect parse(two_rungs.replace("[1, 0]", "[2]")) fails Problem.bad_ladder(
+    "Acme",
+    :claim_raises_level(1),
+  )
+  expect parse(
+    two_rungs.replace(`"min_level": 1`, `"min_level": 2`)
+  ) fails Problem.protection_out_of_reach("Acme")
+}
+
+test "a number out of range, an empty row or a misspelled field is refused" {
+  (right, wrong) =
+    each(("32.5", "101"), ("24", "0"), ("[0]", "[-1]"), ("[0]", "[]"), ("protection", "protect"))
+  expect parse(two_rungs.replace(right, wrong)) fails json.Error { .. }
+}
