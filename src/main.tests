@@ -1,0 +1,96 @@
+// These tests run the real main on a simulated machine.
+import server/scenarios { CommandResult, run_command, write_file }
+
+const example_insurers: [u8] = embed "../examples/insurers.json"
+const example_client: [u8] = embed "../examples/client.json"
+
+fn with_examples(scene: fn()) {
+  scenarios.run(main, autostart: false, () => {
+    write_file("insurers", example_insurers)
+    write_file("client", example_client)
+    scene()
+  })
+}
+
+// Runs the command after one slip has been made in one of the files.
+fn run_with_slip(file: Str, right: Str, wrong: Str) -> CommandResult {
+  source = if file == "client" { example_client } else { example_insurers }
+  write_file(file, source.replace(right, wrong))
+  run_command("insurers client --on 2027-01-07")
+}
+
+test "each car is shown with each insurer, at best and at worst if a claim is open" with scenarios {
+  expected = """
+    Golf (entitlement since 2018-03-01), at renewal on 2027-03-01
+    Claim C3 of 2026-10-02 is open.
+    Insurer         Best              Worst
+    Harbour Mutual  level 5, 65% off  level 5, 65% off
+    Kestrel Direct  level 7, 70% off  level 4, 55% off
+    Plain Cover     level 3, 50% off  level 0, 0% off
+
+    Mini (entitlement since 2021-06-01), at renewal on 2027-09-01
+    Insurer         Standing
+    Harbour Mutual  level 2, 40% off
+    Kestrel Direct  level 4, 55% off
+    Plain Cover     level 2, 35% off
+
+    """
+  with_examples(() => {
+    expect run_command("insurers client --on 2027-01-07") == CommandResult { stdout: expected }
+  })
+}
+
+test "a car without cover is shown as of the date" with scenarios {
+  expected = """
+    Mini (entitlement since 2021-06-01), without cover from 2023-06-01, if insured again on 2025-01-01
+    Insurer         Standing
+    Harbour Mutual  level 2, 40% off
+    Kestrel Direct  level 2, 35% off
+    Plain Cover     level 0, 0% off (lapsed)
+
+    """
+  with_examples(() => {
+    expect run_command("insurers client --on 2025-01-01").stdout.ends_with(expected)
+    expect run_command("insurers client --on 2010-01-01").stdout
+      == "No policy had begun by 2010-01-01.\n"
+  })
+}
+
+test "a mistake in a file exits with 1, and says where it is" with scenarios {
+  (file, right, wrong, message) = each(
+    (
+      "insurers",
+      "[4, 2, 0]",
+      "[4, 5]",
+      "Kestrel Direct: level 7 steps back less far for more claims",
+    ),
+    ("insurers", "62.5", "625", `line 25: "[1].ladder[5].discount": must be 0 to 100`),
+    ("client", "2023-05-31", "2020-05-31", `line 7: "policies[2]": ends before it begins`),
+    (
+      "client",
+      "2022-02-28",
+      "2022-03-01",
+      "policy P2 takes its bonus from Fiesta, which has none that's out of use by then",
+    ),
+  )
+  with_examples(() => {
+    expect run_with_slip(file, right, wrong)
+      == CommandResult { exit_code: 1, stderr: "ncd: {file}: {message}\n" }
+  })
+}
+
+test "a name can't control the terminal" with scenarios {
+  (file, name) = each(("client", "Golf"), ("client", "C3"), ("insurers", "Plain"))
+  with_examples(() => {
+    run = run_with_slip(file, name, `\u001b[2J`)
+    expect run.exit_code == 0 and not run.stdout.bytes.has(27)
+  })
+}
+
+test "a missing file or a wrong option exits with 2" with scenarios {
+  with_examples(() => {
+    expect run_command("insurers nobody --on 2027-01-07")
+      == CommandResult { exit_code: 2, stderr: "ncd: \"nobody\": no such file or folder\n" }
+    expect run_command("insurers client --on 2027-02-30").exit_code == 2
+  })
+}
