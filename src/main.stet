@@ -1,4 +1,4 @@
-// ncd INSURERS CLIENT [--on DATE]
+// ncd INSURERS CLIENT [--on DATE] [--explain]
 //
 // Exits with 1 for a mistake in a file, with 2 for a wrong option or a file that can't be read, and
 // with 3 if output was lost.
@@ -18,6 +18,7 @@ data Options {
   insurers: cli.File,  // each insurer's terms, as JSON
   client: cli.File,    // the client's vehicles, policies and claims, as JSON
   on: Date?,           // use this date in place of today's
+  explain: Bool,       // also show how each policy year changed the level
 }
 
 Options is cli.Cli {
@@ -48,7 +49,7 @@ fn compare_files(options: Options) -> Text {
     fail Mistake { file: "{options.client}", message: "{problem}" }
   }
 
-  report.render(comparisons, date)
+  report.render(comparisons, date, options.explain)
 }
 
 fn with_line(error: json.Error, source: [u8]) -> Text {

@@ -94,3 +94,36 @@ test "a missing file or a wrong option exits with 2" with scenarios {
     expect run_command("insurers client --on 2027-02-30").exit_code == 2
   })
 }
+
+test "--explain shows each year, and both outlooks where they differ" with scenarios {
+  held = """
+      Harbour Mutual, at worst
+        2018-03-01 to 2019-03-01  0 -> 1  claim-free
+        2019-03-01 to 2020-03-01  1 -> 2  claim-free
+        2020-03-01 to 2021-03-01  2 -> 3  claim-free
+        2021-03-01 to 2022-03-01  3 -> 4  claim-free
+        2022-03-01 to 2023-03-01  4 -> 5  claim-free
+        2023-03-01 to 2024-03-01  5 -> 5  claim-free
+        2024-03-01 to 2025-03-01  5 -> 5  1 claim, 1 forgiven
+        2025-03-01 to 2026-03-01  5 -> 5  claim-free
+        2026-03-01 to 2027-03-01  5 -> 5  1 claim, 1 forgiven
+    """
+  lapsed = """
+      Plain Cover
+        2021-06-01 to 2022-06-01  0 -> 1  claim-free
+        2022-06-01 to 2023-06-01  1 -> 2  claim-free
+        the gap in cover is too long, so the level returns to 0
+
+    """
+  with_examples(() => {
+    output = run_command("insurers client --on 2027-01-07 --explain").stdout
+    expect output.contains(held)
+    expect output.contains("    2026-03-01 to 2027-03-01  7 -> 4  1 claim\n")
+    expect output.contains(lapsed + "    2025-09-01 to 2026-09-01  0 -> 1  claim-free\n")
+    expect run_command("insurers client --on 2025-01-01 --explain").stdout.ends_with(lapsed)
+
+    write_file("client", example_client.replace("2027-08-31", "2027-01-31"))
+    output_if_cancelled = run_command("insurers client --on 2027-01-07 --explain").stdout
+    expect output_if_cancelled.ends_with("2026-09-01 to 2027-02-01  1 -> 1  less than a year\n")
+  })
+}

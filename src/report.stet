@@ -2,13 +2,23 @@
 import printf
 import time { Date }
 import unicode
-import ./replay { Outcome }
-import ./standings { Comparison }
+import ./replay { Outcome, Step }
+import ./standings { Comparison, Standing }
 
-pub fn render(comparisons: [Comparison], date: Date) -> Text {
+const lapse_line = "    the gap in cover is too long, so the level returns to 0\n"
+
+pub fn render(comparisons: [Comparison], date: Date, explain: Bool) -> Text {
   if comparisons.is_empty() { return "No policy had begun by {date}.\n" }
 
-  comparisons.map(comparison => heading(comparison, date) + summary(comparison)).join("\n")
+  var sections = List<Text>()
+  for comparison in comparisons {
+    sections.push(heading(comparison, date) + summary(comparison))
+    if explain {
+      sections.append(comparison.standings.flat_map(standing => workings(standing)))
+    }
+  }
+
+  sections.join("\n")
 }
 
 fn heading(comparison: Comparison, date: Date) -> Text {
@@ -40,6 +50,37 @@ fn summary(comparison: Comparison) -> Text {
 fn describe(outcome: Outcome) -> Text {
   text = "level {outcome.level}, {outcome.discount.text().without_trailing_zeros()}% off"
   if outcome.has_lapsed { "{text} (lapsed)" } else { text }
+}
+
+fn workings(standing: Standing) -> List<Text> {
+  if standing.best == standing.worst { return [year_by_year(standing.insurer, standing.best)] }
+
+  [
+    year_by_year("{standing.insurer}, at best", standing.best),
+    year_by_year("{standing.insurer}, at worst", standing.worst),
+  ]
+}
+
+fn year_by_year(title: Str, outcome: Outcome) -> Text {
+  var text = line("  {title}")
+  for step in outcome.steps {
+    if step.had_lapsed { text.add(lapse_line) }
+    text.add(
+      "    {step.year.start} to {step.year.renewal}  {step.opening} -> {step.closing}  {reason(step)}\n"
+    )
+  }
+
+  if outcome.has_lapsed { text.add(lapse_line) }
+  text
+}
+
+fn reason(step: Step) -> Text {
+  if step.claims == 0 {
+    return if step.year.is_full { "claim-free" } else { "less than a year" }
+  }
+
+  claims = step.claims.with_noun("claim", "claims")
+  if step.forgiven.is_empty() { claims } else { "{claims}, {step.forgiven.size} forgiven" }
 }
 
 // Names come from files, so they mustn't be able to control the terminal.
