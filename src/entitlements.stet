@@ -49,14 +49,18 @@ pub fn Entitlement.insures(self, vehicle: Str, date: Date) -> Bool {
 }
 
 pub fn Entitlement.years_begun_by(self, date: Date) -> List<PolicyYear> {
+  claim policies.are_consecutive(result)
+
   var years = List<PolicyYear>()
-  for policy in @policies {
-    for year in policy.years() {
-      if year.start <= date { years.push(year) }
-    }
+  for at, policy in @policies {
+    invariant policies.are_consecutive(years)
+    invariant at == @policies.size
+      or every year in years { year.renewal <= @policies[at].first_day }
+
+    years.append(policy.years())
   }
 
-  years
+  years.first_items(years.count(year => year.start <= date))
 }
 
 fn Entitlement.latest(self) -> read Policy { @policies[@policies.size - 1] }

@@ -39,6 +39,11 @@ fn are_in_order(changes: [VehicleChange], first_day: Date, last_day: Date) -> Bo
 // The cover from one renewal up to the day before the next. It's short if the policy ended early.
 pub data PolicyYear { start: Date, renewal: Date, is_full: Bool, is_protected: Bool }
 
+pub spec fn are_consecutive(years: [PolicyYear]) -> Bool {
+  (every year in years { year.start <= year.renewal })
+    and every at in 1..years.size { years[at - 1].renewal <= years[at].start }
+}
+
 pub fn PolicyYear.includes(self, date: Date) -> Bool { @start <= date < @renewal }
 
 pub fn Policy.is_in_force(self, date: Date) -> Bool { @first_day <= date <= @last_day }
@@ -54,13 +59,22 @@ pub fn Policy.insures(self, vehicle: Str, date: Date) -> Bool {
 
 // The first day without this policy's cover.
 pub fn Policy.expiry(self) -> Date {
+  claim every date: Date { (date > @last_day) == (date >= result) }
+
   @last_day.plus_days(1) else panic("a policy ends before the calendar does")
 }
 
 pub fn Policy.years(self) -> List<PolicyYear> {
+  claim are_consecutive(result)
+  claim every year in result { @first_day <= year.start and year.renewal <= @expiry() }
+
   expiry = @expiry()
   var years = List<PolicyYear>(), start = @first_day
   while start < expiry {
+    invariant start == expiry or start == calendar.anniversary(@first_day, years.size)
+    invariant are_consecutive(years) and @first_day <= start <= expiry
+    invariant every year in years { @first_day <= year.start and year.renewal <= start }
+
     (renewal, is_full) = match calendar.anniversary(@first_day, years.size + 1) {
       some(anniversary) if anniversary <= expiry => (anniversary, true)
       else => (expiry, false)

@@ -1,11 +1,14 @@
 // Walks one entitlement through one insurer's ladder, a policy year at a time.
+part proofs/replay
+
 import time { Date }
 import ./calendar
 import ./claims { Claim, Outlook }
 import ./entitlements { Entitlement }
 import ./insurers { Insurer }
 import ./ladder { Ladder, Level, Percent }
-import ./policies { PolicyYear }
+import ./policies { PolicyYear, are_consecutive }
+import ./protection { Protection, in_window, within_allowance }
 
 // What one policy year did to the level.
 pub data Step {
@@ -24,6 +27,10 @@ pub data Outcome {
   discount: Percent,
 }
 
+pub spec fn forgiven_in_window(steps: [Step], terms: Protection, start: Date) -> Int {
+  steps.sum(step => step.forgiven.count(date => in_window(terms, start, date)))
+}
+
 // Gives the level at the end of the policy year that's running on `date`. If none is, it gives the
 // level that new cover would begin with on that date.
 pub fn outcome(
@@ -32,6 +39,13 @@ pub fn outcome(
   date: Date,
   outlook: Outlook,
 ) -> Outcome {
+  // No window holds more forgiven claims than the insurer allows, wherever it opens.
+  claim if insurer.protection is some(terms) {
+    every start: Date {
+      forgiven_in_window(result.steps, terms, start) <= terms.claims
+    }
+  }
+
   claim_dates = counted_dates(entitlement.claims, outlook)
   steps = walk(insurer, entitlement.years_begun_by(date), claim_dates)
   (level, has_lapsed) = carried_over(insurer, steps, date)
@@ -44,9 +58,22 @@ fn counted_dates(claims: [Claim], outlook: Outlook) -> List<Date> {
 }
 
 fn walk(insurer: Insurer, years: [PolicyYear], claim_dates: [Date]) -> List<Step> {
+  proved require are_consecutive(years)
+
+  claim if insurer.protection is some(terms) {
+    every start: Date { forgiven_in_window(result, terms, start) <= terms.claims }
+  } by {
+    if insurer.protection is some(terms) {
+      forgiveness_is_spent_once(result, years, within_allowance(terms, claim_dates), terms)
+    }
+  }
+
   forgivable = insurer.protection?.forgivable(claim_dates) else []
   var steps = List<Step>()
-  for year in years {
+  for at, year in years {
+    invariant steps.size == at
+    invariant every i, step in steps { forgives_from(step, years[i], forgivable) }
+
     (opening, had_lapsed) = carried_over(insurer, steps, year.start)
     claims = claim_dates.count(date => year.includes(date))
     forgiven = if is_protected(insurer, year, opening) {
