@@ -35,6 +35,10 @@ pub spec fn is_held_against(item: Claim, outlook: Outlook) -> Bool {
     and (item.fault == :at_fault or (item.fault == :undecided and outlook == :worst))
 }
 
+pub spec fn held_dates(claims: [Claim], outlook: Outlook) -> [Date] {
+  claims.filter(item => is_held_against(item, outlook)).map(item => item.date)
+}
+
 pub fn Claim.is_fully_recovered(self) -> Bool {
   claim result == is_made_good(self)
 

@@ -3,10 +3,11 @@ part proofs/replay
 
 import time { Date }
 import ./calendar
-import ./claims { Claim, Outlook }
+import ./claims { Claim, Outlook, held_dates }
 import ./entitlements { Entitlement }
 import ./insurers { Insurer }
 import ./ladder { Ladder, Level, Percent }
+import ./levels
 import ./policies { PolicyYear, are_consecutive }
 import ./protection { Protection, in_window, within_allowance }
 
@@ -39,6 +40,13 @@ pub fn outcome(
   date: Date,
   outlook: Outlook,
 ) -> Outcome {
+  claim result.level == levels.on_date(
+    insurer,
+    entitlement.years_begun_by(date),
+    held_dates(entitlement.claims, outlook),
+    date,
+  )
+
   // No window holds more forgiven claims than the insurer allows, wherever it opens.
   claim if insurer.protection is some(terms) {
     every start: Date {
@@ -54,12 +62,15 @@ pub fn outcome(
 
 // This is all that the walk learns of the claims, so one that doesn't count leaves no trace.
 fn counted_dates(claims: [Claim], outlook: Outlook) -> List<Date> {
+  claim result == held_dates(claims, outlook)
+
   claims.filter(item => item.counts(outlook)).map(item => item.date)
 }
 
 fn walk(insurer: Insurer, years: [PolicyYear], claim_dates: [Date]) -> List<Step> {
   proved require are_consecutive(years)
 
+  claim has_walked(result, insurer, years, claim_dates)
   claim if insurer.protection is some(terms) {
     every start: Date { forgiven_in_window(result, terms, start) <= terms.claims }
   } by {
@@ -71,7 +82,7 @@ fn walk(insurer: Insurer, years: [PolicyYear], claim_dates: [Date]) -> List<Step
   forgivable = insurer.protection?.forgivable(claim_dates) else []
   var steps = List<Step>()
   for at, year in years {
-    invariant steps.size == at
+    invariant has_walked(steps, insurer, years[..at], claim_dates)
     invariant every i, step in steps { forgives_from(step, years[i], forgivable) }
 
     (opening, had_lapsed) = carried_over(insurer, steps, year.start)

@@ -1,5 +1,12 @@
 part of replay
 
+spec fn has_walked(steps: [Step], insurer: Insurer, years: [PolicyYear], dates: [Date]) -> Bool {
+  steps.size == years.size
+    and (years.is_empty()
+      or (steps[steps.size - 1].year == years[years.size - 1]
+        and steps[steps.size - 1].closing == levels.after_years(insurer, years, dates)))
+}
+
 // A step forgives all of its year's forgivable claims, or none.
 spec fn forgives_from(step: Step, year: PolicyYear, forgivable: [Date]) -> Bool {
   step.forgiven.is_empty() or step.forgiven == forgivable.filter(date => year.includes(date))
