@@ -1,0 +1,204 @@
+part of laws
+
+// Whether `fewer` is `more` with some dates left out.
+spec fn is_among(fewer: [Date], more: [Date]) -> Bool {
+  kept = fewer.last() else return true
+  last = more.last() else return false
+  is_among(fewer, more[..more.size - 1])
+    or (kept == last and is_among(fewer[..fewer.size - 1], more[..more.size - 1]))
+}
+
+proof fn split_at(items: [Claim], at: Int, outlook: Outlook) {
+  require 0 <= at < items.size, not is_held_against(items[at], outlook)
+
+  claim held_dates(items, outlook) == held_dates(items[..at] + items[at + 1..], outlook)
+
+  prove items == items[..at] + [items[at]] + items[at + 1..]
+}
+
+proof fn held_is_among(a: [Claim], a_outlook: Outlook, b: [Claim], b_outlook: Outlook) {
+  require a.size == b.size
+  require every at, item in a {
+    item.date == b[at].date
+      and (not is_held_against(item, a_outlook) or is_held_against(b[at], b_outlook))
+  }
+
+  claim is_among(held_dates(a, a_outlook), held_dates(b, b_outlook))
+
+  if a.size > 0 {
+    held_is_among(a[..a.size - 1], a_outlook, b[..b.size - 1], b_outlook)
+    last_is_held(a, a_outlook)
+    last_is_held(b, b_outlook)
+  }
+}
+
+proof fn last_is_held(items: [Claim], outlook: Outlook) {
+  require items.size > 0
+
+  spec last = items[items.size - 1]
+  claim held_dates(items, outlook)
+    == held_dates(items[..items.size - 1], outlook)
+      + if is_held_against(last, outlook) { [last.date] } else { [] }
+
+  prove items == items[..items.size - 1] + [last]
+}
+
+proof fn removal_is_among(items: [Claim], at: Int, outlook: Outlook) {
+  require 0 <= at < items.size
+
+  claim is_among(held_dates(items[..at] + items[at + 1..], outlook), held_dates(items, outlook))
+
+  spec earlier = items[..items.size - 1]
+  spec rest = items[..at] + items[at + 1..]
+  last_is_held(items, outlook)
+  if at == earlier.size {
+    held_is_among(earlier, outlook, earlier, outlook)
+    prove rest == earlier
+  } else {
+    removal_is_among(earlier, at, outlook)
+    last_is_held(rest, outlook)
+    prove rest[..rest.size - 1] == earlier[..at] + earlier[at + 1..]
+  }
+}
+
+proof fn fewer_are_recent(terms: Protection, fewer: [Date], more: [Date], date: Date) {
+  require is_among(fewer, more)
+
+  claim recent(terms, fewer, date) <= recent(terms, more, date)
+
+  if fewer.size > 0 and more.size > 0 {
+    spec earlier = more[..more.size - 1]
+    if is_among(fewer, earlier) {
+      fewer_are_recent(terms, fewer, earlier, date)
+    } else {
+      fewer_are_recent(terms, fewer[..fewer.size - 1], earlier, date)
+    }
+  }
+}
+
+proof fn fewer_are_in_year(year: PolicyYear, fewer: [Date], more: [Date]) {
+  require is_among(fewer, more)
+
+  claim in_year(year, fewer) <= in_year(year, more)
+
+  if fewer.size > 0 and more.size > 0 {
+    spec earlier = more[..more.size - 1]
+    if is_among(fewer, earlier) {
+      fewer_are_in_year(year, fewer, earlier)
+    } else {
+      fewer_are_in_year(year, fewer[..fewer.size - 1], earlier)
+    }
+  }
+}
+
+// How many of the year's claims are past the allowance.
+spec fn excess(terms: Protection, year: PolicyYear, dates: [Date]) -> Int {
+  in_year(year, dates) - in_year(year, within_allowance(terms, dates))
+}
+
+proof fn excess_is_bounded(terms: Protection, year: PolicyYear, dates: [Date]) {
+  claim 0 <= excess(terms, year, dates) <= in_year(year, dates)
+
+  if dates.size > 0 { excess_is_bounded(terms, year, dates[..dates.size - 1]) }
+}
+
+proof fn fewer_are_in_excess(terms: Protection, year: PolicyYear, fewer: [Date], more: [Date]) {
+  require is_among(fewer, more)
+
+  claim excess(terms, year, fewer) <= excess(terms, year, more)
+
+  excess_is_bounded(terms, year, more)
+  if fewer.size > 0 and more.size > 0 {
+    spec earlier = more[..more.size - 1]
+    if is_among(fewer, earlier) {
+      fewer_are_in_excess(terms, year, fewer, earlier)
+    } else {
+      fewer_are_in_excess(terms, year, fewer[..fewer.size - 1], earlier)
+      fewer_are_recent(terms, fewer[..fewer.size - 1], earlier, more[more.size - 1])
+    }
+  }
+}
+
+proof fn one_year_keeps_order(
+  insurer: Insurer,
+  year: PolicyYear,
+  fewer: [Date],
+  more: [Date],
+  high: Int,
+  low: Int,
+) {
+  require is_among(fewer, more), 0 <= low <= high < insurer.ladder.rungs.size
+
+  claim after_year(insurer, year, more, low) <= after_year(insurer, year, fewer, high)
+
+  fewer_are_in_year(year, fewer, more)
+  if insurer.protection is some(terms) {
+    fewer_are_in_excess(terms, year, fewer, more)
+    excess_is_bounded(terms, year, fewer)
+    excess_is_bounded(terms, year, more)
+  }
+
+  spec few = levels.unforgiven(insurer, year, fewer, high)
+  spec many = levels.unforgiven(insurer, year, more, low)
+  prove few <= many
+  if many > 0 { ladder.table_is_fair(insurer.ladder, low, low, many, many) }
+  if few > 0 { ladder.table_is_fair(insurer.ladder, high, low, few, many) }
+}
+
+proof fn years_keep_order(insurer: Insurer, years: [PolicyYear], fewer: [Date], more: [Date]) {
+  require is_among(fewer, more)
+
+  claim after_years(insurer, years, more) <= after_years(insurer, years, fewer)
+
+  if years.last() is some(year) {
+    spec earlier = years[..years.size - 1]
+    years_keep_order(insurer, earlier, fewer, more)
+    one_year_keeps_order(insurer, year, fewer, more, 0, 0)
+    one_year_keeps_order(
+      insurer,
+      year,
+      fewer,
+      more,
+      after_years(insurer, earlier, fewer),
+      after_years(insurer, earlier, more),
+    )
+  }
+}
+
+proof fn fewer_claims_never_hurt(insurer: Insurer, fewer: [Date], more: [Date]) {
+  require is_among(fewer, more)
+
+  claim every years: [PolicyYear] {
+    after_years(insurer, years, more) <= after_years(insurer, years, fewer)
+  } by {
+    years_keep_order(insurer, years, fewer, more)
+  }
+}
+
+proof fn earned(insurer: Insurer, years: [PolicyYear], claims: [Date]) {
+  claim after_years(insurer, years, claims)
+    <= years.count(year => year.is_full and in_year(year, claims) == 0)
+
+  if years.last() is some(year) {
+    spec earlier = years[..years.size - 1]
+    earned(insurer, earlier, claims)
+    spec level = after_years(insurer, earlier, claims)
+    spec charged = levels.unforgiven(insurer, year, claims, level)
+    if charged > 0 {
+      ladder.table_is_fair(insurer.ladder, level, level, charged, charged)
+    }
+
+    one_year_keeps_order(insurer, year, claims, claims, level, 0)
+  }
+}
+
+proof fn unbroken(insurer: Insurer, years: [PolicyYear]) {
+  require every at in 1..years.size {
+    not is_too_long(insurer, years[at - 1].renewal, years[at].start)
+  }
+
+  claim after_years(insurer, years, [])
+    == min(years.count(year => year.is_full), insurer.ladder.rungs.size - 1)
+
+  if years.size > 0 { unbroken(insurer, years[..years.size - 1]) }
+}
