@@ -21,27 +21,58 @@ pub proof fn supports_one_vehicle(entitlement: Entitlement, a: Policy, b: Policy
   }
 }
 
+pub spec fn times_used(entitlements: [Entitlement], policy: Policy) -> Int {
+  entitlements.sum(entitlement => entitlement.policies.count(each => each == policy))
+}
+
 // Returns the entitlements in the order that they began.
 pub fn from_history(history: History) -> List<Entitlement> {
+  // No policy is lost, and none earns for two entitlements.
+  claim if succeeds {
+    every policy: Policy {
+      times_used(result, policy) == history.policies.count(each => each == policy)
+    }
+  }
+
   history.check()
 
   var found = List<Entitlement>()
-  for policy in history.policies.sorted_by(policy => turn(policy)) {
-    if find_free(found, policy.bonus_from else policy.vehicle, policy.first_day) is some(at) {
-      found[at].hand_on_to(policy)
-    } else if policy.bonus_from is some(vehicle) {
-      fail Problem.no_free_entitlement(policy.id, vehicle)
-    } else {
-      found.push(Entitlement { policies: [policy] })
+  in_turn = history.policies.sorted_by(policy => turn(policy))
+  for done, policy in in_turn {
+    invariant every other: Policy {
+      times_used(found, other) == in_turn[..done].count(each => each == other)
     }
+
+    place(edit found, policy)
   }
 
   claims = history.claims.sorted_by(item => (item.date, item.id[..]))
   for edit entitlement in found {
+    invariant every other: Policy {
+      times_used(found, other) == in_turn.count(each => each == other)
+    }
+
     entitlement.claims = claims.filter(item => entitlement.insures(item.vehicle, item.date))
   }
 
   found
+}
+
+// Adds the policy to the entitlement that it continues, or else begins a new one.
+fn place(edit found: List<Entitlement>, policy: Policy) {
+  claim if succeeds {
+    every other: Policy {
+      times_used(found, other) == times_used(old found, other) + Int(other == policy)
+    }
+  }
+
+  if find_free(found, policy.bonus_from else policy.vehicle, policy.first_day) is some(at) {
+    found[at].hand_on_to(policy)
+  } else if policy.bonus_from is some(vehicle) {
+    fail Problem.no_free_entitlement(policy.id, vehicle)
+  } else {
+    found.push(Entitlement { policies: [policy] })
+  }
 }
 
 pub fn Entitlement.insures(self, vehicle: Str, date: Date) -> Bool {
@@ -79,6 +110,10 @@ fn turn(policy: Policy) -> (Date, Bool, Text) {
 // Finds an entitlement that was last used on this vehicle, and is out of use on this date. If
 // transfers have left the vehicle with several, it's the one that was used most recently.
 fn find_free(entitlements: [Entitlement], vehicle: Str, date: Date) -> Int? {
+  claim if result is some(at) {
+    0 <= at < entitlements.size and entitlements[at].latest().last_day < date
+  }
+
   var found: Int? = none
   for at, entitlement in entitlements {
     latest = entitlement.latest()
