@@ -1,0 +1,196 @@
+// Compares the library with a plain model, which lives through a history one month at a time.
+// Everything happens on the 15th, so the model needs no calendar. The other tests try the days.
+import time { Date }
+import ./claims { Claim, Fault }
+import ./history { History }
+import ./insurers { Insurer }
+import ./ladder { Ladder, Rung }
+import ./policies { Policy }
+import ./protection { Protection }
+import ./standings
+
+type Few = Int where 0 <= it <= 3
+type Car = golf | mini | polo
+type Recovered = nothing | half | everything
+
+data Terms { top: Few, drop: Few, lapse: Few, min_level: Few, allowed: Few, window: Few }
+data Crash { month: u8, fault: Fault, recovered: Recovered }
+
+data Booking {
+  car: Car,
+  wait: u8,
+  years: Few,
+  extra_months: Few,
+  protected: Bool,
+  from: Car?,
+  crashes: List<Crash>,
+}
+
+// A booking that has been given its place in time. Months count from January 2000.
+data Cover { booking: Booking, start: Int, end: Int }
+
+fn Terms.top_level(self) -> Int { @top + 3 }
+fn Terms.lapse_months(self) -> Int { 1 + 6 * @lapse }
+fn Terms.window_months(self) -> Int { 6 + 18 * @window }
+fn Terms.after(self, level: Int, claims: Int) -> Int { max(0, level - @drop * min(claims, 3)) }
+
+fn Cover.month_of(self, crash: Crash) -> Int { @start + Int(crash.month) % (@end - @start) }
+
+// The model's entitlement.
+data Bonus { car: Car, free_from: Int, level: Int = 0, claim_months: List<Int> = [] }
+
+fn Bonus.lapse_by(edit self, terms: Terms, month: Int) {
+  if month - @free_from >= terms.lapse_months() { @level = 0 }
+}
+
+fn Bonus.live_through(edit self, terms: Terms, cover: Cover, is_worst: Bool) {
+  @lapse_by(terms, cover.start)
+  var claimed = 0, charged = 0
+  for month in cover.start..cover.end {
+    for crash in cover.booking.crashes {
+      is_blamed = crash.fault == :at_fault or (crash.fault == :undecided and is_worst)
+      if cover.month_of(crash) != month or crash.recovered == :everything or not is_blamed {
+        continue
+      }
+
+      @claim_months.push(month)
+      in_window = @claim_months.count(past => month < past + terms.window_months())
+      is_forgiven =
+        cover.booking.protected and @level >= terms.min_level and in_window <= terms.allowed
+      claimed += 1
+      if not is_forgiven { charged += 1 }
+    }
+
+    ends_year = (month + 1 - cover.start) % 12 == 0
+    if ends_year or month + 1 == cover.end {
+      @level = terms.after(@level, charged)
+      if ends_year and claimed == 0 { @level = min(@level + 1, terms.top_level()) }
+      claimed = 0
+      charged = 0
+    }
+  }
+
+  @car = cover.booking.car
+  @free_from = cover.end
+}
+
+// Returns each entitlement's car and level, or none if a transfer has nothing to take.
+fn model(terms: Terms, covers: [Cover], month: Int, is_worst: Bool) -> List<(Text, Int)>? {
+  var bonuses = List<Bonus>()
+  for cover in covers {
+    source = cover.booking.from else cover.booking.car
+    free = bonuses.filter(bonus => bonus.car == source and bonus.free_from <= cover.start)
+    if free.max_by(bonus => bonus.free_from) is some(newest) {
+      at = bonuses.find(newest) else panic("it came from this list")
+      bonuses[at].live_through(terms, cover, is_worst)
+    } else {
+      if cover.booking.from is not none { return none }
+      var bonus = Bonus { car: source, free_from: cover.start }
+      bonus.live_through(terms, cover, is_worst)
+      bonuses.push(bonus)
+    }
+  }
+
+  for edit bonus in bonuses { bonus.lapse_by(terms, month) }
+  bonuses.map(bonus => ("{bonus.car}", bonus.level))
+}
+
+// Starts each booking after the one before it, and once its own car is free.
+fn schedule(bookings: [Booking]) -> List<Cover> {
+  var covers = List<Cover>()
+  for booking in bookings {
+    var start = (covers.last()?.start else 0) + 1
+    for cover in covers {
+      if cover.booking.car == booking.car { start = max(start, cover.end) }
+    }
+
+    start += Int(booking.wait) % 24
+    end = start + max(1, 12 * booking.years + 3 * booking.extra_months)
+    covers.push(Cover { booking, start, end })
+  }
+
+  covers
+}
+
+fn date_of(month: Int, day: Int = 15) -> Date {
+  Date.of(2000 + month / 12, month % 12 + 1, day) else panic("a test's history is short")
+}
+
+fn insurer_of(terms: Terms) -> Insurer {
+  rungs = List.filled_by(terms.top_level() + 1, level => Rung {
+    discount: 0,
+    step_back: [terms.after(level, 1), terms.after(level, 2), terms.after(level, 3)],
+  })
+
+  protection: Protection? = if terms.allowed == 0 {
+    none
+  } else {
+    Protection {
+      min_level: terms.min_level,
+      claims: terms.allowed,
+      window_months: terms.window_months(),
+    }
+  }
+
+  Insurer {
+    name: "Model",
+    ladder: Ladder.new(rungs),
+    lapse_months: terms.lapse_months(),
+    protection,
+  }
+}
+
+// The lists are made newest first, since their order mustn't matter.
+fn history_of(covers: [Cover]) -> History {
+  var entered = History { vehicles: ["golf", "mini", "polo"], policies: [] }
+  for cover in reverse covers {
+    entered.policies.push(Policy {
+      id: "P{cover.start}",
+      vehicle: "{cover.booking.car}",
+      first_day: date_of(cover.start),
+      last_day: date_of(cover.end, 14),
+      protected: cover.booking.protected,
+      bonus_from: cover.booking.from.map(car => "{car}"),
+    })
+
+    for crash in cover.booking.crashes {
+      entered.claims.push(Claim {
+        id: "C{entered.claims.size}",
+        vehicle: "{cover.booking.car}",
+        date: date_of(cover.month_of(crash)),
+        fault: crash.fault,
+        cost: 100,
+        recoveries: match crash.recovered {
+          :nothing => []
+          :half => [50]
+          :everything => [50, 50]
+        },
+      })
+    }
+  }
+
+  entered
+}
+
+test "the library agrees with the model" (terms: Terms, bookings: List<Booking>, wait: Few) {
+  insurer = insurer_of(terms)
+  var covers = List<Cover>()
+  for cover in schedule(bookings) {
+    covers.push(cover)
+    month = (covers.map(each => each.end).max() else 0) + wait
+    best = model(terms, covers, month, false) else {
+      expect standings.compare(
+        [insurer],
+        history_of(covers),
+        date_of(month),
+      ) fails :no_free_entitlement(_, _)
+      _ = covers.pop()
+      continue
+    }
+
+    found = standings.compare([insurer], history_of(covers), date_of(month))
+    expect found.map(each => (each.vehicle, Int(each.standings[0].best.level))) == best
+    expect model(terms, covers, month, true)
+      == found.map(each => (each.vehicle, Int(each.standings[0].worst.level)))
+  }
+}
