@@ -1,0 +1,49 @@
+#!/bin/sh
+# Runs the built program, $PROGRAM, on the real clock and on a history far larger than any client's.
+set -eu
+
+cat > insurers.json <<'END'
+[{"name": "Acme", "lapse_months": 24,
+  "protection": {"min_level": 1, "claims": 1, "window_months": 36},
+  "ladder": [{"discount": 0, "step_back": [0]}, {"discount": 30, "step_back": [0]},
+             {"discount": 45, "step_back": [1, 0]}]}]
+END
+
+# Prints a history of $1 cars, each with yearly policies from 1970 to 2019 and an open claim in each.
+fleet() {
+  awk -v cars="$1" 'BEGIN {
+    printf "{\"vehicles\": ["
+    for (car = 0; car < cars; car++) printf "%s\"car%d\"", (car ? "," : ""), car
+    printf "], \"policies\": ["
+    for (n = 0; n < cars * 50; n++)
+      printf "%s{\"id\": \"P%d\", \"vehicle\": \"car%d\", \"protected\": true, " \
+        "\"first_day\": \"%d-01-01\", \"last_day\": \"%d-12-31\"}\n",
+        (n ? "," : ""), n, n / 50, 1970 + n % 50, 1970 + n % 50
+    printf "], \"claims\": ["
+    for (n = 0; n < cars * 50; n++)
+      printf "%s{\"id\": \"C%d\", \"vehicle\": \"car%d\", \"date\": \"%d-06-01\", " \
+        "\"fault\": \"undecided\"}\n", (n ? "," : ""), n, n / 50, 1970 + n % 50
+    print "]}"
+  }'
+}
+
+fleet 100 > fleet.json
+"$PROGRAM" insurers.json fleet.json --on 2019-07-01 --explain > out
+test "$(grep -c '^Acme  *level 2, 45% off  level 0, 0% off$' out)" = 100
+
+# With no --on, it uses today's local date. These zones are a day apart, so UTC can't pass for both.
+fleet 1 > one.json
+for zone in EAST-12 WEST12; do
+  before=$(TZ=$zone date +%F)
+  TZ=$zone "$PROGRAM" insurers.json one.json > out
+  after=$(TZ=$zone date +%F)
+  grep -qE "if insured again on ($before|$after)$" out
+done
+
+# The last day of the calendar doesn't overflow.
+cat > long.json <<'END'
+{"vehicles": ["Golf"],
+ "policies": [{"id": "P1", "vehicle": "Golf", "first_day": "0000-02-29", "last_day": "9999-12-30"}]}
+END
+"$PROGRAM" insurers.json long.json --on 9999-12-31 > out
+grep -q 'level 2, 45% off$' out
