@@ -12,6 +12,9 @@ SPEC.md is a brief, so these were decided here. Each can change a client's level
   entered as `at_fault`.
 - **What does a gap in cover cost?** Nothing, until it reaches the insurer's limit, and then
   everything. No insurer here takes off one level for each year away.
+- **Can a ladder reward a claim?** No. One is refused if a claim raises the level, if more claims
+  land higher than fewer, or if a higher level lands lower or has a smaller discount. Rules 4 and 5
+  depend on that.
 
 ## Rules that must always hold
 1. One earned entitlement never supports two vehicles at the same time.
@@ -21,3 +24,22 @@ SPEC.md is a brief, so these were decided here. Each can change a client's level
 4. However my open claims are decided, my level is between the worst and the best that I was shown.
 5. A claim never leaves me better off, and I never get a level that I haven't driven a year for.
 6. A gap in cover costs me my level only when it reaches that insurer's limit.
+
+## Other rules
+- Every insurer replays the whole history from level 0, as if it had written every policy.
+- A policy year of under 12 months earns nothing, though its claims count and it ends a gap. Short
+  years don't add up, so enter a change of car in mid-year under `vehicle_changes`.
+- A claim counts in the policy year of its date, however late it's settled or recovered. An earlier
+  `--on` date uses all that's known now, including claims later in that policy year.
+- A part recovery changes nothing. A cost of 0 is refused, and so are recoveries with no cost.
+- If only some of a year's claims are forgiven, the rest step back as if they were the only ones.
+- Each entitlement has its own protection window, which a lapse doesn't clear. A claim leaves the
+  window on the day that `window_months` whole months have passed.
+- Where a month lacks a date, it falls on the first of the next. A year from 29 February renews on
+  1 March.
+- A car whose entitlement has moved to another starts again at level 0. A transfer goes before a
+  renewal on the same day, and is refused while the entitlement is in use.
+- If transfers leave a car with several unused entitlements, the most recently used is taken first.
+- A history is refused if it repeats a vehicle or an id, names an unlisted vehicle, has a vehicle on
+  two policies at once, or has a claim without cover. Names have to match exactly.
+- An unknown field in either file is refused, and so is a `min_level` above the ladder's top.
