@@ -45,10 +45,7 @@ pub fn Claim.is_fully_recovered(self) -> Bool {
   // Counting down from the cost can't overflow, as adding up the recoveries could.
   cost = @cost else return false
   var outstanding = cost.units
-  for at, recovery in @recoveries {
-    invariant outstanding > 0
-    invariant outstanding == cost.units - @recoveries[..at].sum(amount => amount.units)
-
+  for recovery in @recoveries {
     if recovery.units >= outstanding { return true }
     outstanding -= recovery.units
   }

@@ -48,10 +48,6 @@ pub fn from_history(history: History) -> List<Entitlement> {
 
   claims = history.claims.sorted_by(item => (item.date, item.id[..]))
   for edit entitlement in found {
-    invariant every other: Policy {
-      times_used(found, other) == in_turn.count(each => each == other)
-    }
-
     entitlement.claims = claims.filter(item => entitlement.insures(item.vehicle, item.date))
   }
 

@@ -88,7 +88,6 @@ pub fn Ladder.step_back(self, level: Level, claims: Int) -> Level {
   claim result == landing(@rungs[level], claims)
   claim result <= level
 
-  proof row_falls(@rungs[level], 1, claims)
   @rungs[level].after(claims)
 }
 
@@ -124,17 +123,7 @@ pub proof fn table_is_fair(ladder: Ladder, high: Int, low: Int, fewer: Int, more
 
   claim landing(ladder.rungs[low], more) <= landing(ladder.rungs[high], fewer) <= high
 
-  row_falls(ladder.rungs[high], 1, fewer)
-  row_falls(ladder.rungs[high], fewer, more)
   column_rises(ladder, high, low, more)
-}
-
-proof fn row_falls(rung: Rung, fewer: Int, more: Int) {
-  require is_falling(rung), 1 <= fewer <= more
-
-  claim landing(rung, more) <= landing(rung, fewer)
-
-  if fewer < more { row_falls(rung, fewer, more - 1) }
 }
 
 proof fn column_rises(ladder: Ladder, high: Int, low: Int, claims: Int) {

@@ -81,9 +81,14 @@ pub proof fn settlement_is_between_worst_and_best(
     <= outcome(insurer, later, date, outlook).level
     <= standing(insurer, now, date).best.level
 
+  // Every claim that counts at best still counts later.
   held_is_among(now.claims, :best, later.claims, outlook)
-  held_is_among(later.claims, outlook, now.claims, :worst)
   fewer_claims_never_hurt(insurer, held_dates(now.claims, :best), held_dates(later.claims, outlook))
+
+  // Every claim that counts later was counted at worst.
+  held_is_among(later.claims, outlook, now.claims, :worst)
+
+  // So the same lemma gives the lower bound.
   fewer_claims_never_hurt(
     insurer,
     held_dates(later.claims, outlook),

@@ -41,8 +41,6 @@ pub fn Protection.forgivable(self, dates: [Date]) -> List<Date> {
 
   var found = List<Date>()
   for at, date in dates {
-    invariant found == within_allowance(self, dates[..at])
-
     used = dates[..at].count(earlier => calendar.whole_months(earlier, date) < @window_months)
     if used < @claims { found.push(date) }
   }

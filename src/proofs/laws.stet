@@ -12,8 +12,6 @@ proof fn split_at(items: [Claim], at: Int, outlook: Outlook) {
   require 0 <= at < items.size, not is_held_against(items[at], outlook)
 
   claim held_dates(items, outlook) == held_dates(items[..at] + items[at + 1..], outlook)
-
-  prove items == items[..at] + [items[at]] + items[at + 1..]
 }
 
 proof fn held_is_among(a: [Claim], a_outlook: Outlook, b: [Claim], b_outlook: Outlook) {
@@ -28,7 +26,6 @@ proof fn held_is_among(a: [Claim], a_outlook: Outlook, b: [Claim], b_outlook: Ou
   if a.size > 0 {
     held_is_among(a[..a.size - 1], a_outlook, b[..b.size - 1], b_outlook)
     last_is_held(a, a_outlook)
-    last_is_held(b, b_outlook)
   }
 }
 
@@ -39,8 +36,6 @@ proof fn last_is_held(items: [Claim], outlook: Outlook) {
   claim held_dates(items, outlook)
     == held_dates(items[..items.size - 1], outlook)
       + if is_held_against(last, outlook) { [last.date] } else { [] }
-
-  prove items == items[..items.size - 1] + [last]
 }
 
 proof fn removal_is_among(items: [Claim], at: Int, outlook: Outlook) {
@@ -49,15 +44,11 @@ proof fn removal_is_among(items: [Claim], at: Int, outlook: Outlook) {
   claim is_among(held_dates(items[..at] + items[at + 1..], outlook), held_dates(items, outlook))
 
   spec earlier = items[..items.size - 1]
-  spec rest = items[..at] + items[at + 1..]
   last_is_held(items, outlook)
   if at == earlier.size {
     held_is_among(earlier, outlook, earlier, outlook)
-    prove rest == earlier
   } else {
     removal_is_among(earlier, at, outlook)
-    last_is_held(rest, outlook)
-    prove rest[..rest.size - 1] == earlier[..at] + earlier[at + 1..]
   }
 }
 
@@ -132,16 +123,10 @@ proof fn one_year_keeps_order(
   claim after_year(insurer, year, more, low) <= after_year(insurer, year, fewer, high)
 
   fewer_are_in_year(year, fewer, more)
-  if insurer.protection is some(terms) {
-    fewer_are_in_excess(terms, year, fewer, more)
-    excess_is_bounded(terms, year, fewer)
-    excess_is_bounded(terms, year, more)
-  }
+  if insurer.protection is some(terms) { fewer_are_in_excess(terms, year, fewer, more) }
 
   spec few = levels.unforgiven(insurer, year, fewer, high)
   spec many = levels.unforgiven(insurer, year, more, low)
-  prove few <= many
-  if many > 0 { ladder.table_is_fair(insurer.ladder, low, low, many, many) }
   if few > 0 { ladder.table_is_fair(insurer.ladder, high, low, few, many) }
 }
 
@@ -153,7 +138,6 @@ proof fn years_keep_order(insurer: Insurer, years: [PolicyYear], fewer: [Date], 
   if years.last() is some(year) {
     spec earlier = years[..years.size - 1]
     years_keep_order(insurer, earlier, fewer, more)
-    one_year_keeps_order(insurer, year, fewer, more, 0, 0)
     one_year_keeps_order(
       insurer,
       year,
@@ -183,10 +167,6 @@ proof fn earned(insurer: Insurer, years: [PolicyYear], claims: [Date]) {
     spec earlier = years[..years.size - 1]
     earned(insurer, earlier, claims)
     spec level = after_years(insurer, earlier, claims)
-    spec charged = levels.unforgiven(insurer, year, claims, level)
-    if charged > 0 {
-      ladder.table_is_fair(insurer.ladder, level, level, charged, charged)
-    }
 
     one_year_keeps_order(insurer, year, claims, claims, level, 0)
   }
