@@ -1,0 +1,181 @@
+// Compares the library with the day-by-day model, on histories that are drawn to be awkward. Most
+// dates fall on a month's end, or within a day of a renewal, a lapse or the end of a window.
+import random { Rng }
+import time { Date }
+import ./claims { Claim, Fault, Name }
+import ./daily { View, days_after, months_after }
+import ./history { History }
+import ./insurers { Insurer }
+import ./ladder { Ladder, Rung }
+import ./policies { Policy, VehicleChange }
+import ./protection { Protection }
+import ./replay { Outcome }
+import ./samples { client, day }
+import ./standings { Comparison, compare }
+
+const cars: List<Name> = ["Golf", "Mini", "Polo"]
+
+// Lapses and windows are drawn from these too, so that dates often land on their edges.
+const spans: List<Int> = [1, 6, 12, 13, 24]
+
+// A history's dates grow from one of these. 2100 isn't a leap year.
+const origins: List<Text> = [
+  "2020-02-29", "2096-02-29", "2019-03-01", "2019-08-29", "2019-08-30", "2019-12-31", "2020-01-31",
+]
+
+type Draw { rng: Rng, insurer: Insurer, history: History = client([]), dates: List<Date> }
+
+fn pick<T: Copy>(edit rng: Rng, choices: [T]) -> T { choices[rng.below(choices.size)] }
+
+fn draw_insurer(edit rng: Rng) -> Insurer {
+  drop = rng.below(3)
+  rungs = List.filled_by(3 + rng.below(5), level => Rung {
+    discount: ladder.Percent.units(level * 750),
+    step_back: [max(0, level - drop), max(0, level - drop - 1)],
+  })
+
+  terms = Protection {
+    min_level: rng.below(3),
+    claims: 1 + rng.below(2),
+    window_months: pick(edit rng, spans),
+  }
+
+  Insurer {
+    name: "Drawn",
+    ladder: Ladder.new(rungs),
+    lapse_months: pick(edit rng, spans),
+    protection: if rng.below(4) == 0 { none } else { terms },
+  }
+}
+
+fn Draw.new(seed: u64) -> Draw {
+  var rng = random.new(seed)
+  insurer = draw_insurer(edit rng)
+  dates: List<Date> = [day(pick(edit rng, origins))]
+  Draw { rng, insurer, dates }
+}
+
+// Usually leaves the date as it is, and otherwise moves it by a day.
+fn Draw.near(edit self, date: Date) -> Date { days_after(date, pick(edit @rng, [-1, 0, 0, 0, 1])) }
+
+// A date that the history already has, or one that's a span after it.
+fn Draw.date(edit self) -> Date {
+  known = pick(edit @rng, @dates)
+  @near(if @rng.below(2) == 0 { known } else { months_after(known, pick(edit @rng, spans)) })
+}
+
+fn Draw.policy(edit self, id: Name) -> Policy {
+  first_day = @date()
+  expiry = @near(months_after(first_day, pick(edit @rng, [1, 6, 12, 12, 12, 24, 30, 48])))
+  dates = [@date(), @date(), days_after(expiry, -1)].filter(
+    date => first_day < date < expiry and @rng.below(4) == 0
+  )
+
+  Policy {
+    id,
+    vehicle: pick(edit @rng, cars),
+    first_day,
+    last_day: days_after(expiry, -1),
+    protected: @rng.below(3) > 0,
+    bonus_from: if @rng.below(3) == 0 { pick(edit @rng, cars) } else { none },
+    vehicle_changes: Set.of(dates)
+      .keys()
+      .sorted()
+      .map(date => VehicleChange { date, vehicle: pick(edit @rng, cars) }),
+  }
+}
+
+// Adds a policy, unless the model refuses it. Then the library has to refuse it too.
+fn Draw.add_policy(edit self, id: Name) {
+  policy = @policy(id)
+  longer = History { ..@history, policies: @history.policies + [policy] }
+  if daily.doubles_cover(@history, policy) {
+    expect compare([], longer, policy.first_day) fails :insured_twice(_, _)
+  } else if daily.views(@insurer, longer, policy.first_day, false) is none {
+    expect compare([], longer, policy.first_day) fails :no_free_entitlement(_, _)
+  } else {
+    @history = longer
+    @dates.extend([policy.first_day, days_after(policy.last_day, 1)])
+    @dates.append(policy.vehicle_changes.map(change => change.date))
+  }
+}
+
+fn Draw.add_claim(edit self, id: Name) {
+  item = Claim {
+    id,
+    vehicle: pick(edit @rng, cars),
+    date: @date(),
+    fault: pick(edit @rng, [Fault.at_fault, :at_fault, :undecided, :undecided, :not_at_fault]),
+    cost: 100,
+    recoveries: List.filled(pick(edit @rng, [0, 0, 0, 1, 2]), 50),
+  }
+
+  longer = History { ..@history, claims: @history.claims + [item] }
+  if daily.times_insured(@history, item.vehicle, item.date) == 0 {
+    expect compare([], longer, item.date) fails :claim_without_cover(_)
+  } else {
+    @history = longer
+    @dates.push(item.date)
+  }
+}
+
+fn drawn(seed: u64) -> Draw {
+  var draw = Draw.new(seed)
+  for n in 0..12 { draw.add_policy("P{n}") }
+  for n in 0..draw.rng.below(24) { draw.add_claim("C{n}") }
+  draw
+}
+
+fn view_of(comparison: Comparison, outcome: Outcome) -> View {
+  View {
+    vehicle: comparison.vehicle,
+    since: comparison.since,
+    renewal: comparison.renewal,
+    open_claims: comparison.open_claims.map(item => item.id),
+    level: outcome.level,
+    has_lapsed: outcome.has_lapsed,
+  }
+}
+
+test "the library agrees with the day-by-day model" (seed: u64) {
+  set_time_limit(120s)
+  var draw = drawn(seed)
+  for _ in 0..4 {
+    asked = draw.date()
+    found = compare([draw.insurer], draw.history, asked)
+    expect daily.views(draw.insurer, draw.history, asked, false)
+      == found.map(each => view_of(each, each.standings[0].best))
+    expect daily.views(draw.insurer, draw.history, asked, true)
+      == found.map(each => view_of(each, each.standings[0].worst))
+  }
+}
+
+// Names the awkward things in a history, as they're seen from one date.
+fn features(draw: Draw, asked: Date) -> List<Text> {
+  all = draw.history.policies
+  found = compare([draw.insurer], draw.history, asked)
+  steps = found.flat_map(each => each.standings[0].worst.steps)
+  [
+    ("change of vehicle", all.any(policy => policy.vehicle_changes.size > 0)),
+    ("transfer", all.any(policy => policy.bonus_from is not none)),
+    ("same first day", Set.of(all.map(policy => policy.first_day)).size < all.size),
+    ("leap day", all.any(policy => policy.first_day.month == 2 and policy.first_day.day == 29)),
+    ("31st", all.any(policy => policy.first_day.day == 31)),
+    ("running", all.any(policy => policy.is_in_force(asked))),
+    ("lapse", steps.any(step => step.had_lapsed)),
+    ("forgiven", steps.any(step => step.forgiven.size > 0)),
+    ("best isn't worst", found.any(each => each.standings[0].best != each.standings[0].worst)),
+  ].filter_map(((name, is_there)) => if is_there { "{name}" } else { none })
+}
+
+test "the drawn histories often have each awkward thing" {
+  set_time_limit(120s)
+  var seen = Map<Text, Int>()
+  for seed in 0..100 {
+    var draw = drawn(u64(seed))
+    asked = draw.date()
+    for name in features(draw, asked) { seen.increment(name) }
+  }
+
+  expect seen.count((_, times) => times >= 5) == 9
+}

@@ -1,0 +1,175 @@
+// A plain model of NOTES.md that lives through a history one day at a time. It shares no code with
+// the library, not even its calendar. agreement.tests compares the two.
+import time { Date }
+import ./claims { Claim }
+import ./history { History }
+import ./insurers { Insurer }
+import ./policies { Policy }
+
+// What the client is told about one entitlement, by one insurer and under one outlook.
+pub data View {
+  vehicle: Text,
+  since: Date,
+  renewal: Date,
+  open_claims: List<Text>,
+  level: Int,
+  has_lapsed: Bool,
+}
+
+// The model's entitlement.
+data Bonus {
+  vehicle: Text,
+  since: Date,
+  policy: Policy? = none,  // none while it's out of use
+  years: Int = 0,          // how many years of that policy have ended
+  renewal: Date,           // when its last year ended
+  level: Int = 0,
+  has_lapsed: Bool = false,
+  claimed: Int = 0,  // this year's claims that count
+  charged: Int = 0,  // those of them that weren't forgiven
+  window_ends: List<Date> = [],
+  open_claims: List<Text> = [],
+  view: View? = none,
+}
+
+pub fn days_after(date: Date, days: Int) -> Date {
+  date.plus_days(days) else panic("a test's history is short")
+}
+
+pub fn months_after(date: Date, months: Int) -> Date {
+  month = date.year * 12 + date.month - 1 + months
+  Date.of(month / 12, month % 12 + 1, date.day)
+    else Date.of(month / 12, month % 12 + 2, 1)
+    else panic("December lacks no date")
+}
+
+fn vehicle_of(policy: Policy, day: Date) -> Text? {
+  if day < policy.first_day or day > policy.last_day { return none }
+
+  var vehicle: Text = policy.vehicle
+  for change in policy.vehicle_changes {
+    if change.date <= day { vehicle = change.vehicle }
+  }
+
+  vehicle
+}
+
+pub fn times_insured(history: History, vehicle: Str, day: Date) -> Int {
+  history.policies.count(policy => vehicle_of(policy, day) is some(found) and found == vehicle)
+}
+
+pub fn doubles_cover(history: History, policy: Policy) -> Bool {
+  policy.first_day.through(policy.last_day).any(
+    day => vehicle_of(policy, day) is some(vehicle) and times_insured(history, vehicle, day) > 0
+  )
+}
+
+// Returns each entitlement that has begun by `asked`, or none if a transfer has nothing to take.
+pub fn views(insurer: Insurer, history: History, asked: Date, is_worst: Bool) -> List<View>? {
+  first_day = history.policies.map(policy => policy.first_day).min() else return []
+  last_day = history.policies.map(policy => policy.last_day).max() else return []
+  in_turn = history.policies.sorted_by(policy => policy.id[..])
+  var bonuses = List<Bonus>()
+  for day in first_day.through(days_after(if asked > last_day { asked } else { last_day }, 1)) {
+    for edit bonus in bonuses { bonus.wake(insurer, day, asked) }
+    for is_transfer in [true, false] {
+      for policy in in_turn {
+        if policy.first_day == day and (policy.bonus_from is not none) == is_transfer {
+          if not begin(edit bonuses, policy) { return none }
+        }
+      }
+    }
+
+    for edit bonus in bonuses {
+      bonus.drive(insurer, history.claims, day, is_worst)
+      if day == asked { bonus.view = bonus.as_of_now() }
+    }
+  }
+
+  bonuses.filter_map(bonus => bonus.view)
+}
+
+// Returns false if the policy is a transfer, and has nothing to take.
+fn begin(edit bonuses: List<Bonus>, policy: Policy) -> Bool {
+  source = policy.bonus_from else policy.vehicle
+  free = bonuses.filter(bonus => bonus.policy is none and bonus.vehicle == source)
+  if free.max_by(bonus => bonus.renewal) is some(newest) {
+    at = bonuses.find(newest) else panic("it came from this list")
+    bonuses[at] = Bonus { ..newest, policy, years: 0, has_lapsed: false }
+    return true
+  }
+
+  day = policy.first_day
+  bonuses.push(Bonus { vehicle: policy.vehicle, since: day, renewal: day, policy })
+  policy.bonus_from is none
+}
+
+// Does what falls due as the day begins: a lapse, or the end of a policy year.
+fn Bonus.wake(edit self, insurer: Insurer, day: Date, asked: Date) {
+  policy = @policy else {
+    if day == months_after(@renewal, insurer.lapse_months) {
+      @level = 0
+      @has_lapsed = true
+    }
+
+    return
+  }
+
+  is_anniversary = day == months_after(policy.first_day, 12 * (@years + 1))
+  if not is_anniversary and day <= policy.last_day { return }
+
+  rungs = insurer.ladder.rungs
+  if @charged > 0 {
+    row = rungs[@level].step_back
+    @level = row.get(@charged - 1) else row[row.size - 1]
+  } else if @claimed == 0 and is_anniversary and @level + 1 < rungs.size {
+    @level += 1
+  }
+
+  // If the date asked about was in this year, the client is told how the year ended.
+  began = months_after(policy.first_day, 12 * @years)
+  @renewal = day
+  if began <= asked and @view is some(earlier) and asked < day {
+    @view = View { ..@as_of_now(), vehicle: earlier.vehicle }
+  }
+
+  @years += 1
+  @claimed = 0
+  @charged = 0
+  if day > policy.last_day { @policy = none }
+}
+
+fn Bonus.drive(edit self, insurer: Insurer, claims: [Claim], day: Date, is_worst: Bool) {
+  policy = @policy else return
+  @vehicle = vehicle_of(policy, day) else panic("the policy is running")
+  today = claims.filter(item => item.date == day and item.vehicle == @vehicle)
+  for item in today.sorted_by(item => item.id[..]) {
+    if item.cost is some(cost) and item.recoveries.sum(amount => amount.units) >= cost.units {
+      continue
+    }
+
+    if item.fault == :undecided { @open_claims.push(item.id) }
+    if item.fault == :not_at_fault or (item.fault == :undecided and not is_worst) { continue }
+
+    var is_forgiven = false
+    if insurer.protection is some(terms) {
+      @window_ends.push(months_after(day, terms.window_months))
+      is_allowed = @window_ends.count(end => day < end) <= terms.claims
+      is_forgiven = policy.protected and @level >= terms.min_level and is_allowed
+    }
+
+    @claimed += 1
+    if not is_forgiven { @charged += 1 }
+  }
+}
+
+fn Bonus.as_of_now(self) -> View {
+  View {
+    vehicle: @vehicle,
+    since: @since,
+    renewal: @renewal,
+    open_claims: @open_claims,
+    level: @level,
+    has_lapsed: @has_lapsed,
+  }
+}
