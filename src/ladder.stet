@@ -39,6 +39,11 @@ pub type Ladder { pub readonly rungs: Rungs }
   claim every level, rung in @rungs { rung.step_back[0] <= level and is_falling(rung) }
   claim every level in 1..@rungs.size { is_no_lower(@rungs[level], @rungs[level - 1]) }
 
+  // A higher level never has a smaller discount.
+  claim every high, rung in @rungs {
+    every low in 0..high { @rungs[low].discount <= rung.discount }
+  }
+
 // What a rung's row of the table says for this many claims.
 pub spec fn landing(rung: Rung, claims: Int) -> Int {
   rung.step_back[max(1, min(claims, rung.step_back.size)) - 1]
@@ -54,8 +59,25 @@ spec fn is_no_lower(rung: Rung, below: Rung) -> Bool {
   }
 }
 
+spec fn is_fair_at(rungs: [Rung], level: Int) -> Bool {
+  rung = rungs.get(level) else return true
+  rung.step_back[0] <= level
+    and is_falling(rung)
+    and (level == 0
+      or (is_no_lower(rung, rungs[level - 1]) and rungs[level - 1].discount <= rung.discount))
+}
+
 pub fn Ladder.new(take rungs: Rungs) -> Ladder {
+  // Every fair table is accepted, just as it was given.
+  claim succeeds == every level in 0..(old rungs).size { is_fair_at(old rungs, level) }
+  claim if succeeds { result.rungs == old rungs }
+
   for level, rung in rungs {
+    invariant every done in 0..level { is_fair_at(rungs, done) }
+    invariant every high in 0..level {
+      every low in 0..high { rungs[low].discount <= rungs[high].discount }
+    }
+
     if rung.step_back[0] > level { fail Problem.claim_raises_level(level) }
     if not rung.falls_with_each_claim() { fail Problem.more_claims_cost_less(level) }
     if level == 0 { continue }

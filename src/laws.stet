@@ -96,6 +96,20 @@ pub proof fn settlement_is_between_worst_and_best(
   )
 }
 
+// So each law about levels holds for what the client pays too.
+pub proof fn discount_follows_level(
+  insurer: Insurer,
+  a: Entitlement,
+  b: Entitlement,
+  date: Date,
+  a_outlook: Outlook,
+  b_outlook: Outlook,
+) {
+  spec lower = outcome(insurer, a, date, a_outlook)
+  spec higher = outcome(insurer, b, date, b_outlook)
+  claim if lower.level <= higher.level { lower.discount <= higher.discount }
+}
+
 // These two are about `on_date`, which `outcome` is proved to give.
 pub proof fn every_level_is_earned(
   insurer: Insurer,

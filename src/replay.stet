@@ -47,6 +47,9 @@ pub fn outcome(
     date,
   )
 
+  claim result.level < insurer.ladder.rungs.size
+    and result.discount == insurer.ladder.rungs[result.level].discount
+
   // No window holds more forgiven claims than the insurer allows, wherever it opens.
   claim if insurer.protection is some(terms) {
     every start: Date {
