@@ -2,7 +2,7 @@
 import time { Date }
 import ./claims { Claim }
 import ./history { History, Problem }
-import ./policies { Policy, PolicyYear }
+import ./policies { Policy, PolicyYear, has_fair_length, is_year_of, times_included }
 
 // A run of policies that hand one bonus on, with the claims made on them. Both are oldest first.
 pub type Entitlement { pub readonly policies: Policies, pub readonly claims: List<Claim> = [] }
@@ -75,19 +75,57 @@ pub fn Entitlement.insures(self, vehicle: Str, date: Date) -> Bool {
   @policies.any(policy => policy.insures(vehicle, date))
 }
 
+pub spec fn is_covered(cover: [Policy], day: Date) -> Bool {
+  any policy in cover { policy.first_day <= day <= policy.last_day }
+}
+
 pub fn Entitlement.years_begun_by(self, date: Date) -> List<PolicyYear> {
   claim policies.are_consecutive(result)
+  claim every year in result { year.start <= date and has_fair_length(year) }
+  claim every year in result {
+    any policy in @policies { is_year_of(policy, year) }
+  }
+
+  // Each day of cover up to the date is in exactly one year.
+  claim every day: Date {
+    if day <= date {
+      times_included(result, day) == Int(is_covered(@policies, day))
+    }
+  }
 
   var years = List<PolicyYear>()
   for at, policy in @policies {
     invariant policies.are_consecutive(years)
     invariant at == @policies.size
       or every year in years { year.renewal <= @policies[at].first_day }
+    invariant every year in years { has_fair_length(year) }
+    invariant every year in years {
+      any each in @policies { is_year_of(each, year) }
+    }
+
+    invariant every day: Date {
+      times_included(years, day) == Int(is_covered(@policies[..at], day))
+    }
 
     years.append(policy.years())
   }
 
+  proof begun_come_first(years, date)
   years.first_items(years.count(year => year.start <= date))
+}
+
+proof fn begun_come_first(years: [PolicyYear], date: Date) {
+  require policies.are_consecutive(years)
+
+  spec begun = years.count(year => year.start <= date)
+  claim every at, year in years { (year.start <= date) == (at < begun) }
+  claim every day: Date {
+    if day <= date {
+      times_included(years[..begun], day) == times_included(years, day)
+    }
+  }
+
+  if years.size > 0 { begun_come_first(years[..years.size - 1], date) }
 }
 
 fn Entitlement.latest(self) -> read Policy { @policies[@policies.size - 1] }

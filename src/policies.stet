@@ -44,6 +44,29 @@ pub spec fn are_consecutive(years: [PolicyYear]) -> Bool {
     and every at in 1..years.size { years[at - 1].renewal <= years[at].start }
 }
 
+pub spec fn times_included(years: [PolicyYear], date: Date) -> Int {
+  years.count(year => year.start <= date < year.renewal)
+}
+
+// A policy's nth year holds just the days of cover on which n whole years have passed since the
+// policy began. It's full if twelve more months have passed by its renewal.
+pub spec fn is_year_of(policy: Policy, year: PolicyYear) -> Bool {
+  n = calendar.whole_months(policy.first_day, year.start) / 12
+  policy.first_day <= year.start < year.renewal
+    and year.is_protected == policy.protected
+    and year.is_full == (calendar.whole_months(policy.first_day, year.renewal) >= 12 * (n + 1))
+    and every date: Date {
+      year.includes(date)
+        == (policy.is_in_force(date) and calendar.whole_months(policy.first_day, date) / 12 == n)
+    }
+}
+
+// However months are counted, nobody earns a level in under 365 days, or drives 366 for nothing.
+pub spec fn has_fair_length(year: PolicyYear) -> Bool {
+  days = year.renewal.day_number() - year.start.day_number()
+  if year.is_full { 365 <= days <= 366 } else { 1 <= days <= 365 }
+}
+
 pub fn PolicyYear.includes(self, date: Date) -> Bool { @start <= date < @renewal }
 
 pub fn Policy.is_in_force(self, date: Date) -> Bool { @first_day <= date <= @last_day }
@@ -68,18 +91,31 @@ pub fn Policy.years(self) -> List<PolicyYear> {
   claim are_consecutive(result)
   claim every year in result { @first_day <= year.start and year.renewal <= @expiry() }
 
+  // Each day of cover is in exactly one year, and no other day is in any.
+  claim every date: Date { times_included(result, date) == Int(@is_in_force(date)) }
+
+  claim every year in result { is_year_of(self, year) and has_fair_length(year) }
+  claim result.count(year => year.is_full) == calendar.whole_months(@first_day, @expiry()) / 12
+
   expiry = @expiry()
   var years = List<PolicyYear>(), start = @first_day
   while start < expiry {
     invariant start == expiry or start == calendar.anniversary(@first_day, years.size)
     invariant are_consecutive(years) and @first_day <= start <= expiry
     invariant every year in years { @first_day <= year.start and year.renewal <= start }
+    invariant every date: Date {
+      times_included(years, date) == Int(@first_day <= date < start)
+    }
+
+    invariant every year in years { is_year_of(self, year) and has_fair_length(year) }
+    invariant years.count(year => year.is_full) == calendar.whole_months(@first_day, start) / 12
 
     (renewal, is_full) = match calendar.anniversary(@first_day, years.size + 1) {
       some(anniversary) if anniversary <= expiry => (anniversary, true)
       else => (expiry, false)
     }
 
+    proof calendar.a_year_is_365_or_366_days(@first_day, years.size, start, renewal)
     years.push(PolicyYear { start, renewal, is_full, is_protected: @protected })
     start = renewal
   }
