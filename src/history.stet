@@ -1,4 +1,6 @@
 // A client's history as the broker enters it, and the slips that it's checked for.
+part proofs/history
+
 import json { Json }
 import time { Date }
 import ./claims { Claim, Name }
@@ -31,8 +33,42 @@ Problem is Shown {
   }
 }
 
+pub spec fn times_insured(policies: [Policy], vehicle: Str, date: Date) -> Int {
+  policies.count(policy => policy.insures(vehicle, date))
+}
+
+pub spec fn is_sound(history: History) -> Bool {
+  has_no_repeats(history.vehicles)
+    and has_no_repeats(history.policies.map(policy => policy.id))
+    and has_no_repeats(history.claims.map(item => item.id))
+    and (every policy in history.policies { names_only(history.vehicles, policy) })
+    and (every item in history.claims {
+      history.vehicles.has(item.vehicle)
+        and times_insured(history.policies, item.vehicle, item.date) >= 1
+    })
+    and has_no_double_cover(history.policies)
+}
+
+pub spec fn has_no_double_cover(policies: [Policy]) -> Bool {
+  every vehicle: Text, date: Date { times_insured(policies, vehicle, date) <= 1 }
+}
+
+spec fn has_no_repeats(names: [Name]) -> Bool {
+  every i in 0..names.size {
+    every j in 0..i { names[j] != names[i] }
+  }
+}
+
+spec fn names_only(vehicles: [Name], policy: Policy) -> Bool {
+  vehicles.has(policy.vehicle)
+    and (every change in policy.vehicle_changes { vehicles.has(change.vehicle) })
+    and if policy.bonus_from is some(vehicle) { vehicles.has(vehicle) } else { true }
+}
+
 // Fails on anything that would quietly lose a claim, count it twice or split a car's record.
 pub fn History.check(self) {
+  claim succeeds == is_sound(self)
+
   if first_repeat(@vehicles) is some(vehicle) { fail Problem.repeated_vehicle(vehicle) }
   if first_repeat(@policies.map(policy => policy.id)) is some(id) {
     fail Problem.repeated_policy(id)
@@ -40,11 +76,24 @@ pub fn History.check(self) {
 
   if first_repeat(@claims.map(item => item.id)) is some(id) { fail Problem.repeated_claim(id) }
 
-  for policy in @policies {
+  for at, policy in @policies {
+    invariant every done in @policies[..at] {
+      names_only(@vehicles, done) and starts_alone(@policies, done)
+    }
+
     @check_start_of_cover(policy.vehicle, policy.first_day)
-    for change in policy.vehicle_changes { @check_start_of_cover(change.vehicle, change.date) }
+    for i, change in policy.vehicle_changes {
+      invariant every done in policy.vehicle_changes[..i] {
+        @vehicles.has(done.vehicle) and times_insured(@policies, done.vehicle, done.date) <= 1
+      }
+
+      @check_start_of_cover(change.vehicle, change.date)
+    }
+
     if policy.bonus_from is some(vehicle) { @check_vehicle(vehicle) }
   }
+
+  proof starts_show_every_overlap(@policies)
 
   for item in @claims {
     @check_vehicle(item.vehicle)
@@ -53,7 +102,9 @@ pub fn History.check(self) {
 }
 
 // If two spells of cover overlap at all, they do on the day that the later one begins.
-fn History.check_start_of_cover(self, vehicle: Str, date: Date) {
+fn History.check_start_of_cover(self, vehicle: Name, date: Date) {
+  claim succeeds == (@vehicles.has(vehicle) and times_insured(@policies, vehicle, date) <= 1)
+
   @check_vehicle(vehicle)
   if @policies_on(vehicle, date) > 1 { fail Problem.insured_twice(vehicle, date) }
 }
@@ -63,10 +114,14 @@ fn History.check_vehicle(self, vehicle: Str) {
 }
 
 fn History.policies_on(self, vehicle: Str, date: Date) -> Int {
+  claim result == times_insured(@policies, vehicle, date)
+
   @policies.count(policy => policy.insures(vehicle, date))
 }
 
 fn first_repeat(names: [Name]) -> Text? {
+  claim (result is none) == has_no_repeats(names)
+
   var seen = Set<Text>()
   for name in names {
     if not seen.add(name) { return name }

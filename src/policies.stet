@@ -27,8 +27,15 @@ pub data Policy {
 pub Policy is Json
 
 fn are_in_order(changes: [VehicleChange], first_day: Date, last_day: Date) -> Bool {
+  claim if result {
+    every change in changes { first_day < change.date <= last_day }
+  }
+
   var previous = first_day
-  for change in changes {
+  for at, change in changes {
+    invariant first_day <= previous
+    invariant every done in changes[..at] { first_day < done.date <= last_day }
+
     if change.date <= previous or change.date > last_day { return false }
     previous = change.date
   }
