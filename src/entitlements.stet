@@ -1,7 +1,9 @@
 // Sorts a client's policies into entitlements, each of which earns its own discount.
+part proofs/entitlements
+
 import time { Date }
 import ./claims { Claim }
-import ./history { History, Problem }
+import ./history { History, Problem, is_sound, times_insured }
 import ./policies { Policy, PolicyYear, has_fair_length, is_year_of, times_included }
 
 // A run of policies that hand one bonus on, with the claims made on them. Both are oldest first.
@@ -10,6 +12,14 @@ pub type Entitlement { pub readonly policies: Policies, pub readonly claims: Lis
   claim every i in 0..@policies.size {
     every j in 0..i { @policies[j].last_day < @policies[i].first_day }
   }
+
+  claim are_oldest_first(@claims)
+
+pub spec fn are_oldest_first(items: [Claim]) -> Bool {
+  every i in 0..items.size {
+    every j in 0..i { items[j].date <= items[i].date }
+  }
+}
 
 pub type Policies = List<Policy> where it.size > 0
 
@@ -25,8 +35,23 @@ pub spec fn times_used(entitlements: [Entitlement], policy: Policy) -> Int {
   entitlements.sum(entitlement => entitlement.policies.count(each => each == policy))
 }
 
+pub spec fn times_charged(entitlements: [Entitlement], item: Claim) -> Int {
+  entitlements.sum(entitlement => entitlement.claims.count_of(item))
+}
+
+// The claims whose vehicle one of these policies insured on their date.
+pub spec fn claims_on(cover: [Policy], all: [Claim]) -> [Claim] {
+  all.filter(item => times_insured(cover, item.vehicle, item.date) > 0)
+}
+
+pub spec fn has_its_claims(entitlement: Entitlement, all: [Claim]) -> Bool {
+  is_permutation(entitlement.claims, claims_on(entitlement.policies, all))
+}
+
 // Returns the entitlements in the order that they began.
 pub fn from_history(history: History) -> List<Entitlement> {
+  claim succeeds == (is_sound(history) and from_policies(history.policies) succeeds)
+
   // No policy is lost, and none earns for two entitlements.
   claim if succeeds {
     every policy: Policy {
@@ -34,24 +59,83 @@ pub fn from_history(history: History) -> List<Entitlement> {
     }
   }
 
+  // No claim is lost, and none is held against two entitlements or the wrong one.
+  claim if succeeds {
+    every item: Claim { times_charged(result, item) == history.claims.count_of(item) }
+  }
+
+  claim if succeeds {
+    every entitlement in result { has_its_claims(entitlement, history.claims) }
+  }
+
+  // The claims have no say in which policies go together.
+  claim if succeeds { have_same_policies(result, from_policies(history.policies)) }
+
   history.check()
 
+  unclaimed = from_policies(history.policies)
+  claims = history.claims.sorted_by(item => (item.date, item.id[..]))
   var found = List<Entitlement>()
-  in_turn = history.policies.sorted_by(policy => turn(policy))
+  for at, entitlement in unclaimed {
+    invariant have_same_policies(found, unclaimed[..at])
+    invariant every done in found { has_its_claims(done, history.claims) }
+
+    found.push(entitlement.with_its_claims(claims))
+  }
+
+  proof nothing_is_lost(history, unclaimed, found)
+  found
+}
+
+pub spec fn have_same_policies(a: [Entitlement], b: [Entitlement]) -> Bool {
+  a.size == b.size and every at in 0..a.size { a[at].policies == b[at].policies }
+}
+
+// Gives the entitlements without their claims. The policies should have passed `History.check`.
+pub fn from_policies(all: [Policy]) -> List<Entitlement> {
+  // Only a transfer can be refused.
+  claim if every policy in all { policy.bonus_from is none } { succeeds }
+
+  claim if succeeds {
+    every policy: Policy {
+      times_used(result, policy) == all.count(each => each == policy)
+    }
+  }
+
+  claim if succeeds {
+    every vehicle: Text, date: Date {
+      times_insured_by(result, vehicle, date) == times_insured(all, vehicle, date)
+    }
+  }
+
+  var found = List<Entitlement>()
+  in_turn = all.sorted_by(policy => turn(policy))
   for done, policy in in_turn {
     invariant every other: Policy {
       times_used(found, other) == in_turn[..done].count(each => each == other)
     }
 
+    invariant every vehicle: Text, date: Date {
+      times_insured_by(found, vehicle, date) == times_insured(in_turn[..done], vehicle, date)
+    }
+
     place(edit found, policy)
   }
 
-  claims = history.claims.sorted_by(item => (item.date, item.id[..]))
-  for edit entitlement in found {
-    entitlement.claims = claims.filter(item => entitlement.insures(item.vehicle, item.date))
-  }
-
   found
+}
+
+spec fn times_insured_by(entitlements: [Entitlement], vehicle: Str, date: Date) -> Int {
+  entitlements.sum(entitlement => times_insured(entitlement.policies, vehicle, date))
+}
+
+fn Entitlement.with_its_claims(self, all: [Claim]) -> Entitlement {
+  proved require are_oldest_first(all)
+
+  claim result.policies == @policies
+  claim result.claims == claims_on(@policies, all)
+
+  Entitlement { ..self, claims: all.filter(item => @insures(item.vehicle, item.date)) }
 }
 
 // Adds the policy to the entitlement that it continues, or else begins a new one.
@@ -59,6 +143,13 @@ fn place(edit found: List<Entitlement>, policy: Policy) {
   claim if succeeds {
     every other: Policy {
       times_used(found, other) == times_used(old found, other) + Int(other == policy)
+    }
+  }
+
+  claim if succeeds {
+    every vehicle: Text, date: Date {
+      times_insured_by(found, vehicle, date)
+        == times_insured_by(old found, vehicle, date) + Int(policy.insures(vehicle, date))
     }
   }
 
@@ -72,6 +163,8 @@ fn place(edit found: List<Entitlement>, policy: Policy) {
 }
 
 pub fn Entitlement.insures(self, vehicle: Str, date: Date) -> Bool {
+  claim result == (times_insured(@policies, vehicle, date) > 0)
+
   @policies.any(policy => policy.insures(vehicle, date))
 }
 
@@ -112,20 +205,6 @@ pub fn Entitlement.years_begun_by(self, date: Date) -> List<PolicyYear> {
 
   proof begun_come_first(years, date)
   years.first_items(years.count(year => year.start <= date))
-}
-
-proof fn begun_come_first(years: [PolicyYear], date: Date) {
-  require policies.are_consecutive(years)
-
-  spec begun = years.count(year => year.start <= date)
-  claim every at, year in years { (year.start <= date) == (at < begun) }
-  claim every day: Date {
-    if day <= date {
-      times_included(years[..begun], day) == times_included(years, day)
-    }
-  }
-
-  if years.size > 0 { begun_come_first(years[..years.size - 1], date) }
 }
 
 fn Entitlement.latest(self) -> read Policy { @policies[@policies.size - 1] }
