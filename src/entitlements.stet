@@ -13,7 +13,17 @@ pub type Entitlement { pub readonly policies: Policies, pub readonly claims: Lis
     every j in 0..i { @policies[j].last_day < @policies[i].first_day }
   }
 
+  // A bonus only comes from the vehicle that a policy names, and a transfer never finds nothing.
+  claim @policies[0].bonus_from is none
+  claim every at in 1..@policies.size { can_hand_on(@policies[at - 1], @policies[at]) }
+
   claim are_oldest_first(@claims)
+
+// Whether `earlier` has ended, on the vehicle that `later` renews or takes its bonus from.
+pub spec fn can_hand_on(earlier: Policy, later: Policy) -> Bool {
+  earlier.last_day < later.first_day
+    and earlier.vehicle_on(earlier.last_day) == (later.bonus_from else later.vehicle)
+}
 
 pub spec fn are_oldest_first(items: [Claim]) -> Bool {
   every i in 0..items.size {
@@ -153,6 +163,10 @@ fn place(edit found: List<Entitlement>, policy: Policy) {
     }
   }
 
+  // Nobody starts again at level 0, or is refused a transfer, while there's a bonus to hand on.
+  claim (succeeds and found.size == (old found).size)
+    == any entitlement in old found { can_hand_on(entitlement.latest(), policy) }
+
   if find_free(found, policy.bonus_from else policy.vehicle, policy.first_day) is some(at) {
     found[at].hand_on_to(policy)
   } else if policy.bonus_from is some(vehicle) {
@@ -210,7 +224,7 @@ pub fn Entitlement.years_begun_by(self, date: Date) -> List<PolicyYear> {
 fn Entitlement.latest(self) -> read Policy { @policies[@policies.size - 1] }
 
 fn Entitlement.hand_on_to(edit self, policy: Policy) {
-  proved require @latest().last_day < policy.first_day
+  proved require can_hand_on(@latest(), policy)
 
   @policies.push(policy)
 }
@@ -223,12 +237,12 @@ fn turn(policy: Policy) -> (Date, Bool, Text) {
 // Finds an entitlement that was last used on this vehicle, and is out of use on this date. If
 // transfers have left the vehicle with several, it's the one that was used most recently.
 fn find_free(entitlements: [Entitlement], vehicle: Str, date: Date) -> Int? {
-  claim if result is some(at) {
-    0 <= at < entitlements.size and entitlements[at].latest().last_day < date
-  }
+  claim is_latest_free(entitlements, vehicle, date, result)
 
   var found: Int? = none
   for at, entitlement in entitlements {
+    invariant is_latest_free(entitlements[..at], vehicle, date, found)
+
     latest = entitlement.latest()
     if latest.vehicle_on(date) != vehicle or latest.last_day >= date { continue }
     if found is some(other) and entitlements[other].latest().last_day > latest.last_day { continue }
@@ -236,4 +250,20 @@ fn find_free(entitlements: [Entitlement], vehicle: Str, date: Date) -> Int? {
   }
 
   found
+}
+
+spec fn is_latest_free(entitlements: [Entitlement], vehicle: Str, date: Date, found: Int?) -> Bool {
+  at = found else return every each in entitlements { not is_free(each, vehicle, date) }
+  0 <= at < entitlements.size
+    and is_free(entitlements[at], vehicle, date)
+    and every other in entitlements {
+      if is_free(other, vehicle, date) {
+        other.latest().last_day <= entitlements[at].latest().last_day
+      }
+    }
+}
+
+spec fn is_free(entitlement: Entitlement, vehicle: Str, date: Date) -> Bool {
+  latest = entitlement.latest()
+  latest.last_day < date and latest.vehicle_on(latest.last_day) == vehicle
 }

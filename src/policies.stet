@@ -27,14 +27,17 @@ pub data Policy {
 pub Policy is Json
 
 fn are_in_order(changes: [VehicleChange], first_day: Date, last_day: Date) -> Bool {
-  claim if result {
-    every change in changes { first_day < change.date <= last_day }
+  claim result == every i, change in changes {
+    first_day < change.date <= last_day and every j in 0..i { changes[j].date < change.date }
   }
 
   var previous = first_day
   for at, change in changes {
-    invariant first_day <= previous
-    invariant every done in changes[..at] { first_day < done.date <= last_day }
+    invariant previous == if at == 0 { first_day } else { changes[at - 1].date }
+    invariant every i in 0..at {
+      first_day < changes[i].date <= last_day
+        and every j in 0..i { changes[j].date < changes[i].date }
+    }
 
     if change.date <= previous or change.date > last_day { return false }
     previous = change.date
@@ -79,6 +82,14 @@ pub fn PolicyYear.includes(self, date: Date) -> Bool { @start <= date < @renewal
 pub fn Policy.is_in_force(self, date: Date) -> Bool { @first_day <= date <= @last_day }
 
 pub fn Policy.vehicle_on(self, date: Date) -> Str {
+  // It's the vehicle of the latest change that has been made by then, if any has.
+  claim (result == @vehicle and every change in @vehicle_changes { date < change.date })
+    or any change in @vehicle_changes {
+      result == change.vehicle
+        and change.date <= date
+        and every other in @vehicle_changes { other.date <= change.date or date < other.date }
+    }
+
   change = @vehicle_changes.last_where(change => change.date <= date) else return @vehicle
   change.vehicle
 }
