@@ -12,6 +12,10 @@ pub spec fn on_date(insurer: Insurer, years: [PolicyYear], claims: [Date], date:
   if is_too_long(insurer, last.renewal, date) { 0 } else { after_years(insurer, years, claims) }
 }
 
+pub spec fn has_lapsed(insurer: Insurer, years: [PolicyYear], date: Date) -> Bool {
+  years.last() is some(last) and is_too_long(insurer, last.renewal, date)
+}
+
 pub spec fn is_too_long(insurer: Insurer, gap_start: Date, gap_end: Date) -> Bool {
   calendar.whole_months(gap_start, gap_end) >= insurer.lapse_months
 }
@@ -41,6 +45,14 @@ pub spec fn unforgiven(insurer: Insurer, year: PolicyYear, claims: [Date], level
     in_year(year, claims) - in_year(year, within_allowance(terms, claims))
   } else {
     in_year(year, claims)
+  }
+}
+
+pub spec fn forgiven(insurer: Insurer, year: PolicyYear, claims: [Date], level: Int) -> [Date] {
+  if insurer.protection is some(terms) and year.is_protected and level >= terms.min_level {
+    within_allowance(terms, claims).filter(date => year.start <= date < year.renewal)
+  } else {
+    []
   }
 }
 

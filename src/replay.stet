@@ -32,6 +32,32 @@ pub spec fn forgiven_in_window(steps: [Step], terms: Protection, start: Date) ->
   steps.sum(step => step.forgiven.count(date => in_window(terms, start, date)))
 }
 
+// Whether the steps are just what the rules say of each of these years.
+pub spec fn has_walked(
+  steps: [Step],
+  insurer: Insurer,
+  years: [PolicyYear],
+  dates: [Date],
+) -> Bool {
+  steps.size == years.size
+    and every at, step in steps { is_step(step, insurer, years[..at], years[at], dates) }
+}
+
+pub spec fn is_step(
+  step: Step,
+  insurer: Insurer,
+  earlier: [PolicyYear],
+  year: PolicyYear,
+  dates: [Date],
+) -> Bool {
+  step.year == year
+    and step.had_lapsed == levels.has_lapsed(insurer, earlier, year.start)
+    and step.opening == levels.on_date(insurer, earlier, dates, year.start)
+    and step.claims == levels.in_year(year, dates)
+    and step.forgiven == levels.forgiven(insurer, year, dates, step.opening)
+    and step.closing == levels.after_year(insurer, year, dates, step.opening)
+}
+
 // Gives the level at the end of the policy year that's running on `date`. If none is, it gives the
 // level that new cover would begin with on that date.
 pub fn outcome(
@@ -40,12 +66,11 @@ pub fn outcome(
   date: Date,
   outlook: Outlook,
 ) -> Outcome {
-  claim result.level == levels.on_date(
-    insurer,
-    entitlement.years_begun_by(date),
-    held_dates(entitlement.claims, outlook),
-    date,
-  )
+  spec years = entitlement.years_begun_by(date)
+  spec dates = held_dates(entitlement.claims, outlook)
+  claim result.level == levels.on_date(insurer, years, dates, date)
+  claim result.has_lapsed == levels.has_lapsed(insurer, years, date)
+  claim has_walked(result.steps, insurer, years, dates)
 
   claim result.level < insurer.ladder.rungs.size
     and result.discount == insurer.ladder.rungs[result.level].discount
@@ -74,6 +99,7 @@ fn walk(insurer: Insurer, years: [PolicyYear], claim_dates: [Date]) -> List<Step
   proved require are_consecutive(years)
 
   claim has_walked(result, insurer, years, claim_dates)
+  claim ends_right(result, insurer, years, claim_dates)
   claim if insurer.protection is some(terms) {
     every start: Date { forgiven_in_window(result, terms, start) <= terms.claims }
   } by {
@@ -86,6 +112,7 @@ fn walk(insurer: Insurer, years: [PolicyYear], claim_dates: [Date]) -> List<Step
   var steps = List<Step>()
   for at, year in years {
     invariant has_walked(steps, insurer, years[..at], claim_dates)
+    invariant ends_right(steps, insurer, years[..at], claim_dates)
     invariant every i, step in steps { forgives_from(step, years[i], forgivable) }
 
     (opening, had_lapsed) = carried_over(insurer, steps, year.start)
@@ -97,7 +124,9 @@ fn walk(insurer: Insurer, years: [PolicyYear], claim_dates: [Date]) -> List<Step
     }
 
     closing = closing_level(insurer.ladder, year, opening, claims, forgiven.size)
-    steps.push(Step { year, had_lapsed, opening, claims, forgiven, closing })
+    step = Step { year, had_lapsed, opening, claims, forgiven, closing }
+    prove is_step(step, insurer, years[..at], year, claim_dates)
+    steps.push(step)
   }
 
   steps

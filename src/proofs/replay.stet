@@ -1,6 +1,6 @@
 part of replay
 
-spec fn has_walked(steps: [Step], insurer: Insurer, years: [PolicyYear], dates: [Date]) -> Bool {
+spec fn ends_right(steps: [Step], insurer: Insurer, years: [PolicyYear], dates: [Date]) -> Bool {
   steps.size == years.size
     and (years.is_empty()
       or (steps[steps.size - 1].year == years[years.size - 1]
