@@ -35,6 +35,8 @@ pub spec fn is_held_against(item: Claim, outlook: Outlook) -> Bool {
     and (item.fault == :at_fault or (item.fault == :undecided and outlook == :worst))
 }
 
+pub spec fn is_open(item: Claim) -> Bool { item.fault == :undecided and not is_made_good(item) }
+
 pub spec fn held_dates(claims: [Claim], outlook: Outlook) -> [Date] {
   claims.filter(item => is_held_against(item, outlook)).map(item => item.date)
 }

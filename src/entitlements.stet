@@ -193,6 +193,8 @@ pub fn Entitlement.years_begun_by(self, date: Date) -> List<PolicyYear> {
     any policy in @policies { is_year_of(policy, year) }
   }
 
+  claim result.is_empty() == (date < @policies[0].first_day)
+
   // Each day of cover up to the date is in exactly one year.
   claim every day: Date {
     if day <= date {

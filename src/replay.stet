@@ -32,6 +32,21 @@ pub spec fn forgiven_in_window(steps: [Step], terms: Protection, start: Date) ->
   steps.sum(step => step.forgiven.count(date => in_window(terms, start, date)))
 }
 
+// Whether it's just what the rules give on `date`, after these years and claims on these dates.
+pub spec fn is_outcome(
+  found: Outcome,
+  insurer: Insurer,
+  years: [PolicyYear],
+  dates: [Date],
+  date: Date,
+) -> Bool {
+  found.level == levels.on_date(insurer, years, dates, date)
+    and found.level < insurer.ladder.rungs.size
+    and found.discount == insurer.ladder.rungs[found.level].discount
+    and found.has_lapsed == levels.has_lapsed(insurer, years, date)
+    and has_walked(found.steps, insurer, years, dates)
+}
+
 // Whether the steps are just what the rules say of each of these years.
 pub spec fn has_walked(
   steps: [Step],
@@ -66,14 +81,13 @@ pub fn outcome(
   date: Date,
   outlook: Outlook,
 ) -> Outcome {
-  spec years = entitlement.years_begun_by(date)
-  spec dates = held_dates(entitlement.claims, outlook)
-  claim result.level == levels.on_date(insurer, years, dates, date)
-  claim result.has_lapsed == levels.has_lapsed(insurer, years, date)
-  claim has_walked(result.steps, insurer, years, dates)
-
-  claim result.level < insurer.ladder.rungs.size
-    and result.discount == insurer.ladder.rungs[result.level].discount
+  claim is_outcome(
+    result,
+    insurer,
+    entitlement.years_begun_by(date),
+    held_dates(entitlement.claims, outlook),
+    date,
+  )
 
   // No window holds more forgiven claims than the insurer allows, wherever it opens.
   claim if insurer.protection is some(terms) {

@@ -1,10 +1,11 @@
 // The library's way in: a client's standing at renewal with every insurer.
 import time { Date }
-import ./claims { Claim }
+import ./claims { Claim, held_dates, is_open }
 import ./entitlements { Entitlement }
 import ./history { History }
 import ./insurers { Insurer }
-import ./replay { Outcome }
+import ./policies { PolicyYear }
+import ./replay { Outcome, is_outcome }
 
 // The two outcomes are the same unless a claim is open.
 pub data Standing { insurer: Text, best: Outcome, worst: Outcome }
@@ -18,16 +19,78 @@ pub data Comparison {
   standings: List<Standing>,  // in the order that the insurers were given
 }
 
+// Whether it's just what the rules give for this entitlement on `date`.
+pub spec fn is_comparison(
+  found: Comparison,
+  insurers: [Insurer],
+  entitlement: Entitlement,
+  date: Date,
+) -> Bool {
+  entitlement.years_begun_by(date) returns _
+    and entitlement.years_begun_by(date).last() is some(year)
+    and entitlement.policies.last_where(policy => policy.first_day <= date) is some(policy)
+    and found.vehicle == policy.vehicle_on(date)
+    and found.since == entitlement.policies[0].first_day
+    and found.renewal == year.renewal
+    and found.open_claims
+      == entitlement.claims.filter(item => item.date < year.renewal and is_open(item))
+    and found.standings.size == insurers.size
+    and every at, each in found.standings {
+      is_standing(each, insurers[at], entitlement.years_begun_by(date), entitlement.claims, date)
+    }
+}
+
+pub spec fn are_comparisons(
+  found: [Comparison],
+  insurers: [Insurer],
+  begun: [Entitlement],
+  date: Date,
+) -> Bool {
+  found.size == begun.size
+    and every at, each in found { is_comparison(each, insurers, begun[at], date) }
+}
+
+pub spec fn is_standing(
+  found: Standing,
+  insurer: Insurer,
+  years: [PolicyYear],
+  items: [Claim],
+  date: Date,
+) -> Bool {
+  found.insurer == insurer.name
+    and is_outcome(found.best, insurer, years, held_dates(items, :best), date)
+    and is_outcome(found.worst, insurer, years, held_dates(items, :worst), date)
+}
+
+pub spec fn begun_by(all: [Entitlement], date: Date) -> [Entitlement] {
+  all.filter(entitlement => entitlement.policies[0].first_day <= date)
+}
+
 // Compares each entitlement that has begun by `date`, at the end of the policy year that's running
 // then. One that's out of use gets the level that new cover would begin with on `date`.
 pub fn compare(insurers: [Insurer], history: History, date: Date) -> List<Comparison> {
-  entitlements.from_history(history)
-    .filter_map(entitlement => compare_one(insurers, entitlement, date))
+  claim succeeds == (entitlements.from_history(history) succeeds)
+  claim if succeeds {
+    are_comparisons(result, insurers, begun_by(entitlements.from_history(history), date), date)
+  }
+
+  all = entitlements.from_history(history)
+  var found = List<Comparison>()
+  for at, entitlement in all {
+    invariant are_comparisons(found, insurers, begun_by(all[..at], date), date)
+
+    if compare_one(insurers, entitlement, date) is some(comparison) { found.push(comparison) }
+  }
+
+  found
 }
 
 fn compare_one(insurers: [Insurer], entitlement: Entitlement, date: Date) -> Comparison? {
+  claim (result is none) == (date < entitlement.policies[0].first_day)
+  claim if result is some(found) { is_comparison(found, insurers, entitlement, date) }
+
   policy = try entitlement.policies.last_where(policy => policy.first_day <= date)
-  year = policy.years().last_where(year => year.start <= date) else panic("the policy has begun")
+  year = entitlement.years_begun_by(date).last() else panic("the policy has begun")
   Comparison {
     vehicle: policy.vehicle_on(date),
     since: entitlement.policies[0].first_day,
@@ -40,6 +103,8 @@ fn compare_one(insurers: [Insurer], entitlement: Entitlement, date: Date) -> Com
 }
 
 pub fn standing(insurer: Insurer, entitlement: Entitlement, date: Date) -> Standing {
+  claim is_standing(result, insurer, entitlement.years_begun_by(date), entitlement.claims, date)
+
   Standing {
     insurer: insurer.name,
     best: replay.outcome(insurer, entitlement, date, :best),
