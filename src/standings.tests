@@ -32,3 +32,11 @@ test "an earlier date leaves out later policies, vehicles and years" {
   expect golf.open_claims.is_empty()
   expect compare([acme()], two_cars(), day("2017-12-31")).is_empty()
 }
+
+test "a claim is listed as open just when it's before the renewal, even if it's after the date" {
+  (date, listed, worst) = each(("2022-12-31", 1, 2), ("2023-01-01", 0, 5))
+  history = client([policy("Golf", "2018-01-01", "2024-12-31")], [crash("Golf", date, :undecided)])
+  [golf] = compare([acme()], history, day("2022-06-01")) else panic("one car")
+  expect golf.open_claims.size == listed
+  expect golf.levels() == [(5, worst)]
+}
