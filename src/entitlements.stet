@@ -79,7 +79,10 @@ pub fn from_history(history: History) -> List<Entitlement> {
   }
 
   // The claims have no say in which policies go together.
-  claim if succeeds { have_same_policies(result, from_policies(history.policies)) }
+  claim if succeeds {
+    from_policies(history.policies) returns _
+      and have_same_policies(result, from_policies(history.policies))
+  }
 
   history.check()
 

@@ -1,16 +1,17 @@
 // What a client can rely on, proved of `compare` for every history and list of insurers.
-part proofs/guarantees
+part proofs/open_claims, proofs/more_claims
 
 import time { Date }
 import ./claims { Claim, Outlook, held_dates, is_held_against, is_made_good, is_open }
-import ./entitlements { Entitlement, are_oldest_first, from_history }
-import ./history { History }
+import ./entitlements { Entitlement, are_oldest_first, claims_on, from_history, has_its_claims }
+import ./history { History, is_sound, times_insured }
 import ./insurers { Insurer }
+import ./laws { is_among }
 import ./levels { after_years, in_year }
-import ./policies { PolicyYear, are_consecutive }
+import ./policies { Policy, PolicyYear, are_consecutive }
 import ./protection { Protection, within_allowance }
 import ./replay { Outcome, is_outcome }
-import ./standings { Comparison, begun_by, compare, is_comparison }
+import ./standings { Comparison, Standing, begun_by, compare, is_comparison }
 
 // The report relies on this when it leaves out the Worst column.
 pub proof fn only_an_open_claim_splits_best_from_worst(
@@ -33,4 +34,98 @@ pub proof fn only_an_open_claim_splits_best_from_worst(
 pub spec fn hides_nothing(comparison: Comparison) -> Bool {
   not comparison.open_claims.is_empty()
     or every each in comparison.standings { each.best == each.worst }
+}
+
+// `longer` is `shorter` with one more claim. The claims may be listed in any order.
+pub spec fn adds_claim(shorter: History, longer: History, item: Claim) -> Bool {
+  longer.vehicles == shorter.vehicles
+    and longer.policies == shorter.policies
+    and is_permutation(longer.claims, shorter.claims + [item])
+}
+
+// Whether the two are about the same car and renewal, and list the same insurers.
+pub spec fn lines_up(a: Comparison, b: Comparison) -> Bool {
+  (a.vehicle, a.since, a.renewal) == (b.vehicle, b.since, b.renewal)
+    and a.standings.size == b.standings.size
+    and every at, each in a.standings { each.insurer == b.standings[at].insurer }
+}
+
+pub spec fn at_outlook(standing: Standing, outlook: Outlook) -> Outcome {
+  if outlook == :best { standing.best } else { standing.worst }
+}
+
+// Whether `a` has no higher a level or discount than `b`, for each car and each insurer.
+pub spec fn is_no_better(
+  a: [Comparison],
+  a_outlook: Outlook,
+  b: [Comparison],
+  b_outlook: Outlook,
+) -> Bool {
+  a.size == b.size
+    and every car in 0..a.size { is_car_no_better(a[car], a_outlook, b[car], b_outlook) }
+}
+
+pub spec fn is_car_no_better(
+  a: Comparison,
+  a_outlook: Outlook,
+  b: Comparison,
+  b_outlook: Outlook,
+) -> Bool {
+  lines_up(a, b) and every at, each in a.standings {
+    at_outlook(each, a_outlook).level <= at_outlook(b.standings[at], b_outlook).level
+      and at_outlook(each, a_outlook).discount <= at_outlook(b.standings[at], b_outlook).discount
+  }
+}
+
+pub proof fn added_claim_never_helps(
+  insurers: [Insurer],
+  shorter: History,
+  longer: History,
+  item: Claim,
+  date: Date,
+  outlook: Outlook,
+) {
+  require adds_claim(shorter, longer, item)
+
+  claim if compare(insurers, shorter, date) returns without {
+    if compare(insurers, longer, date) returns found {
+      is_no_better(found, outlook, without, outlook)
+    }
+  }
+
+  one_more_claim(shorter, longer, item, outlook)
+  more_claims_never_help(insurers, shorter, outlook, longer, outlook, date)
+}
+
+// `later` differs from `now` only in what became of the claims that were open.
+pub spec fn settles(later: History, now: History) -> Bool {
+  later.policies == now.policies
+    and later.claims.size == now.claims.size
+    and every at, item in now.claims {
+      later.claims[at] == item
+        or (is_open(item)
+          and later.claims[at].date == item.date
+          and later.claims[at].vehicle == item.vehicle)
+    }
+}
+
+pub proof fn settled_history_is_between_worst_and_best(
+  insurers: [Insurer],
+  now: History,
+  later: History,
+  date: Date,
+  outlook: Outlook,
+) {
+  require settles(later, now)
+
+  claim if compare(insurers, now, date) returns shown {
+    if compare(insurers, later, date) returns found {
+      is_no_better(shown, :worst, found, outlook) and is_no_better(found, outlook, shown, :best)
+    }
+  }
+
+  held_item_by_item(now.claims, :best, later.claims, outlook)
+  more_claims_never_help(insurers, now, :best, later, outlook, date)
+  held_item_by_item(later.claims, outlook, now.claims, :worst)
+  more_claims_never_help(insurers, later, outlook, now, :worst, date)
 }

@@ -71,7 +71,13 @@ pub spec fn begun_by(all: [Entitlement], date: Date) -> [Entitlement] {
 pub fn compare(insurers: [Insurer], history: History, date: Date) -> List<Comparison> {
   claim succeeds == (entitlements.from_history(history) succeeds)
   claim if succeeds {
-    are_comparisons(result, insurers, begun_by(entitlements.from_history(history), date), date)
+    entitlements.from_history(history) returns _
+      and are_comparisons(
+        result,
+        insurers,
+        begun_by(entitlements.from_history(history), date),
+        date,
+      )
   }
 
   all = entitlements.from_history(history)

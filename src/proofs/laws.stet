@@ -1,7 +1,7 @@
 part of laws
 
 // Whether `fewer` is `more` with some dates left out.
-spec fn is_among(fewer: [Date], more: [Date]) -> Bool {
+pub spec fn is_among(fewer: [Date], more: [Date]) -> Bool {
   kept = fewer.last() else return true
   last = more.last() else return false
   is_among(fewer, more[..more.size - 1])
@@ -130,7 +130,7 @@ proof fn one_year_keeps_order(
   if few > 0 { ladder.table_is_fair(insurer.ladder, high, low, few, many) }
 }
 
-proof fn years_keep_order(insurer: Insurer, years: [PolicyYear], fewer: [Date], more: [Date]) {
+pub proof fn years_keep_order(insurer: Insurer, years: [PolicyYear], fewer: [Date], more: [Date]) {
   require is_among(fewer, more)
 
   claim after_years(insurer, years, more) <= after_years(insurer, years, fewer)

@@ -1,0 +1,220 @@
+// Compares two histories that have the same policies, by how many claims count on each day.
+part of guarantees
+
+spec fn held_on(items: [Claim], outlook: Outlook, cover: [Policy], day: Date) -> Int {
+  items.count(
+    item => item.date == day
+      and is_held_against(item, outlook)
+      and times_insured(cover, item.vehicle, item.date) > 0
+  )
+}
+
+spec fn holds_no_more(a: [Claim], a_outlook: Outlook, b: [Claim], b_outlook: Outlook) -> Bool {
+  every cover: [Policy], day: Date {
+    held_on(a, a_outlook, cover, day) <= held_on(b, b_outlook, cover, day)
+  }
+}
+
+proof fn one_more_claim(shorter: History, longer: History, item: Claim, outlook: Outlook) {
+  require adds_claim(shorter, longer, item)
+
+  claim holds_no_more(shorter.claims, outlook, longer.claims, outlook)
+  claim if is_made_good(item) {
+    holds_no_more(longer.claims, outlook, shorter.claims, outlook)
+  }
+
+  prove every cover: [Policy], day: Date {
+    held_on(longer.claims, outlook, cover, day)
+      == held_on(shorter.claims, outlook, cover, day) + held_on([item], outlook, cover, day)
+  } by {
+    order_is_ignored(longer.claims, shorter.claims + [item], outlook, cover, day)
+  }
+}
+
+proof fn order_is_ignored(a: [Claim], b: [Claim], outlook: Outlook, cover: [Policy], day: Date) {
+  require is_permutation(a, b)
+
+  claim held_on(a, outlook, cover, day) == held_on(b, outlook, cover, day)
+}
+
+proof fn held_item_by_item(a: [Claim], a_outlook: Outlook, b: [Claim], b_outlook: Outlook) {
+  require a.size == b.size
+  require every at, item in a {
+    item.date == b[at].date
+      and item.vehicle == b[at].vehicle
+      and (not is_held_against(item, a_outlook) or is_held_against(b[at], b_outlook))
+  }
+
+  claim holds_no_more(a, a_outlook, b, b_outlook)
+
+  if a.size > 0 {
+    held_item_by_item(a[..a.size - 1], a_outlook, b[..b.size - 1], b_outlook)
+  }
+}
+
+proof fn filters_count_alike(items: [Claim], outlook: Outlook, cover: [Policy], day: Date) {
+  claim held_dates(claims_on(cover, items), outlook).count_of(day)
+    == held_on(items, outlook, cover, day)
+
+  if items.size > 0 {
+    filters_count_alike(items[..items.size - 1], outlook, cover, day)
+  }
+}
+
+proof fn entitlement_counts(entitlement: Entitlement, all: [Claim], outlook: Outlook) {
+  require has_its_claims(entitlement, all)
+
+  spec dates = held_dates(entitlement.claims, outlook)
+  claim are_in_order(dates)
+  claim every day: Date {
+    dates.count_of(day) == held_on(all, outlook, entitlement.policies, day)
+  } by {
+    spec own = claims_on(entitlement.policies, all)
+    permutation_filter(entitlement.claims, own, item => is_held_against(item, outlook))
+    prove is_permutation(dates, held_dates(own, outlook))
+    permutation_count_of(dates, held_dates(own, outlook), day)
+    filters_count_alike(all, outlook, entitlement.policies, day)
+  }
+
+  held_are_in_order(entitlement.claims, outlook)
+}
+
+proof fn smaller_counts_are_among(fewer: [Date], more: [Date]) {
+  require are_in_order(fewer), are_in_order(more)
+  require every day: Date { fewer.count_of(day) <= more.count_of(day) }
+
+  claim is_among(fewer, more)
+
+  if fewer.last() is some(kept) {
+    prove fewer.count_of(kept) > 0 and more.has(kept)
+    spec last = more[more.size - 1]
+    spec earlier = more[..more.size - 1]
+    if kept == last {
+      smaller_counts_are_among(fewer[..fewer.size - 1], earlier)
+    } else {
+      prove kept < last and not fewer.has(last)
+      smaller_counts_are_among(fewer, earlier)
+    }
+  }
+}
+
+// Whether two comparisons are of the same policies, each with its own history's claims.
+spec fn is_pair(a: Entitlement, a_claims: [Claim], b: Entitlement, b_claims: [Claim]) -> Bool {
+  a.policies == b.policies and has_its_claims(a, a_claims) and has_its_claims(b, b_claims)
+}
+
+spec fn are_pairs(
+  a: [Entitlement],
+  a_claims: [Claim],
+  b: [Entitlement],
+  b_claims: [Claim],
+) -> Bool {
+  a.size == b.size and every at in 0..a.size { is_pair(a[at], a_claims, b[at], b_claims) }
+}
+
+proof fn begun_are_pairs(
+  a: [Entitlement],
+  a_claims: [Claim],
+  b: [Entitlement],
+  b_claims: [Claim],
+  date: Date,
+) {
+  require are_pairs(a, a_claims, b, b_claims)
+
+  claim are_pairs(begun_by(a, date), a_claims, begun_by(b, date), b_claims)
+
+  if a.size > 0 {
+    begun_are_pairs(a[..a.size - 1], a_claims, b[..b.size - 1], b_claims, date)
+  }
+}
+
+proof fn pair_is_among(
+  a: Entitlement,
+  a_claims: [Claim],
+  a_outlook: Outlook,
+  b: Entitlement,
+  b_claims: [Claim],
+  b_outlook: Outlook,
+) {
+  require is_pair(a, a_claims, b, b_claims), holds_no_more(a_claims, a_outlook, b_claims, b_outlook)
+
+  claim is_among(held_dates(a.claims, a_outlook), held_dates(b.claims, b_outlook))
+
+  entitlement_counts(a, a_claims, a_outlook)
+  entitlement_counts(b, b_claims, b_outlook)
+  smaller_counts_are_among(held_dates(a.claims, a_outlook), held_dates(b.claims, b_outlook))
+}
+
+proof fn car_keeps_order(
+  insurers: [Insurer],
+  fewer: Entitlement,
+  high: Comparison,
+  high_outlook: Outlook,
+  more: Entitlement,
+  low: Comparison,
+  low_outlook: Outlook,
+  date: Date,
+) {
+  require fewer.policies == more.policies
+  require is_comparison(high, insurers, fewer, date), is_comparison(low, insurers, more, date)
+  require is_among(held_dates(fewer.claims, high_outlook), held_dates(more.claims, low_outlook))
+
+  claim is_car_no_better(low, low_outlook, high, high_outlook)
+
+  prove fewer.years_begun_by(date) == more.years_begun_by(date)
+  prove every at, insurer in insurers {
+    at_outlook(low.standings[at], low_outlook).level
+      <= at_outlook(high.standings[at], high_outlook).level
+  } by {
+    laws.years_keep_order(
+      insurer,
+      fewer.years_begun_by(date),
+      held_dates(fewer.claims, high_outlook),
+      held_dates(more.claims, low_outlook),
+    )
+  }
+}
+
+proof fn more_claims_never_help(
+  insurers: [Insurer],
+  fewer: History,
+  high_outlook: Outlook,
+  more: History,
+  low_outlook: Outlook,
+  date: Date,
+) {
+  require fewer.policies == more.policies
+  require holds_no_more(fewer.claims, high_outlook, more.claims, low_outlook)
+
+  claim if compare(insurers, fewer, date) returns high {
+    if compare(insurers, more, date) returns low {
+      is_no_better(low, low_outlook, high, high_outlook)
+    }
+  }
+
+  if compare(insurers, fewer, date) returns high {
+    if compare(insurers, more, date) returns low {
+      begun_are_pairs(from_history(fewer), fewer.claims, from_history(more), more.claims, date)
+      spec a = begun_by(from_history(fewer), date)
+      spec b = begun_by(from_history(more), date)
+      prove a.size == b.size
+      prove standings.are_comparisons(high, insurers, a, date)
+      prove standings.are_comparisons(low, insurers, b, date)
+      prove every car in 0..a.size {
+        is_car_no_better(low[car], low_outlook, high[car], high_outlook)
+      } by {
+        pair_is_among(a[car], fewer.claims, high_outlook, b[car], more.claims, low_outlook)
+        car_keeps_order(
+          insurers,
+          a[car],
+          high[car],
+          high_outlook,
+          b[car],
+          low[car],
+          low_outlook,
+          date,
+        )
+      }
+    }
+  }
+}
