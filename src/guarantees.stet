@@ -77,6 +77,60 @@ pub spec fn is_car_no_better(
   }
 }
 
+// It changes no level, no discount and no year of the workings, at best or at worst.
+pub proof fn recovered_claim_leaves_no_trace(
+  insurers: [Insurer],
+  shorter: History,
+  longer: History,
+  item: Claim,
+  date: Date,
+) {
+  require adds_claim(shorter, longer, item), is_made_good(item)
+
+  claim if compare(insurers, shorter, date) returns without {
+    if compare(insurers, longer, date) returns found {
+      found.size == without.size and every car in 0..found.size {
+        lines_up(found[car], without[car]) and found[car].standings == without[car].standings
+      }
+    }
+  }
+
+  if compare(insurers, shorter, date) returns without {
+    if compare(insurers, longer, date) returns found {
+      one_more_claim(shorter, longer, item, :best)
+      one_more_claim(shorter, longer, item, :worst)
+      begun_are_pairs(
+        from_history(longer),
+        longer.claims,
+        from_history(shorter),
+        shorter.claims,
+        date,
+      )
+      spec a = begun_by(from_history(longer), date)
+      spec b = begun_by(from_history(shorter), date)
+      prove every car in 0..a.size {
+        lines_up(found[car], without[car]) and found[car].standings == without[car].standings
+      } by {
+        pair_has_same_dates(a[car], longer.claims, b[car], shorter.claims, :best)
+        pair_has_same_dates(a[car], longer.claims, b[car], shorter.claims, :worst)
+        same_dates_same_standings(insurers, a[car], found[car], b[car], without[car], date)
+      }
+    }
+  }
+}
+
+// Whether `compare` accepts a history depends on its claims only through `is_sound`. So the law
+// above isn't kept by refusing the longer history.
+pub proof fn covered_claim_is_accepted(shorter: History, longer: History, item: Claim) {
+  require is_sound(shorter), adds_claim(shorter, longer, item)
+  require shorter.vehicles.has(item.vehicle), every other in shorter.claims { other.id != item.id }
+  require any policy in shorter.policies { policy.insures(item.vehicle, item.date) }
+
+  claim is_sound(longer)
+
+  permutation_distinct(longer.claims, shorter.claims + [item], each => each.id)
+}
+
 pub proof fn added_claim_never_helps(
   insurers: [Insurer],
   shorter: History,

@@ -2,7 +2,7 @@
 import time { Date }
 import ./claims { Claim, held_dates, is_open }
 import ./entitlements { Entitlement }
-import ./history { History }
+import ./history { History, is_sound }
 import ./insurers { Insurer }
 import ./policies { PolicyYear }
 import ./replay { Outcome, is_outcome }
@@ -69,7 +69,7 @@ pub spec fn begun_by(all: [Entitlement], date: Date) -> [Entitlement] {
 // Compares each entitlement that has begun by `date`, at the end of the policy year that's running
 // then. One that's out of use gets the level that new cover would begin with on `date`.
 pub fn compare(insurers: [Insurer], history: History, date: Date) -> List<Comparison> {
-  claim succeeds == (entitlements.from_history(history) succeeds)
+  claim succeeds == (is_sound(history) and entitlements.from_policies(history.policies) succeeds)
   claim if succeeds {
     entitlements.from_history(history) returns _
       and are_comparisons(

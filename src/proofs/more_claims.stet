@@ -218,3 +218,78 @@ proof fn more_claims_never_help(
     }
   }
 }
+
+proof fn pair_has_same_dates(
+  a: Entitlement,
+  a_claims: [Claim],
+  b: Entitlement,
+  b_claims: [Claim],
+  outlook: Outlook,
+) {
+  require is_pair(a, a_claims, b, b_claims)
+  require holds_no_more(a_claims, outlook, b_claims, outlook)
+  require holds_no_more(b_claims, outlook, a_claims, outlook)
+
+  claim held_dates(a.claims, outlook) == held_dates(b.claims, outlook)
+
+  pair_is_among(a, a_claims, outlook, b, b_claims, outlook)
+  pair_is_among(b, b_claims, outlook, a, a_claims, outlook)
+  among_is_shorter(held_dates(a.claims, outlook), held_dates(b.claims, outlook))
+  among_is_shorter(held_dates(b.claims, outlook), held_dates(a.claims, outlook))
+}
+
+proof fn among_is_shorter(fewer: [Date], more: [Date]) {
+  require is_among(fewer, more)
+
+  claim fewer.size < more.size or fewer == more
+
+  if fewer.size > 0 and more.size > 0 {
+    spec earlier = more[..more.size - 1]
+    if is_among(fewer, earlier) {
+      among_is_shorter(fewer, earlier)
+    } else {
+      among_is_shorter(fewer[..fewer.size - 1], earlier)
+    }
+  }
+}
+
+proof fn same_dates_same_standings(
+  insurers: [Insurer],
+  a: Entitlement,
+  first: Comparison,
+  b: Entitlement,
+  second: Comparison,
+  date: Date,
+) {
+  require a.policies == b.policies
+  require is_comparison(first, insurers, a, date), is_comparison(second, insurers, b, date)
+  require held_dates(a.claims, :best) == held_dates(b.claims, :best)
+  require held_dates(a.claims, :worst) == held_dates(b.claims, :worst)
+
+  claim lines_up(first, second) and first.standings == second.standings
+
+  spec years = a.years_begun_by(date)
+  spec best = held_dates(a.claims, :best)
+  spec worst = held_dates(a.claims, :worst)
+  prove years == b.years_begun_by(date)
+  prove every at, insurer in insurers { first.standings[at] == second.standings[at] } by {
+    alike_years_give_one_outcome(
+      first.standings[at].best,
+      second.standings[at].best,
+      insurer,
+      years,
+      best,
+      best,
+      date,
+    )
+    alike_years_give_one_outcome(
+      first.standings[at].worst,
+      second.standings[at].worst,
+      insurer,
+      years,
+      worst,
+      worst,
+      date,
+    )
+  }
+}
