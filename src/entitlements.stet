@@ -198,9 +198,9 @@ pub fn Entitlement.years_begun_by(self, date: Date) -> List<PolicyYear> {
 
   claim result.is_empty() == (date < @policies[0].first_day)
 
-  // Each day of cover up to the date is in exactly one year.
+  // Each day of cover is in exactly one year, up to the date and on to the renewal after it.
   claim every day: Date {
-    if day <= date {
+    if day <= date or (result.last() is some(last) and day < last.renewal) {
       times_included(result, day) == Int(is_covered(@policies, day))
     }
   }

@@ -1,5 +1,5 @@
 // What a client can rely on, proved of `compare` for every history and list of insurers.
-part proofs/open_claims, proofs/more_claims
+part proofs/open_claims, proofs/more_claims, proofs/accounts
 
 import time { Date }
 import ./claims { Claim, Outlook, held_dates, is_held_against, is_made_good, is_open }
@@ -8,9 +8,11 @@ import ./history { History, is_sound, times_insured }
 import ./insurers { Insurer }
 import ./laws { is_among }
 import ./levels { after_years, in_year }
-import ./policies { Policy, PolicyYear, are_consecutive }
+import ./policies {
+  Policy, PolicyYear, are_consecutive, has_fair_length, is_year_of, times_included,
+}
 import ./protection { Protection, within_allowance }
-import ./replay { Outcome, is_outcome }
+import ./replay { Outcome, Step, has_walked, is_outcome }
 import ./standings { Comparison, Standing, begun_by, compare, is_comparison }
 
 // The report relies on this when it leaves out the Worst column.
@@ -182,4 +184,60 @@ pub proof fn settled_history_is_between_worst_and_best(
   more_claims_never_help(insurers, now, :best, later, outlook, date)
   held_item_by_item(later.claims, outlook, now.claims, :worst)
   more_claims_never_help(insurers, later, outlook, now, :worst, date)
+}
+
+// Whether the outcome counts each claim made on this cover before the renewal once, and has no
+// level that wasn't earned by a full year of this cover without one.
+pub spec fn is_accounted_for(
+  found: Outcome,
+  cover: [Policy],
+  all: [Claim],
+  outlook: Outlook,
+  renewal: Date,
+) -> Bool {
+  dates = held_dates(claims_on(cover, all), outlook)
+  found.steps.sum(step => step.claims) == dates.count(day => day < renewal)
+    and found.level <= found.steps.count(step => step.year.is_full and step.claims == 0)
+    and every step in found.steps {
+      step.claims == in_year(step.year, dates)
+        and has_fair_length(step.year)
+        and any policy in cover { is_year_of(policy, step.year) }
+    }
+}
+
+pub proof fn every_claim_and_level_is_accounted_for(
+  insurers: [Insurer],
+  history: History,
+  date: Date,
+  outlook: Outlook,
+) {
+  claim if compare(insurers, history, date) returns found {
+    every car, entitlement in begun_by(from_history(history), date) {
+      every each in found[car].standings {
+        is_accounted_for(
+          at_outlook(each, outlook),
+          entitlement.policies,
+          history.claims,
+          outlook,
+          found[car].renewal,
+        )
+      }
+    }
+  }
+
+  if compare(insurers, history, date) returns found {
+    prove every car, entitlement in begun_by(from_history(history), date) {
+      every each in found[car].standings {
+        is_accounted_for(
+          at_outlook(each, outlook),
+          entitlement.policies,
+          history.claims,
+          outlook,
+          found[car].renewal,
+        )
+      }
+    } by {
+      car_is_accounted_for(found[car], insurers, entitlement, history.claims, outlook, date)
+    }
+  }
 }

@@ -6,7 +6,7 @@ proof fn begun_come_first(years: [PolicyYear], date: Date) {
   spec begun = years.count(year => year.start <= date)
   claim every at, year in years { (year.start <= date) == (at < begun) }
   claim every day: Date {
-    if day <= date {
+    if day <= date or (begun > 0 and day < years[begun - 1].renewal) {
       times_included(years[..begun], day) == times_included(years, day)
     }
   }
