@@ -32,6 +32,12 @@ pub spec fn forgiven_in_window(steps: [Step], terms: Protection, start: Date) ->
   steps.sum(step => step.forgiven.count(date => in_window(terms, start, date)))
 }
 
+// No window holds more forgiven claims than the insurer allows, wherever it opens.
+pub spec fn keeps_to_allowance(steps: [Step], insurer: Insurer) -> Bool {
+  terms = insurer.protection else return every step in steps { step.forgiven.is_empty() }
+  every start: Date { forgiven_in_window(steps, terms, start) <= terms.claims }
+}
+
 // Whether it's just what the rules give on `date`, after these years and claims on these dates.
 pub spec fn is_outcome(
   found: Outcome,
@@ -89,12 +95,7 @@ pub fn outcome(
     date,
   )
 
-  // No window holds more forgiven claims than the insurer allows, wherever it opens.
-  claim if insurer.protection is some(terms) {
-    every start: Date {
-      forgiven_in_window(result.steps, terms, start) <= terms.claims
-    }
-  }
+  claim keeps_to_allowance(result.steps, insurer)
 
   claim_dates = counted_dates(entitlement.claims, outlook)
   steps = walk(insurer, entitlement.years_begun_by(date), claim_dates)

@@ -5,7 +5,7 @@ import ./entitlements { Entitlement }
 import ./history { History, is_sound }
 import ./insurers { Insurer }
 import ./policies { PolicyYear }
-import ./replay { Outcome, is_outcome }
+import ./replay { Outcome, is_outcome, keeps_to_allowance }
 
 // The two outcomes are the same unless a claim is open.
 pub data Standing { insurer: Text, best: Outcome, worst: Outcome }
@@ -60,6 +60,8 @@ pub spec fn is_standing(
   found.insurer == insurer.name
     and is_outcome(found.best, insurer, years, held_dates(items, :best), date)
     and is_outcome(found.worst, insurer, years, held_dates(items, :worst), date)
+    and keeps_to_allowance(found.best.steps, insurer)
+    and keeps_to_allowance(found.worst.steps, insurer)
 }
 
 pub spec fn begun_by(all: [Entitlement], date: Date) -> [Entitlement] {
