@@ -10,6 +10,7 @@ import ./ladder { Ladder, Rung }
 import ./policies { Policy, VehicleChange }
 import ./protection { Protection }
 import ./replay { Outcome }
+import ./report
 import ./samples { client, day }
 import ./standings { Comparison, compare }
 
@@ -147,6 +148,30 @@ test "the library agrees with the day-by-day model" (seed: u64) {
       == found.map(each => view_of(each, each.standings[0].best))
     expect daily.views(draw.insurer, draw.history, asked, true)
       == found.map(each => view_of(each, each.standings[0].worst))
+  }
+}
+
+// A drawn ladder gives 7.5% for each level.
+fn cell(view: View) -> Text {
+  percent = "{view.level * 15 / 2}" + if view.level % 2 == 1 { ".5" } else { "" }
+  "level {view.level}, {percent}% off" + if view.has_lapsed { " (lapsed)" } else { "" }
+}
+
+test "the report prints the model's best and worst, and never hides a worse one" (seed: u64) {
+  set_time_limit(120s)
+  var draw = drawn(seed)
+  asked = draw.date()
+  best = daily.views(draw.insurer, draw.history, asked, false) else panic("it was accepted")
+  worst = daily.views(draw.insurer, draw.history, asked, true) else panic("it was accepted")
+  text = report.render(compare([draw.insurer], draw.history, asked), asked, false)
+  rows = text.lines().filter(line => line.starts_with("Drawn"))
+  expect rows.size == best.size
+  for at, row in rows {
+    cells = "{cell(best[at])} {cell(worst[at])}"
+    shown = row.trim_prefix("Drawn").words().list().join(" ")
+
+    // A single column has to stand for both outlooks.
+    expect cells == if best[at].open_claims.is_empty() { "{shown} {shown}" } else { shown }
   }
 }
 
