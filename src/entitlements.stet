@@ -89,12 +89,7 @@ pub fn from_history(history: History) -> List<Entitlement> {
   unclaimed = from_policies(history.policies)
   claims = history.claims.sorted_by(item => (item.date, item.id[..]))
   var found = List<Entitlement>()
-  for at, entitlement in unclaimed {
-    invariant have_same_policies(found, unclaimed[..at])
-    invariant every done in found { has_its_claims(done, history.claims) }
-
-    found.push(entitlement.with_its_claims(claims))
-  }
+  for entitlement in unclaimed { found.push(entitlement.with_its_claims(claims)) }
 
   proof nothing_is_lost(history, unclaimed, found)
   found

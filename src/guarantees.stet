@@ -114,6 +114,8 @@ pub proof fn recovered_claim_leaves_no_trace(
         lines_up(found[car], without[car]) and found[car].standings == without[car].standings
       } by {
         pair_has_same_dates(a[car], longer.claims, b[car], shorter.claims, :best)
+
+        // The claim doesn't count at worst either.
         pair_has_same_dates(a[car], longer.claims, b[car], shorter.claims, :worst)
         same_dates_same_standings(insurers, a[car], found[car], b[car], without[car], date)
       }
@@ -149,6 +151,7 @@ pub proof fn added_claim_never_helps(
     }
   }
 
+  // No day has fewer claims than it had.
   one_more_claim(shorter, longer, item, outlook)
   more_claims_never_help(insurers, shorter, outlook, longer, outlook, date)
 }
@@ -180,9 +183,7 @@ pub proof fn settled_history_is_between_worst_and_best(
     }
   }
 
-  held_item_by_item(now.claims, :best, later.claims, outlook)
   more_claims_never_help(insurers, now, :best, later, outlook, date)
-  held_item_by_item(later.claims, outlook, now.claims, :worst)
   more_claims_never_help(insurers, later, outlook, now, :worst, date)
 }
 

@@ -73,11 +73,6 @@ pub fn Ladder.new(take rungs: Rungs) -> Ladder {
   claim if succeeds { result.rungs == old rungs }
 
   for level, rung in rungs {
-    invariant every done in 0..level { is_fair_at(rungs, done) }
-    invariant every high in 0..level {
-      every low in 0..high { rungs[low].discount <= rungs[high].discount }
-    }
-
     if rung.step_back[0] > level { fail Problem.claim_raises_level(level) }
     if not rung.falls_with_each_claim() { fail Problem.more_claims_cost_less(level) }
     if level == 0 { continue }

@@ -34,10 +34,6 @@ fn are_in_order(changes: [VehicleChange], first_day: Date, last_day: Date) -> Bo
   var previous = first_day
   for at, change in changes {
     invariant previous == if at == 0 { first_day } else { changes[at - 1].date }
-    invariant every i in 0..at {
-      first_day < changes[i].date <= last_day
-        and every j in 0..i { changes[j].date < changes[i].date }
-    }
 
     if change.date <= previous or change.date > last_day { return false }
     previous = change.date

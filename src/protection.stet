@@ -55,6 +55,8 @@ pub proof fn no_window_is_overdrawn(terms: Protection, dates: [Date], start: Dat
   if dates.last() is some(last) {
     spec earlier = dates[..dates.size - 1]
     no_window_is_overdrawn(terms, earlier, start)
+
+    // The earlier claims in a window that holds the last one are all recent on its date.
     prove if in_window(terms, start, last) {
       earlier.count(date => in_window(terms, start, date)) <= recent(terms, earlier, last)
     }

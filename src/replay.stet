@@ -127,8 +127,6 @@ fn walk(insurer: Insurer, years: [PolicyYear], claim_dates: [Date]) -> List<Step
   var steps = List<Step>()
   for at, year in years {
     invariant has_walked(steps, insurer, years[..at], claim_dates)
-    invariant ends_right(steps, insurer, years[..at], claim_dates)
-    invariant every i, step in steps { forgives_from(step, years[i], forgivable) }
 
     (opening, had_lapsed) = carried_over(insurer, steps, year.start)
     claims = claim_dates.count(date => year.includes(date))

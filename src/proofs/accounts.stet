@@ -18,12 +18,10 @@ proof fn car_is_accounted_for(
   spec years = entitlement.years_begun_by(date)
   spec dates = held_dates(entitlement.claims, outlook)
   spec own = claims_on(entitlement.policies, all)
-  permutation_filter(entitlement.claims, own, item => is_held_against(item, outlook))
   prove is_permutation(dates, held_dates(own, outlook))
   last_renewal_is_latest(years)
   claims_have_cover(entitlement.policies, all, outlook)
   prove every day in dates { entitlements.is_covered(entitlement.policies, day) }
-  prove every day in dates { times_included(years, day) == Int(day < found.renewal) }
   years_share_out(years, dates, found.renewal)
   prove every year in years {
     in_year(year, dates) == in_year(year, held_dates(own, outlook))

@@ -43,14 +43,5 @@ proof fn charged_where_insured(
 
   if found.last() is some(last) {
     charged_where_insured(unclaimed[..found.size - 1], found[..found.size - 1], all, item)
-    counted_if_insured(last.policies, all, item)
-    permutation_count_of(last.claims, claims_on(last.policies, all), item)
   }
-}
-
-proof fn counted_if_insured(cover: [Policy], all: [Claim], item: Claim) {
-  claim claims_on(cover, all).count_of(item)
-    == if times_insured(cover, item.vehicle, item.date) > 0 { all.count_of(item) } else { 0 }
-
-  if all.size > 0 { counted_if_insured(cover, all[..all.size - 1], item) }
 }

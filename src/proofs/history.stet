@@ -35,12 +35,6 @@ proof fn spell_is_unbroken(
   spec start = spell_start(policy, date)
   claim start <= date and times_insured(policies, vehicle, start) <= 1
   claim if start <= day <= date { policy.insures(vehicle, day) }
-
-  prove policy.first_day <= start
-  prove if start <= day <= date {
-    policy.vehicle_changes.find_last_where(change => change.date <= day)
-      == policy.vehicle_changes.find_last_where(change => change.date <= date)
-  }
 }
 
 proof fn insured_once(policies: [Policy], vehicle: Str, date: Date) {

@@ -166,9 +166,6 @@ proof fn earned(insurer: Insurer, years: [PolicyYear], claims: [Date]) {
   if years.last() is some(year) {
     spec earlier = years[..years.size - 1]
     earned(insurer, earlier, claims)
-    spec level = after_years(insurer, earlier, claims)
-
-    one_year_keeps_order(insurer, year, claims, claims, level, 0)
   }
 }
 

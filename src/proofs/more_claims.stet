@@ -22,34 +22,6 @@ proof fn one_more_claim(shorter: History, longer: History, item: Claim, outlook:
   claim if is_made_good(item) {
     holds_no_more(longer.claims, outlook, shorter.claims, outlook)
   }
-
-  prove every cover: [Policy], day: Date {
-    held_on(longer.claims, outlook, cover, day)
-      == held_on(shorter.claims, outlook, cover, day) + held_on([item], outlook, cover, day)
-  } by {
-    order_is_ignored(longer.claims, shorter.claims + [item], outlook, cover, day)
-  }
-}
-
-proof fn order_is_ignored(a: [Claim], b: [Claim], outlook: Outlook, cover: [Policy], day: Date) {
-  require is_permutation(a, b)
-
-  claim held_on(a, outlook, cover, day) == held_on(b, outlook, cover, day)
-}
-
-proof fn held_item_by_item(a: [Claim], a_outlook: Outlook, b: [Claim], b_outlook: Outlook) {
-  require a.size == b.size
-  require every at, item in a {
-    item.date == b[at].date
-      and item.vehicle == b[at].vehicle
-      and (not is_held_against(item, a_outlook) or is_held_against(b[at], b_outlook))
-  }
-
-  claim holds_no_more(a, a_outlook, b, b_outlook)
-
-  if a.size > 0 {
-    held_item_by_item(a[..a.size - 1], a_outlook, b[..b.size - 1], b_outlook)
-  }
 }
 
 proof fn filters_count_alike(items: [Claim], outlook: Outlook, cover: [Policy], day: Date) {
@@ -69,14 +41,8 @@ proof fn entitlement_counts(entitlement: Entitlement, all: [Claim], outlook: Out
   claim every day: Date {
     dates.count_of(day) == held_on(all, outlook, entitlement.policies, day)
   } by {
-    spec own = claims_on(entitlement.policies, all)
-    permutation_filter(entitlement.claims, own, item => is_held_against(item, outlook))
-    prove is_permutation(dates, held_dates(own, outlook))
-    permutation_count_of(dates, held_dates(own, outlook), day)
     filters_count_alike(all, outlook, entitlement.policies, day)
   }
-
-  held_are_in_order(entitlement.claims, outlook)
 }
 
 proof fn smaller_counts_are_among(fewer: [Date], more: [Date]) {
@@ -86,13 +52,11 @@ proof fn smaller_counts_are_among(fewer: [Date], more: [Date]) {
   claim is_among(fewer, more)
 
   if fewer.last() is some(kept) {
-    prove fewer.count_of(kept) > 0 and more.has(kept)
     spec last = more[more.size - 1]
     spec earlier = more[..more.size - 1]
     if kept == last {
       smaller_counts_are_among(fewer[..fewer.size - 1], earlier)
     } else {
-      prove kept < last and not fewer.has(last)
       smaller_counts_are_among(fewer, earlier)
     }
   }
@@ -197,9 +161,6 @@ proof fn more_claims_never_help(
       begun_are_pairs(from_history(fewer), fewer.claims, from_history(more), more.claims, date)
       spec a = begun_by(from_history(fewer), date)
       spec b = begun_by(from_history(more), date)
-      prove a.size == b.size
-      prove standings.are_comparisons(high, insurers, a, date)
-      prove standings.are_comparisons(low, insurers, b, date)
       prove every car in 0..a.size {
         is_car_no_better(low[car], low_outlook, high[car], high_outlook)
       } by {
@@ -271,7 +232,6 @@ proof fn same_dates_same_standings(
   spec years = a.years_begun_by(date)
   spec best = held_dates(a.claims, :best)
   spec worst = held_dates(a.claims, :worst)
-  prove years == b.years_begun_by(date)
   prove every at, insurer in insurers { first.standings[at] == second.standings[at] } by {
     alike_years_give_one_outcome(
       first.standings[at].best,

@@ -85,10 +85,8 @@ proof fn alike_years_give_one_outcome(
 
   claim first == second
 
-  alike_years_end_alike(insurer, years, a, b)
   prove every at in 0..years.size { first.steps[at] == second.steps[at] } by {
     alike_years_end_alike(insurer, years[..at], a, b)
-    prove look_alike(insurer, years[at], a, b)
     prove first.steps[at].opening == second.steps[at].opening
   }
 }
@@ -117,6 +115,8 @@ proof fn settled_is_certain(
     spec worst = held_dates(entitlement.claims, :worst)
     last_renewal_is_latest(years)
     held_are_in_order(entitlement.claims, :best)
+
+    // An open claim after the renewal comes later in the list too, so it uses up no protection.
     held_are_in_order(entitlement.claims, :worst)
     outlooks_agree_before(entitlement.claims, found.renewal)
     prove every at, each in found.standings { each.best == each.worst } by {
