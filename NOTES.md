@@ -12,6 +12,9 @@ SPEC.md is a brief, so these were decided here. Each can change a client's level
   entered as `at_fault`.
 - **What does a gap in cover cost?** Nothing, until it reaches the insurer's limit, and then
   everything. No insurer here takes off one level for each year away.
+- **Is 1 March to 28 February a full year, if a leap day comes next?** Only on a policy that began on
+  29 February, since months are counted from the policy's first day. So 2020-02-29 to 2024-02-28
+  earns four levels as one policy, but three as four policies, the last of which is a day short.
 - **Can a ladder reward a claim?** No. One is refused if a claim raises the level, if more claims
   land higher than fewer, or if a higher level lands lower or has a smaller discount. Rules 4 and 5
   depend on that.
@@ -24,6 +27,10 @@ SPEC.md is a brief, so these were decided here. Each can change a client's level
 4. However my open claims are decided, my level is between the worst and the best that I was shown.
 5. A claim never leaves me better off, and I never get a level that I haven't driven a year for.
 6. A gap in cover costs me my level only when it reaches that insurer's limit.
+7. Each of my claims reaches exactly one entitlement, and each day of my cover is in exactly one
+   policy year.
+8. If I'm shown no open claim, there's no worse outcome than the one that I'm shown.
+9. A higher level never gives me a smaller discount.
 
 ## Other rules
 - Every insurer replays the whole history from level 0, as if it had written every policy.
@@ -37,9 +44,10 @@ SPEC.md is a brief, so these were decided here. Each can change a client's level
   window on the day that `window_months` whole months have passed.
 - Where a month lacks a date, it falls on the first of the next. A year from 29 February renews on
   1 March.
-- A car whose entitlement has moved to another starts again at level 0. A transfer goes before a
-  renewal on the same day, and is refused while the entitlement is in use.
+- A car whose only entitlement has moved to another starts again at level 0. A transfer goes before
+  a renewal on the same day, and is refused while the entitlement is in use.
 - If transfers leave a car with several unused entitlements, the most recently used is taken first.
+  Two transfers from it on the same day go in the order of their ids.
 - A history is refused if it repeats a vehicle or an id, names an unlisted vehicle, has a vehicle on
   two policies at once, or has a claim without cover. Names have to match exactly.
 - An unknown field in either file is refused, and so is a `min_level` above the ladder's top.

@@ -84,25 +84,51 @@ pub fn print_levels(insurers_json: [u8], client_json: [u8], date: Date) {
 
 ## What's proved
 
-These hold for every ladder that's accepted, and every entitlement. Most are in src/laws.stet.
+These hold of `compare`, for every history and ladder that's accepted and every date, whenever the
+call returns. Those that a client would ask about are in src/guarantees.stet and src/laws.stet.
 
+**Entitlements**
 - An entitlement never supports two vehicles on the same day, and each policy earns for exactly one
-  entitlement.
+  entitlement. A policy only takes one over from the vehicle that it renews or names in `bonus_from`.
+- Each claim reaches exactly one entitlement: the one that insured its vehicle on its date.
+
+**Years**
+- Each day of a policy is in exactly one of its years, and no other day is. A year is full just when
+  it completes another twelve months from the policy's first day. A full year has 365 or 366 days,
+  and a short one has at most 365.
+- Each claim that counts, and is dated before the renewal, is counted in exactly one year.
+
+**Levels and discounts**
+- Each level, lapse and year of the workings is the one that the rules in src/levels.stet describe.
+- The discount is that level's own, and a higher level never has a smaller one.
 - No window, wherever it starts, holds more of an entitlement's forgiven claims than the insurer
   allows.
-- Adding a fully recovered claim to an entitlement leaves its level the same, and adding any claim
-  never raises it.
-- However its open claims are settled, its level is between the worst and the best.
-- Its level is never more than its full, claim-free years. With no claims that count and no gap that
-  reaches the insurer's limit, it's exactly that many, up to the top of the ladder.
-- The replay gives the level that the rules in src/levels.stet describe.
+- Adding a fully recovered claim to a history changes no level, discount or year of the workings.
+  Adding any claim never raises a level or a discount.
+- However the open claims are settled, each level and discount is between the worst and the best.
+  If a car lists no open claim, its best and worst are the same.
+- A level is never more than the entitlement's full, claim-free years. With no claims that count and
+  no gap that reaches the insurer's limit, it's exactly that many, up to the top of the ladder.
+
+**Refusals**
+- `Ladder.new` refuses just the ladders that reward a claim or punish a higher level.
+- A history is refused if it repeats a vehicle or an id, names an unlisted vehicle, has a vehicle on
+  two policies on any day, or has a claim without cover. Any other is accepted, unless it has a
+  transfer that finds nothing to take. So adding a covered claim with a new id never gets one refused.
 
 ## What's only tested
 
-- Which entitlement a policy or a claim belongs to, and which histories and ladders are refused.
-- Where policy years begin and end, and how months are counted. The proofs take both as given.
-- Looking up the discount, reading the files, and what the command prints.
+- The order in which policies take their turn: by first day, and transfers before renewals. It's
+  proved that on its turn a policy takes the most recently used free entitlement, if there is one.
+  But a wrong order could still give it the wrong one, restart it at level 0 or refuse a transfer.
+- The order of the cars in the answer, and which reason a refusal gives.
+- Reading the files, the check of `min_level`, today's date, and all that the command prints.
 
-Generated histories are also compared with a separate month-by-month model. Indexes and arithmetic
-that aren't proved safe are checked at run time. The time taken grows with the square of a history's
-size: 5,000 policies with a claim each take under a second, and 50,000 take half a minute.
+The proofs take the rules in src/levels.stet, and the meaning of `Policy.insures`, as given. To check
+those too, generated histories are compared with two separate models. One goes month by month. The
+other goes day by day, with changes of vehicle, policies that begin on the same day, month ends, leap
+days and dates in the middle of a policy, and the printed table is compared with it as well.
+
+Indexes and arithmetic that aren't proved safe are checked at run time. The time taken grows with
+the square of a history's size: 5,000 policies with a claim each take under a second, and 50,000 take
+half a minute.

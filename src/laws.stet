@@ -1,4 +1,5 @@
 // What a client can rely on, proved of the real replay for every ladder and entitlement.
+// guarantees.stet has the laws about a whole history.
 part proofs/laws
 
 import time { Date }
