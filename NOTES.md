@@ -12,8 +12,8 @@ SPEC.md is a brief, so these were decided here. Each can change a client's level
   entered as `at_fault`.
 - **What does a gap in cover cost?** Nothing, until it reaches the insurer's limit, and then
   everything. No insurer here takes off one level for each year away.
-- **Is 1 March to 28 February a full year, if a leap day comes next?** Only on a policy that began on
-  29 February, since months are counted from the policy's first day. So 2020-02-29 to 2024-02-28
+- **Is 1 March to 28 February a full year, if a leap day comes next?** Only on a policy that began
+  on 29 February, since months are counted from the policy's first day. So 2020-02-29 to 2024-02-28
   earns four levels as one policy, but three as four policies, the last of which is a day short.
 - **Can a ladder reward a claim?** No. One is refused if a claim raises the level, if more claims
   land higher than fewer, or if a higher level lands lower or has a smaller discount. Rules 4 and 5

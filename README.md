@@ -89,7 +89,8 @@ call returns. Those that a client would ask about are in src/guarantees.stet and
 
 **Entitlements**
 - An entitlement never supports two vehicles on the same day, and each policy earns for exactly one
-  entitlement. A policy only takes one over from the vehicle that it renews or names in `bonus_from`.
+  entitlement. A policy only takes one over from the vehicle that it renews or names in
+  `bonus_from`.
 - Each claim reaches exactly one entitlement: the one that insured its vehicle on its date.
 
 **Years**
@@ -114,7 +115,8 @@ call returns. Those that a client would ask about are in src/guarantees.stet and
 - `Ladder.new` refuses just the ladders that reward a claim or punish a higher level.
 - A history is refused if it repeats a vehicle or an id, names an unlisted vehicle, has a vehicle on
   two policies on any day, or has a claim without cover. Any other is accepted, unless it has a
-  transfer that finds nothing to take. So adding a covered claim with a new id never gets one refused.
+  transfer that finds nothing to take. So adding a covered claim with a new id never gets one
+  refused.
 
 ## What's only tested
 
@@ -124,11 +126,11 @@ call returns. Those that a client would ask about are in src/guarantees.stet and
 - The order of the cars in the answer, and which reason a refusal gives.
 - Reading the files, the check of `min_level`, today's date, and all that the command prints.
 
-The proofs take the rules in src/levels.stet, and the meaning of `Policy.insures`, as given. To check
-those too, generated histories are compared with two separate models. One goes month by month. The
-other goes day by day, with changes of vehicle, policies that begin on the same day, month ends, leap
-days and dates in the middle of a policy, and the printed table is compared with it as well.
+The proofs take the rules in src/levels.stet, and the meaning of `Policy.insures`, as given. To
+check those too, generated histories are compared with two separate models. One goes month by month.
+The other goes day by day, with changes of vehicle, policies that begin on the same day, month ends,
+leap days and dates in the middle of a policy, and the printed table is compared with it as well.
 
 Indexes and arithmetic that aren't proved safe are checked at run time. The time taken grows with
-the square of a history's size: 5,000 policies with a claim each take under a second, and 50,000 take
-half a minute.
+the square of a history's size: 5,000 policies with a claim each take under a second, and 50,000
+take half a minute.
