@@ -127,3 +127,38 @@ test "--explain shows each year, and both outlooks where they differ" with scena
     expect output_if_cancelled.ends_with("2026-09-01 to 2027-02-01  1 -> 1  less than a year\n")
   })
 }
+
+// The Golf earns seven years of its own, and is then insured with the Mini's one.
+const swapped = `
+  {"vehicles": ["Golf", "Mini"], "policies": [
+    {"id": "P1", "vehicle": "Golf", "first_day": "2018-01-01", "last_day": "2024-12-31"},
+    {"id": "P2", "vehicle": "Mini", "first_day": "2024-01-01", "last_day": "2024-12-31"},
+    {"id": "P3", "vehicle": "Golf", "first_day": "2025-01-01", "last_day": "2025-06-30",
+     "bonus_from": "Mini"}]}
+  `
+
+test "an entitlement that a transfer set aside isn't shown as its car's" with scenarios {
+  (date, timing) = each(
+    ("2025-03-01", "at renewal on 2025-07-01"),
+    ("2025-09-01", "without cover from 2025-07-01, if insured again on 2025-09-01"),
+  )
+  expected = """
+    Spare entitlement since 2018-01-01, unused from 2025-01-01, as of {date}
+    It was last used on Golf, which has taken another since.
+    Insurer         Standing
+    Harbour Mutual  level 5, 65% off
+    Kestrel Direct  level 7, 70% off
+    Plain Cover     level 3, 50% off
+
+    Golf (entitlement since 2024-01-01), {timing}
+    Insurer         Standing
+    Harbour Mutual  level 1, 30% off
+    Kestrel Direct  level 1, 25% off
+    Plain Cover     level 1, 20% off
+
+    """
+  with_examples(() => {
+    write_file("client", swapped)
+    expect run_command("insurers client --on {date}") == CommandResult { stdout: expected }
+  })
+}
