@@ -175,6 +175,41 @@ test "the report prints the model's best and worst, and never hides a worse one"
   }
 }
 
+// What the model says that new cover for the car would begin with on `date`. A policy of one day
+// shows that, since it earns nothing.
+fn quote(draw: Draw, car: Name, date: Date, is_worst: Bool) -> View {
+  begun = draw.history.policies.filter(policy => policy.first_day <= date)
+  one_day = Policy { id: "New", vehicle: car, first_day: date, last_day: date }
+  history = History { ..draw.history, policies: begun + [one_day] }
+  views = daily.views(draw.insurer, history, date, is_worst) else panic("it isn't a transfer")
+  views.first_where(view => view.vehicle == car and view.renewal > date) else panic("it's insured")
+}
+
+test "what the report says of a car is true of that car" (seed: u64) {
+  set_time_limit(120s)
+  var draw = drawn(seed)
+  asked = draw.date()
+  text = report.render(compare([draw.insurer], draw.history, asked), asked, false)
+  for car in cars {
+    sections = text.split_text("\n\n").filter(section => section.starts_with(car))
+    if daily.times_insured(draw.history, car, asked) > 0 {
+      expect sections.map(section => section.contains("at renewal")) == [true]
+      continue
+    }
+
+    // A car that isn't shown has nothing to carry over.
+    var shown: List<Int> = [0]
+    expect sections.size <= 1
+    if sections.first() is some(section) {
+      expect section.contains("without cover")
+      shown = section.split_text("level ").list()[1..].filter_map(rest => rest.cut(',').0.to_int())
+    }
+
+    expect shown.first() == quote(draw, car, asked, false).level
+    expect shown.last() == quote(draw, car, asked, true).level
+  }
+}
+
 // Names the awkward things in a history, as they're seen from one date.
 fn features(draw: Draw, asked: Date) -> List<Text> {
   all = draw.history.policies
@@ -187,6 +222,7 @@ fn features(draw: Draw, asked: Date) -> List<Text> {
     ("leap day", all.any(policy => policy.first_day.month == 2 and policy.first_day.day == 29)),
     ("31st", all.any(policy => policy.first_day.day == 31)),
     ("running", all.any(policy => policy.is_in_force(asked))),
+    ("two for one car", Set.of(found.map(each => each.vehicle)).size < found.size),
     ("lapse", steps.any(step => step.had_lapsed)),
     ("forgiven", steps.any(step => step.forgiven.size > 0)),
     ("best isn't worst", found.any(each => each.standings[0].best != each.standings[0].worst)),
@@ -202,5 +238,5 @@ test "the drawn histories often have each awkward thing" {
     for name in features(draw, asked) { seen.increment(name) }
   }
 
-  expect seen.count((_, times) => times >= 5) == 9
+  expect seen.count((_, times) => times >= 5) == 10
 }
