@@ -31,6 +31,8 @@ SPEC.md is a brief, so these were decided here. Each can change a client's level
    policy year.
 8. If I'm shown no open claim, there's no worse outcome than the one that I'm shown.
 9. A higher level never gives me a smaller discount.
+10. An insured car is never shown as without cover, and a car without cover is shown only the level
+    that new cover would give it.
 
 ## Other rules
 - Every insurer replays the whole history from level 0, as if it had written every policy.

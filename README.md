@@ -25,9 +25,12 @@ Plain Cover     level 2, 35% off
 ```
 
 It shows the renewal that ends the policy year running on the date, which is today unless you give
-`--on`. A car without cover gets the level that new cover would begin with on that date. Add
-`--explain` to see each year's step. It exits with 1 for a mistake in a file, 2 for a wrong option
-or a file that can't be read, and 3 if output was lost.
+`--on`. A car without cover gets the level that new cover would begin with on that date, and isn't
+listed if it has no entitlement left. If a car has taken over another entitlement, its earlier one
+is listed as a spare, with the level that it would bring to a policy on that date.
+
+Add `--explain` to see each year's step. It exits with 1 for a mistake in a file, 2 for a wrong
+option or a file that can't be read, and 3 if output was lost.
 
 ## What you enter
 
@@ -75,6 +78,7 @@ import ./standings
 pub fn print_levels(insurers_json: [u8], client_json: [u8], date: Date) {
   client = json.decode_strict<History>(client_json)
   for car in standings.compare(insurers.parse(insurers_json), client, date) {
+    if car.is_spare { continue }
     for standing in car.standings {
       Console.print("{car.vehicle}, {standing.insurer}: at least level {standing.worst.level}")
     }

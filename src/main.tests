@@ -162,3 +162,11 @@ test "an entitlement that a transfer set aside isn't shown as its car's" with sc
     expect run_command("insurers client --on {date}") == CommandResult { stdout: expected }
   })
 }
+
+test "a name in a spare's heading can't control the terminal" with scenarios {
+  with_examples(() => {
+    write_file("client", swapped.replace("Golf", `\u001b[2J`))
+    output = run_command("insurers client --on 2027-01-07").stdout
+    expect output.starts_with("Spare") and not output.bytes.has(27)
+  })
+}

@@ -22,15 +22,29 @@ pub fn render(comparisons: [Comparison], date: Date, explain: Bool) -> Text {
 }
 
 fn heading(comparison: Comparison, date: Date) -> Text {
+  var text = if comparison.is_spare {
+    spare_title(comparison, date)
+  } else {
+    car_title(comparison, date)
+  }
+
+  for item in comparison.open_claims { text.add(line("Claim {item.id} of {item.date} is open.")) }
+  text
+}
+
+fn car_title(comparison: Comparison, date: Date) -> Text {
   timing = if comparison.renewal > date {
     "at renewal on {comparison.renewal}"
   } else {
     "without cover from {comparison.renewal}, if insured again on {date}"
   }
 
-  var text = line("{comparison.vehicle} (entitlement since {comparison.since}), {timing}")
-  for item in comparison.open_claims { text.add(line("Claim {item.id} of {item.date} is open.")) }
-  text
+  line("{comparison.vehicle} (entitlement since {comparison.since}), {timing}")
+}
+
+fn spare_title(spare: Comparison, date: Date) -> Text {
+  line("Spare entitlement since {spare.since}, unused from {spare.renewal}, as of {date}")
+    + line("It was last used on {spare.vehicle}, which has taken another since.")
 }
 
 fn summary(comparison: Comparison) -> Text {

@@ -15,6 +15,8 @@ pub data Comparison {
   vehicle: Text,  // the one that it's on, or was last on
   since: Date,
   renewal: Date,  // when its cover runs out, or ran out
+  // whether the vehicle has taken another since, so this isn't its standing
+  is_spare: Bool = false,
   open_claims: List<Claim>,
   standings: List<Standing>,  // in the order that the insurers were given
 }
@@ -64,12 +66,21 @@ pub spec fn is_standing(
     and keeps_to_allowance(found.worst.steps, insurer)
 }
 
+pub spec fn has_spares_marked(found: [Comparison]) -> Bool {
+  every each in found {
+    each.is_spare == any other in found {
+      other.vehicle == each.vehicle and other.renewal > each.renewal
+    }
+  }
+}
+
 pub spec fn begun_by(all: [Entitlement], date: Date) -> [Entitlement] {
   all.filter(entitlement => entitlement.policies[0].first_day <= date)
 }
 
 // Compares each entitlement that has begun by `date`, at the end of the policy year that's running
-// then. One that's out of use gets the level that new cover would begin with on `date`.
+// then. One that's out of use gets the level that new cover would begin with on `date`, if that
+// cover took it. New cover for its own vehicle would, unless it's a spare.
 pub fn compare(insurers: [Insurer], history: History, date: Date) -> List<Comparison> {
   claim succeeds == (is_sound(history) and entitlements.from_policies(history.policies) succeeds)
   claim if succeeds {
@@ -82,6 +93,8 @@ pub fn compare(insurers: [Insurer], history: History, date: Date) -> List<Compar
       )
   }
 
+  claim if succeeds { has_spares_marked(result) }
+
   all = entitlements.from_history(history)
   var found = List<Comparison>()
   for at, entitlement in all {
@@ -90,7 +103,13 @@ pub fn compare(insurers: [Insurer], history: History, date: Date) -> List<Compar
     if compare_one(insurers, entitlement, date) is some(comparison) { found.push(comparison) }
   }
 
-  found
+  found.map(each => Comparison { ..each, is_spare: found.any(other => other.supersedes(each)) })
+}
+
+// A transfer or a change of vehicle can leave a car with several entitlements. Its own is the one
+// that it used most recently.
+fn Comparison.supersedes(self, other: Comparison) -> Bool {
+  @vehicle == other.vehicle and @renewal > other.renewal
 }
 
 fn compare_one(insurers: [Insurer], entitlement: Entitlement, date: Date) -> Comparison? {
