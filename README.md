@@ -96,6 +96,8 @@ call returns. Those that a client would ask about are in src/guarantees.stet and
   entitlement. A policy only takes one over from the vehicle that it renews or names in
   `bonus_from`.
 - Each claim reaches exactly one entitlement: the one that insured its vehicle on its date.
+- A car that's insured on the date is listed with a renewal after it. An entitlement is a spare just
+  when another is listed for the same car with a later renewal.
 
 **Years**
 - Each day of a policy is in exactly one of its years, and no other day is. A year is full just when
@@ -127,6 +129,7 @@ call returns. Those that a client would ask about are in src/guarantees.stet and
 - The order in which policies take their turn: by first day, and transfers before renewals. It's
   proved that on its turn a policy takes the most recently used free entitlement, if there is one.
   But a wrong order could still give it the wrong one, restart it at level 0 or refuse a transfer.
+- That new cover for a car would begin at the level that it's shown without cover.
 - The order of the cars in the answer, and which reason a refusal gives.
 - Reading the files, the check of `min_level`, today's date, and all that the command prints.
 

@@ -1,5 +1,5 @@
 // What a client can rely on, proved of `compare` for every history and list of insurers.
-part proofs/open_claims, proofs/more_claims, proofs/accounts
+part proofs/open_claims, proofs/more_claims, proofs/accounts, proofs/cover
 
 import time { Date }
 import ./claims { Claim, Outlook, held_dates, is_held_against, is_made_good, is_open }
@@ -239,6 +239,32 @@ pub proof fn every_claim_and_level_is_accounted_for(
       }
     } by {
       car_is_accounted_for(found[car], insurers, entitlement, history.claims, outlook, date)
+    }
+  }
+}
+
+// An insured car is listed, and only a spare can name it with cover that has run out.
+pub proof fn insured_car_is_shown_at_renewal(
+  insurers: [Insurer],
+  history: History,
+  policy: Policy,
+  date: Date,
+) {
+  require history.policies.has(policy), policy.first_day <= date <= policy.last_day
+
+  spec car = policy.vehicle_on(date)
+  claim if compare(insurers, history, date) returns found {
+    (any each in found { each.vehicle == car and each.renewal > date })
+      and every each in found { each.vehicle != car or each.is_spare or each.renewal > date }
+  }
+
+  if compare(insurers, history, date) returns found {
+    spec begun = begun_by(from_history(history), date)
+    running_policy_has_begun(from_history(history), policy, date)
+    prove every at in 0..begun.size {
+      if begun[at].policies.has(policy) { found[at].vehicle == car and found[at].renewal > date }
+    } by {
+      running_policy_is_shown(found[at], insurers, begun[at], policy, date)
     }
   }
 }

@@ -14,9 +14,8 @@ pub data Standing { insurer: Text, best: Outcome, worst: Outcome }
 pub data Comparison {
   vehicle: Text,  // the one that it's on, or was last on
   since: Date,
-  renewal: Date,  // when its cover runs out, or ran out
-  // whether the vehicle has taken another since, so this isn't its standing
-  is_spare: Bool = false,
+  renewal: Date,           // when its cover runs out, or ran out
+  is_spare: Bool = false,  // whether its vehicle has since taken another entitlement
   open_claims: List<Claim>,
   standings: List<Standing>,  // in the order that the insurers were given
 }
