@@ -120,15 +120,16 @@ call returns. Those that a client would ask about are in src/guarantees.stet and
 **Refusals**
 - `Ladder.new` refuses just the ladders that reward a claim or punish a higher level.
 - A history is refused if it repeats a vehicle or an id, names an unlisted vehicle, has a vehicle on
-  two policies on any day, or has a claim without cover. Any other is accepted, unless it has a
-  transfer that finds nothing to take. So adding a covered claim with a new id never gets one
-  refused.
+  two policies on any day, or has a claim without cover. Any other is accepted if it has no
+  transfer. If it has one, only its policies decide. So adding a covered claim with a new id never
+  gets one refused.
 
 ## What's only tested
 
-- The order in which policies take their turn: by first day, and transfers before renewals. It's
-  proved that on its turn a policy takes the most recently used free entitlement, if there is one.
-  But a wrong order could still give it the wrong one, restart it at level 0 or refuse a transfer.
+- That every policy is given its turn, by first day and with transfers before renewals. It's proved
+  that on its turn a policy takes the most recently used free entitlement, and is refused just if
+  it's a transfer and there is none. But a slip in giving out the turns could still hand a policy
+  the wrong entitlement, restart it at level 0 or refuse a sound transfer.
 - That new cover for a car would begin at the level that it's shown without cover.
 - The order of the cars in the answer, and which reason a refusal gives.
 - Reading the files, the check of `min_level`, today's date, and all that the command prints.

@@ -164,6 +164,14 @@ fn place(edit found: List<Entitlement>, policy: Policy) {
   // Nobody starts again at level 0, or is refused a transfer, while there's a bonus to hand on.
   claim (succeeds and found.size == (old found).size)
     == any entitlement in old found { can_hand_on(entitlement.latest(), policy) }
+  claim if fails { policy.bonus_from is not none }
+
+  // Only the most recently used of the free entitlements is touched.
+  claim every at, before in old found {
+    at < found.size
+      and (found[at] == before
+        or is_latest_free(old found, policy.bonus_from else policy.vehicle, policy.first_day, at))
+  }
 
   if find_free(found, policy.bonus_from else policy.vehicle, policy.first_day) is some(at) {
     found[at].hand_on_to(policy)
