@@ -65,19 +65,18 @@ NOTES.md has the finer rules, and the questions that the brief left open.
 
 ## The library
 
-Start at `compare` in src/standings.stet. It takes values and a date, and touches no file or clock.
-Only src/main.stet and src/report.stet belong to the command. From a file in src/:
+ncd.stet is the way in. Its `compare` takes values and a date, and touches no file or clock. Only
+src/main.stet and src/report.stet belong to the command. In your own project, run
+`stet add THIS_FOLDER broker/ncd`, and then:
 
 ```stet
 import json
 import time { Date }
-import ./history { History }
-import ./insurers
-import ./standings
+import broker/ncd { History }
 
 pub fn print_levels(insurers_json: [u8], client_json: [u8], date: Date) {
   client = json.decode_strict<History>(client_json)
-  for car in standings.compare(insurers.parse(insurers_json), client, date) {
+  for car in ncd.compare(ncd.parse_insurers(insurers_json), client, date) {
     if car.is_spare { continue }
     for standing in car.standings {
       Console.print("{car.vehicle}, {standing.insurer}: at least level {standing.worst.level}")

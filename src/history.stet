@@ -66,7 +66,7 @@ spec fn names_only(vehicles: [Name], policy: Policy) -> Bool {
 }
 
 // Fails on anything that would quietly lose a claim, count it twice or split a car's record.
-pub fn History.check(self) {
+pub fn History.check(self) fails Problem {
   claim succeeds == is_sound(self)
 
   if first_repeat(@vehicles) is some(vehicle) { fail Problem.repeated_vehicle(vehicle) }

@@ -67,7 +67,7 @@ spec fn is_fair_at(rungs: [Rung], level: Int) -> Bool {
       or (is_no_lower(rung, rungs[level - 1]) and rungs[level - 1].discount <= rung.discount))
 }
 
-pub fn Ladder.new(take rungs: Rungs) -> Ladder {
+pub fn Ladder.new(take rungs: Rungs) -> Ladder fails Problem {
   // Every fair table is accepted, just as it was given.
   claim succeeds == every level in 0..(old rungs).size { is_fair_at(old rungs, level) }
   claim if succeeds { result.rungs == old rungs }
