@@ -87,7 +87,6 @@ proof fn alike_years_give_one_outcome(
 
   prove every at in 0..years.size { first.steps[at] == second.steps[at] } by {
     alike_years_end_alike(insurer, years[..at], a, b)
-    prove first.steps[at].opening == second.steps[at].opening
   }
 }
 
