@@ -15,6 +15,9 @@ SPEC.md is a brief, so these were decided here. Each can change a client's level
 - **Is 1 March to 28 February a full year, if a leap day comes next?** Only on a policy that began
   on 29 February, since months are counted from the policy's first day. So 2020-02-29 to 2024-02-28
   earns four levels as one policy, but three as four policies, the last of which is a day short.
+- **Which entitlement does a policy take, if its car has several unused ones?** The most recently
+  used, even if an older one is worth more, and a policy can't name another. So a car with a spare
+  at level 7 can renew at level 1. The alternative is to let `bonus_from` name a policy.
 - **Can a ladder reward a claim?** No. One is refused if a claim raises the level, if more claims
   land higher than fewer, or if a higher level lands lower or has a smaller discount. Rules 4 and 5
   depend on that.
@@ -48,8 +51,10 @@ SPEC.md is a brief, so these were decided here. Each can change a client's level
   1 March.
 - A car whose only entitlement has moved to another starts again at level 0. A transfer goes before
   a renewal on the same day, and is refused while the entitlement is in use.
-- If transfers leave a car with several unused entitlements, the most recently used is taken first.
-  Two transfers from it on the same day go in the order of their ids.
+- Two transfers from one car on the same day go in the order of their ids as text, so P10 is before
+  P9. A `bonus_from` that names the policy's own vehicle is treated as any other transfer.
+- A heading names the car that the entitlement is on at the date, even if it changes before renewal.
 - A history is refused if it repeats a vehicle or an id, names an unlisted vehicle, has a vehicle on
   two policies at once, or has a claim without cover. Names have to match exactly.
 - An unknown field in either file is refused, and so is a `min_level` above the ladder's top.
+- Two insurers may have the same name, and each gets its own row.
