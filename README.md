@@ -52,7 +52,8 @@ The second is one client, with a list of the names of their `vehicles`, and thei
 | `id`, `vehicle` | Your reference, and the vehicle that it begins on. |
 | `first_day`, `last_day` | Both are covered, so a year is 2026-03-01 to 2027-02-28. A longer policy renews on each anniversary. |
 | `protected`? | `true` if the client bought protection. |
-| `bonus_from`? | Another vehicle, whose entitlement this policy takes over. Without it, a policy continues its own vehicle's entitlement, or begins one at level 0. |
+| `bonus_from`? | Another vehicle, whose entitlement this policy takes over. If that has several unused ones, it's the most recently used. |
+| `bonus_from_policy`? | In place of `bonus_from`, the id of an earlier policy on any vehicle, whose entitlement this one takes over. It has to have ended, and no other policy may have continued it. With neither field, a policy continues its own vehicle's entitlement, or begins one at level 0. |
 | `vehicle_changes`? | Changes of car during the policy, oldest first, as in `[{"date": "2026-09-01", "vehicle": "Polo"}]`. The entitlement goes with the policy. |
 
 | A claim's field | Meaning |

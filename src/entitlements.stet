@@ -4,7 +4,7 @@ part proofs/entitlements
 import time { Date }
 import ./claims { Claim }
 import ./history { History, Problem, is_sound, times_insured }
-import ./policies { Policy, PolicyYear, has_fair_length, is_year_of, times_included }
+import ./policies { Policy, PolicyYear, has_fair_length, is_transfer, is_year_of, times_included }
 
 // A run of policies that hand one bonus on, with the claims made on them. Both are oldest first.
 pub type Entitlement { pub readonly policies: Policies, pub readonly claims: List<Claim> = [] }
@@ -13,16 +13,21 @@ pub type Entitlement { pub readonly policies: Policies, pub readonly claims: Lis
     every j in 0..i { @policies[j].last_day < @policies[i].first_day }
   }
 
-  // A bonus only comes from the vehicle that a policy names, and a transfer never finds nothing.
-  claim @policies[0].bonus_from is none
+  // A bonus only comes from where a policy says, and a transfer never finds nothing.
+  claim not is_transfer(@policies[0])
   claim every at in 1..@policies.size { can_hand_on(@policies[at - 1], @policies[at]) }
 
   claim are_oldest_first(@claims)
 
-// Whether `earlier` has ended, on the vehicle that `later` renews or takes its bonus from.
+// Whether `earlier` has ended, and is the policy that `later` names. If that names none, it has to
+// have ended on the vehicle that `later` renews or takes its bonus from.
 pub spec fn can_hand_on(earlier: Policy, later: Policy) -> Bool {
   earlier.last_day < later.first_day
-    and earlier.vehicle_on(earlier.last_day) == (later.bonus_from else later.vehicle)
+    and if later.bonus_from_policy is some(named) {
+      earlier.id == named
+    } else {
+      earlier.vehicle_on(earlier.last_day) == (later.bonus_from else later.vehicle)
+    }
 }
 
 pub spec fn are_oldest_first(items: [Claim]) -> Bool {
@@ -102,7 +107,7 @@ pub spec fn have_same_policies(a: [Entitlement], b: [Entitlement]) -> Bool {
 // Gives the entitlements without their claims. The policies should have passed `History.check`.
 pub fn from_policies(all: [Policy]) -> List<Entitlement> {
   // Only a transfer can be refused.
-  claim if every policy in all { policy.bonus_from is none } { succeeds }
+  claim if every policy in all { not is_transfer(policy) } { succeeds }
 
   claim if succeeds {
     every policy: Policy {
@@ -127,7 +132,7 @@ pub fn from_policies(all: [Policy]) -> List<Entitlement> {
       times_insured_by(found, vehicle, date) == times_insured(in_turn[..done], vehicle, date)
     }
 
-    place(edit found, policy)
+    place(edit found, policy, all)
   }
 
   found
@@ -147,7 +152,7 @@ fn Entitlement.with_its_claims(self, all: [Claim]) -> Entitlement {
 }
 
 // Adds the policy to the entitlement that it continues, or else begins a new one.
-fn place(edit found: List<Entitlement>, policy: Policy) {
+fn place(edit found: List<Entitlement>, policy: Policy, all: [Policy]) {
   claim if succeeds {
     every other: Policy {
       times_used(found, other) == times_used(old found, other) + Int(other == policy)
@@ -164,22 +169,50 @@ fn place(edit found: List<Entitlement>, policy: Policy) {
   // Nobody starts again at level 0, or is refused a transfer, while there's a bonus to hand on.
   claim (succeeds and found.size == (old found).size)
     == any entitlement in old found { can_hand_on(entitlement.latest(), policy) }
-  claim if fails { policy.bonus_from is not none }
+  claim if fails { is_transfer(policy) }
 
-  // Only the most recently used of the free entitlements is touched.
+  // No other entitlement is touched.
   claim every at, before in old found {
-    at < found.size
-      and (found[at] == before
-        or is_latest_free(old found, policy.bonus_from else policy.vehicle, policy.first_day, at))
+    at < found.size and (found[at] == before or is_source(old found, policy, at))
   }
 
-  if find_free(found, policy.bonus_from else policy.vehicle, policy.first_day) is some(at) {
+  if policy.bonus_from_policy is some(named) {
+    at = found.find_where(
+      each => each.latest().id == named and each.latest().last_day < policy.first_day
+    ) else fail why_unavailable(named, policy, found, all)
+    found[at].hand_on_to(policy)
+  } else if find_free(found, policy.bonus_from else policy.vehicle, policy.first_day) is some(at) {
     found[at].hand_on_to(policy)
   } else if policy.bonus_from is some(vehicle) {
     fail Problem.no_free_entitlement(policy.id, vehicle)
   } else {
     found.push(Entitlement { policies: [policy] })
   }
+}
+
+// Whether the policy should continue the entitlement at `at`: the one that it names, or else the
+// most recently used of the vehicle's free ones.
+spec fn is_source(entitlements: [Entitlement], policy: Policy, at: Int) -> Bool {
+  if policy.bonus_from_policy is none {
+    is_latest_free(entitlements, policy.bonus_from else policy.vehicle, policy.first_day, at)
+  } else {
+    entitlements.get(at) is some(source) and can_hand_on(source.latest(), policy)
+  }
+}
+
+// Why, on the policy's turn, no free entitlement ends with the one that it names.
+fn why_unavailable(named: Str, policy: Policy, found: [Entitlement], all: [Policy]) -> Problem {
+  source =
+    all.first_where(each => each.id == named) else return :named_policy_unknown(policy.id, named)
+  if source.last_day >= policy.first_day { return :named_policy_not_ended(policy.id, named) }
+
+  for entitlement in found {
+    if entitlement.policies.find(source) is some(at) {
+      return :named_policy_continued(policy.id, named, entitlement.policies[at + 1].id)
+    }
+  }
+
+  panic("a policy that has ended has had its turn")
 }
 
 pub fn Entitlement.insures(self, vehicle: Str, date: Date) -> Bool {
@@ -238,8 +271,9 @@ fn Entitlement.hand_on_to(edit self, policy: Policy) {
 }
 
 // A transfer goes before a renewal on the same day, which would otherwise keep the entitlement.
-fn turn(policy: Policy) -> (Date, Bool, Text) {
-  (policy.first_day, policy.bonus_from is none, policy.id)
+// One that names a policy goes first of all, since no other entitlement will do for it.
+fn turn(policy: Policy) -> (Date, Bool, Bool, Text) {
+  (policy.first_day, policy.bonus_from_policy is none, policy.bonus_from is none, policy.id)
 }
 
 // Finds an entitlement that was last used on this vehicle, and is out of use on this date. If

@@ -17,6 +17,10 @@ pub type Problem =
   | insured_twice(vehicle: Text, date: Date)
   | claim_without_cover(claim_id: Text)
   | no_free_entitlement(policy_id: Text, vehicle: Text)
+  | two_bonus_sources(policy_id: Text)
+  | named_policy_unknown(policy_id: Text, named_id: Text)
+  | named_policy_not_ended(policy_id: Text, named_id: Text)
+  | named_policy_continued(policy_id: Text, named_id: Text, successor_id: Text)
 
 Problem is Shown {
   fn text(self) -> Text {
@@ -29,6 +33,14 @@ Problem is Shown {
       :claim_without_cover(id) => "no policy covers the vehicle of claim {id} on its date"
       :no_free_entitlement(id, vehicle) =>
         "policy {id} takes its bonus from {vehicle}, which has none that's out of use by then"
+      :two_bonus_sources(id) => "policy {id} can't have both bonus_from and bonus_from_policy"
+      :named_policy_unknown(id, named) =>
+        "policy {id} takes its bonus from policy {named}, which doesn't exist"
+      :named_policy_not_ended(id, named) =>
+        "policy {id} takes its bonus from policy {named}, which hasn't ended before {id} begins"
+      :named_policy_continued(id, named, successor) =>
+        "policy {id} takes its bonus from policy {named}, "
+          + "whose entitlement policy {successor} has already continued"
     }
   }
 }
@@ -42,6 +54,7 @@ pub spec fn is_sound(history: History) -> Bool {
     and has_no_repeats(history.policies.map(policy => policy.id))
     and has_no_repeats(history.claims.map(item => item.id))
     and (every policy in history.policies { names_only(history.vehicles, policy) })
+    and (every policy in history.policies { not has_two_sources(policy) })
     and (every item in history.claims {
       history.vehicles.has(item.vehicle)
         and times_insured(history.policies, item.vehicle, item.date) >= 1
@@ -65,6 +78,10 @@ spec fn names_only(vehicles: [Name], policy: Policy) -> Bool {
     and if policy.bonus_from is some(vehicle) { vehicles.has(vehicle) } else { true }
 }
 
+fn has_two_sources(policy: Policy) -> Bool {
+  policy.bonus_from is not none and policy.bonus_from_policy is not none
+}
+
 // Fails on anything that would quietly lose a claim, count it twice or split a car's record.
 pub fn History.check(self) fails Problem {
   claim succeeds == is_sound(self)
@@ -75,6 +92,9 @@ pub fn History.check(self) fails Problem {
   }
 
   if first_repeat(@claims.map(item => item.id)) is some(id) { fail Problem.repeated_claim(id) }
+  if @policies.first_where(has_two_sources) is some(policy) {
+    fail Problem.two_bonus_sources(policy.id)
+  }
 
   for at, policy in @policies {
     invariant every done in @policies[..at] {

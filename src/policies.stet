@@ -15,8 +15,9 @@ pub data Policy {
   vehicle: Name,
   first_day: Date,
   last_day: Date,
-  protected: Bool = false,   // whether the client bought protection for the bonus
-  bonus_from: Name? = none,  // another vehicle, whose entitlement this policy takes over
+  protected: Bool = false,          // whether the client bought protection for the bonus
+  bonus_from: Name? = none,         // another vehicle, whose entitlement this policy takes over
+  bonus_from_policy: Name? = none,  // or the id of an earlier policy, whose entitlement it takes
   vehicle_changes: List<VehicleChange> = [],
 }
   where first_day <= last_day, "ends before it begins",
@@ -74,6 +75,10 @@ pub spec fn has_fair_length(year: PolicyYear) -> Bool {
 }
 
 pub fn PolicyYear.includes(self, date: Date) -> Bool { @start <= date < @renewal }
+
+pub spec fn is_transfer(policy: Policy) -> Bool {
+  policy.bonus_from is not none or policy.bonus_from_policy is not none
+}
 
 pub fn Policy.is_in_force(self, date: Date) -> Bool { @first_day <= date <= @last_day }
 
