@@ -27,7 +27,8 @@ Plain Cover     level 2, 35% off
 It shows the renewal that ends the policy year running on the date, which is today unless you give
 `--on`. A car without cover gets the level that new cover would begin with on that date, and isn't
 listed if it has no entitlement left. If a car has taken over another entitlement, its earlier one
-is listed as a spare, with the level that it would bring to a policy on that date.
+is listed as a spare, with the level that it would bring to a policy on that date, and the last
+policy to have used it by then. That's the id to give in `bonus_from_policy`.
 
 Add `--explain` to see each year's step. It exits with 1 for a mistake in a file, 2 for a wrong
 option or a file that can't be read, and 3 if output was lost.

@@ -1,5 +1,8 @@
 // These tests run the real main on a simulated machine.
 import server/scenarios { CommandResult, run_command, write_file }
+import ./claims { Name }
+import ./policies { Policy }
+import ./samples { day }
 
 const example_insurers: [u8] = embed "../examples/insurers.json"
 const example_client: [u8] = embed "../examples/client.json"
@@ -144,7 +147,7 @@ test "an entitlement that a transfer set aside isn't shown as its car's" with sc
   )
   expected = """
     Spare entitlement since 2018-01-01, unused from 2025-01-01, as of {date}
-    It was last used on Golf, which has taken another since.
+    It was last used on Golf (policy P1), which has taken another since.
     Insurer         Standing
     Harbour Mutual  level 5, 65% off
     Kestrel Direct  level 7, 70% off
@@ -164,9 +167,117 @@ test "an entitlement that a transfer set aside isn't shown as its car's" with sc
 }
 
 test "a name in a spare's heading can't control the terminal" with scenarios {
+  name = each("Golf", "P1")
   with_examples(() => {
-    write_file("client", swapped.replace("Golf", `\u001b[2J`))
+    write_file("client", swapped.replace(name, `\u001b[2J`))
     output = run_command("insurers client --on 2027-01-07").stdout
     expect output.starts_with("Spare") and not output.bytes.has(27)
+  })
+}
+
+const kestrel = `
+  [{"name": "Kestrel Direct", "lapse_months": 36,
+    "protection": {"min_level": 3, "claims": 1, "window_months": 36},
+    "ladder": [
+      {"discount": 0, "step_back": [0]}, {"discount": 25, "step_back": [0]},
+      {"discount": 35, "step_back": [0]}, {"discount": 45, "step_back": [1, 0]},
+      {"discount": 55, "step_back": [2, 0]}, {"discount": 62.5, "step_back": [3, 1, 0]},
+      {"discount": 67.5, "step_back": [3, 1, 0]}, {"discount": 70, "step_back": [4, 2, 0]}]}]
+  `
+
+fn expect_with_kestrel(
+  take policies: List<Policy>,
+  expected: CommandResult,
+  options: Str = "--on 2027-01-07",
+) {
+  history = History { vehicles: ["Golf", "Ka", "Mini", "Polo"], policies }
+  scenarios.run(main, autostart: false, () => {
+    write_file("insurers", kestrel)
+    write_file("client", json.encode(history))
+    expect run_command("insurers client {options}") == expected
+  })
+}
+
+fn cover(id: Str, vehicle: Str, first_day: Str, last_day: Str) -> Policy {
+  Policy { ..samples.policy(vehicle, first_day, last_day), id }
+}
+
+fn in_2026(id: Str, vehicle: Str, take bonus_from_policy: Name? = none) -> Policy {
+  Policy { ..cover(id, vehicle, "2026-03-01", "2027-02-28"), bonus_from_policy }
+}
+
+fn golf_and_mini() -> List<Policy> {
+  [cover("G1", "Golf", "2018-03-01", "2025-02-28"), cover("M1", "Mini", "2024-03-01", "2025-02-28")]
+}
+
+// The Golf's seven years move to the Mini, whose own year becomes a spare.
+fn golf_sold() -> List<Policy> {
+  moved = Policy { ..cover("M2", "Mini", "2025-03-01", "2026-02-28"), bonus_from: "Golf" }
+  golf_and_mini() + [moved]
+}
+
+test "a new car can take the spare on the day that the other car renews" with scenarios {
+  stdout = """
+    Mini (entitlement since 2018-03-01), at renewal on 2027-03-01
+    Insurer         Standing
+    Kestrel Direct  level 7, 70% off
+
+    Polo (entitlement since 2024-03-01), at renewal on 2027-03-01
+    Insurer         Standing
+    Kestrel Direct  level 2, 35% off
+
+    """
+  policies = golf_sold() + [in_2026("M3", "Mini"), in_2026("P1", "Polo", "M1")]
+  expect_with_kestrel(policies, CommandResult { stdout })
+}
+
+test "a car can go back to its own spare" with scenarios {
+  stdout = """
+    Golf (entitlement since 2018-03-01), at renewal on 2027-03-01
+    Insurer         Standing
+    Kestrel Direct  level 7, 70% off
+
+    Spare entitlement since 2024-03-01, unused from 2026-03-01, as of 2027-01-07
+    It was last used on Golf (policy G2), which has taken another since.
+    Insurer         Standing
+    Kestrel Direct  level 2, 35% off
+
+    """
+  moved = Policy { ..cover("G2", "Golf", "2025-03-01", "2026-02-28"), bonus_from: "Mini" }
+  policies = golf_and_mini() + [moved, in_2026("G3", "Golf", "G1")]
+  expect_with_kestrel(policies, CommandResult { stdout })
+}
+
+test "a policy that names its bonus goes before one that names the car" with scenarios {
+  stdout = """
+    Polo (entitlement since 2018-03-01), at renewal on 2027-03-01
+    Insurer         Standing
+    Kestrel Direct  level 7, 70% off
+
+    Ka (entitlement since 2024-03-01), at renewal on 2027-03-01
+    Insurer         Standing
+    Kestrel Direct  level 2, 35% off
+
+    """
+  ka = Policy { ..in_2026("A1", "Ka"), bonus_from: "Mini" }
+  expect_with_kestrel(golf_sold() + [ka, in_2026("P1", "Polo", "M2")], CommandResult { stdout })
+}
+
+test "a named bonus that can't be taken exits with 1, and says why" with scenarios {
+  polo = in_2026("P1", "Polo", "M2")
+  takes = "takes its bonus from policy"
+  (refused, reason) = each(
+    (in_2026("P1", "Polo", "M9"), "{takes} M9, which doesn't exist"),
+    (
+      Policy { ..polo, first_day: day("2026-02-28"), last_day: day("2027-02-27") },
+      "{takes} M2, which hasn't ended before P1 begins",
+    ),
+    (in_2026("P1", "Polo", "G1"), "{takes} G1, whose entitlement policy M2 has already continued"),
+    (in_2026("P1", "Polo", "M1"), "{takes} M1, whose entitlement policy K1 has already continued"),
+    (Policy { ..polo, bonus_from: "Mini" }, "can't have both bonus_from and bonus_from_policy"),
+  )
+  expect_with_kestrel(golf_sold() + [in_2026("K1", "Ka", "M1"), refused], CommandResult {
+    exit_code: 1,
+    stderr: "ncd: client: policy P1 {reason}\n",
   })
 }

@@ -43,8 +43,9 @@ fn car_title(comparison: Comparison, date: Date) -> Text {
 }
 
 fn spare_title(spare: Comparison, date: Date) -> Text {
+  last_use = "{spare.vehicle} (policy {spare.policy_id})"
   line("Spare entitlement since {spare.since}, unused from {spare.renewal}, as of {date}")
-    + line("It was last used on {spare.vehicle}, which has taken another since.")
+    + line("It was last used on {last_use}, which has taken another since.")
 }
 
 fn summary(comparison: Comparison) -> Text {

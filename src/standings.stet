@@ -12,7 +12,8 @@ pub data Standing { insurer: Text, best: Outcome, worst: Outcome }
 
 // One entitlement under every insurer's ladder.
 pub data Comparison {
-  vehicle: Text,  // the one that it's on, or was last on
+  vehicle: Text,    // the one that it's on, or was last on
+  policy_id: Text,  // the last policy to have used it by the date
   since: Date,
   renewal: Date,           // when its cover runs out, or ran out
   is_spare: Bool = false,  // whether its vehicle has since taken another entitlement
@@ -31,6 +32,7 @@ pub spec fn is_comparison(
     and entitlement.years_begun_by(date).last() is some(year)
     and entitlement.policies.last_where(policy => policy.first_day <= date) is some(policy)
     and found.vehicle == policy.vehicle_on(date)
+    and found.policy_id == policy.id
     and found.since == entitlement.policies[0].first_day
     and found.renewal == year.renewal
     and found.open_claims
@@ -119,6 +121,7 @@ fn compare_one(insurers: [Insurer], entitlement: Entitlement, date: Date) -> Com
   year = entitlement.years_begun_by(date).last() else panic("the policy has begun")
   Comparison {
     vehicle: policy.vehicle_on(date),
+    policy_id: policy.id,
     since: entitlement.policies[0].first_day,
     renewal: year.renewal,
     open_claims: entitlement.claims.filter(

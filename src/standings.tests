@@ -40,3 +40,10 @@ test "a claim is listed as open just when it's before the renewal, even if it's 
   expect golf.open_claims.size == listed
   expect golf.levels() == [(5, worst)]
 }
+
+test "an entitlement gives the last policy to have used it by the date" {
+  (date, id) = each(("2022-12-31", "Golf/2020-01-01"), ("2023-01-01", "Golf/2023-01-01"))
+  history =
+    client([policy("Golf", "2020-01-01", "2020-12-31"), policy("Golf", "2023-01-01", "2023-12-31")])
+  expect compare([], history, day(date)).map(found => found.policy_id) == [id]
+}
