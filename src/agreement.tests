@@ -72,13 +72,17 @@ fn Draw.policy(edit self, id: Name) -> Policy {
     date => first_day < date < expiry and @rng.below(4) == 0
   )
 
+  // It may name any policy, even itself or one that isn't there.
+  ids = @history.policies.map(policy => policy.id) + [id, "Lost"]
+  source = @rng.below(4)
   Policy {
     id,
     vehicle: pick(edit @rng, cars),
     first_day,
     last_day: days_after(expiry, -1),
     protected: @rng.below(3) > 0,
-    bonus_from: if @rng.below(3) == 0 { pick(edit @rng, cars) } else { none },
+    bonus_from: if source == 0 { pick(edit @rng, cars) } else { none },
+    bonus_from_policy: if source == 1 { pick(edit @rng, ids) } else { none },
     vehicle_changes: Set.of(dates)
       .keys()
       .sorted()
@@ -86,19 +90,22 @@ fn Draw.policy(edit self, id: Name) -> Policy {
   }
 }
 
-// Adds a policy, unless the model refuses it. Then the library has to refuse it too.
-fn Draw.add_policy(edit self, id: Name) {
-  policy = @policy(id)
+// Adds a policy, unless the model refuses it. Then the library has to give the same reason.
+fn Draw.add_policy(edit self, policy: Policy) {
   longer = History { ..@history, policies: @history.policies + [policy] }
   if daily.doubles_cover(@history, policy) {
     expect compare([], longer, policy.first_day) fails :insured_twice(_, _)
-  } else if daily.views(@insurer, longer, policy.first_day, false) is none {
-    expect compare([], longer, policy.first_day) fails :no_free_entitlement(_, _)
-  } else {
-    @history = longer
-    @dates.extend([policy.first_day, days_after(policy.last_day, 1)])
-    @dates.append(policy.vehicle_changes.map(change => change.date))
+    return
   }
+
+  _ = daily.views(@insurer, longer, policy.first_day, false) catch problem {
+    expect compare([], longer, policy.first_day) fails found and found == problem
+    return
+  }
+
+  @history = longer
+  @dates.extend([policy.first_day, days_after(policy.last_day, 1)])
+  @dates.append(policy.vehicle_changes.map(change => change.date))
 }
 
 fn Draw.add_claim(edit self, id: Name) {
@@ -122,7 +129,7 @@ fn Draw.add_claim(edit self, id: Name) {
 
 fn drawn(seed: u64) -> Draw {
   var draw = Draw.new(seed)
-  for n in 0..12 { draw.add_policy("P{n}") }
+  for n in 0..16 { draw.add_policy(draw.policy("P{n}")) }
   for n in 0..draw.rng.below(24) { draw.add_claim("C{n}") }
   draw
 }
@@ -130,6 +137,7 @@ fn drawn(seed: u64) -> Draw {
 fn view_of(comparison: Comparison, outcome: Outcome) -> View {
   View {
     vehicle: comparison.vehicle,
+    policy_id: comparison.policy_id,
     since: comparison.since,
     renewal: comparison.renewal,
     open_claims: comparison.open_claims.map(item => item.id),
@@ -161,8 +169,8 @@ test "the report prints the model's best and worst, and never hides a worse one"
   set_time_limit(120s)
   var draw = drawn(seed)
   asked = draw.date()
-  best = daily.views(draw.insurer, draw.history, asked, false) else panic("it was accepted")
-  worst = daily.views(draw.insurer, draw.history, asked, true) else panic("it was accepted")
+  best = daily.views(draw.insurer, draw.history, asked, false)
+  worst = daily.views(draw.insurer, draw.history, asked, true)
   text = report.render(compare([draw.insurer], draw.history, asked), asked, false)
   rows = text.lines().filter(line => line.starts_with("Drawn"))
   expect rows.size == best.size
@@ -181,7 +189,7 @@ fn quote(draw: Draw, car: Name, date: Date, is_worst: Bool) -> View {
   begun = draw.history.policies.filter(policy => policy.first_day <= date)
   one_day = Policy { id: "New", vehicle: car, first_day: date, last_day: date }
   history = History { ..draw.history, policies: begun + [one_day] }
-  views = daily.views(draw.insurer, history, date, is_worst) else panic("it isn't a transfer")
+  views = daily.views(draw.insurer, history, date, is_worst)
   views.first_where(view => view.vehicle == car and view.renewal > date) else panic("it's insured")
 }
 
@@ -218,6 +226,7 @@ fn features(draw: Draw, asked: Date) -> List<Text> {
   [
     ("change of vehicle", all.any(policy => policy.vehicle_changes.size > 0)),
     ("transfer", all.any(policy => policy.bonus_from is not none)),
+    ("named bonus", all.any(policy => policy.bonus_from_policy is not none)),
     ("same first day", Set.of(all.map(policy => policy.first_day)).size < all.size),
     ("leap day", all.any(policy => policy.first_day.month == 2 and policy.first_day.day == 29)),
     ("31st", all.any(policy => policy.first_day.day == 31)),
@@ -238,5 +247,37 @@ test "the drawn histories often have each awkward thing" {
     for name in features(draw, asked) { seen.increment(name) }
   }
 
-  expect seen.count((_, times) => times >= 5) == 10
+  expect seen.count((_, times) => times >= 5) == 11
+}
+
+// Each car asks for cover in each of five calendar months. So policies often begin together
+// and want the same entitlement, which the histories above seldom do.
+test "policies that compete for a bonus get what the model gives them" (seed: u64) {
+  set_time_limit(120s)
+  var draw = Draw.new(seed)
+  for month in 0..5 {
+    first_day = months_after(day("2020-01-01"), month)
+    last_day = days_after(months_after(first_day, 1), -1)
+    recent = draw.history.policies.last_items(4).map(policy => policy.id)
+    for vehicle in cars {
+      var policy = Policy {
+        id: "{draw.rng.below(9)}{vehicle}{month}",
+        vehicle,
+        first_day,
+        last_day,
+      }
+
+      match draw.rng.below(4) {
+        0 => policy.bonus_from = pick(edit draw.rng, cars)
+        1 | 2 if not recent.is_empty() => policy.bonus_from_policy = pick(edit draw.rng, recent)
+        else => {}
+      }
+
+      draw.add_policy(policy)
+    }
+
+    found = compare([draw.insurer], draw.history, last_day)
+    expect daily.views(draw.insurer, draw.history, last_day, false)
+      == found.map(each => view_of(each, each.standings[0].best))
+  }
 }

@@ -2,13 +2,14 @@
 // the library, not even its calendar. agreement.tests compares the two.
 import time { Date }
 import ./claims { Claim }
-import ./history { History }
+import ./history { History, Problem }
 import ./insurers { Insurer }
 import ./policies { Policy }
 
 // What the client is told about one entitlement, by one insurer and under one outlook.
 pub data View {
   vehicle: Text,
+  policy_id: Text,
   since: Date,
   renewal: Date,
   open_claims: List<Text>,
@@ -16,10 +17,19 @@ pub data View {
   has_lapsed: Bool,
 }
 
+// Policies that begin on one day go in this order.
+type Kind = names_policy | names_vehicle | renewal
+
+fn kind_of(policy: Policy) -> Kind {
+  if policy.bonus_from_policy is not none { return :names_policy }
+  if policy.bonus_from is not none { :names_vehicle } else { :renewal }
+}
+
 // The model's entitlement.
 data Bonus {
   vehicle: Text,
   since: Date,
+  used_by: List<Text>,     // the ids of its policies so far
   policy: Policy? = none,  // none while it's out of use
   years: Int = 0,          // how many years of that policy have ended
   renewal: Date,           // when its last year ended
@@ -64,18 +74,18 @@ pub fn doubles_cover(history: History, policy: Policy) -> Bool {
   )
 }
 
-// Returns each entitlement that has begun by `asked`, or none if a transfer has nothing to take.
-pub fn views(insurer: Insurer, history: History, asked: Date, is_worst: Bool) -> List<View>? {
+// Returns each entitlement that has begun by `asked`, or fails if a transfer has nothing to take.
+pub fn views(insurer: Insurer, history: History, asked: Date, is_worst: Bool) -> List<View> {
   first_day = history.policies.map(policy => policy.first_day).min() else return []
   last_day = history.policies.map(policy => policy.last_day).max() else return []
   in_turn = history.policies.sorted_by(policy => policy.id[..])
   var bonuses = List<Bonus>()
   for day in first_day.through(days_after(if asked > last_day { asked } else { last_day }, 1)) {
     for edit bonus in bonuses { bonus.wake(insurer, day, asked) }
-    for is_transfer in [true, false] {
+    for kind in Kind.all {
       for policy in in_turn {
-        if policy.first_day == day and (policy.bonus_from is not none) == is_transfer {
-          if not begin(edit bonuses, policy) { return none }
+        if policy.first_day == day and kind_of(policy) == kind {
+          begin(edit bonuses, policy, history)
         }
       }
     }
@@ -89,19 +99,44 @@ pub fn views(insurer: Insurer, history: History, asked: Date, is_worst: Bool) ->
   bonuses.filter_map(bonus => bonus.view)
 }
 
-// Returns false if the policy is a transfer, and has nothing to take.
-fn begin(edit bonuses: List<Bonus>, policy: Policy) -> Bool {
-  source = policy.bonus_from else policy.vehicle
-  free = bonuses.filter(bonus => bonus.policy is none and bonus.vehicle == source)
-  if free.max_by(bonus => bonus.renewal) is some(newest) {
-    at = bonuses.find(newest) else panic("it came from this list")
-    bonuses[at] = Bonus { ..newest, policy, years: 0, has_lapsed: false }
-    return true
+fn begin(edit bonuses: List<Bonus>, policy: Policy, history: History) {
+  if chosen_bonus(bonuses, policy, history) is some(chosen) {
+    at = bonuses.find(chosen) else panic("it came from this list")
+    bonuses[at] = Bonus { ..chosen, policy, years: 0, has_lapsed: false }
+    bonuses[at].used_by.push(policy.id)
+    return
   }
 
+  if policy.bonus_from is some(vehicle) { fail Problem.no_free_entitlement(policy.id, vehicle) }
   day = policy.first_day
-  bonuses.push(Bonus { vehicle: policy.vehicle, since: day, renewal: day, policy })
-  policy.bonus_from is none
+  bonuses.push(Bonus {
+    vehicle: policy.vehicle,
+    since: day,
+    used_by: [policy.id],
+    renewal: day,
+    policy,
+  })
+}
+
+fn chosen_bonus(bonuses: [Bonus], policy: Policy, history: History) -> Bonus? {
+  named = policy.bonus_from_policy else {
+    source = policy.bonus_from else policy.vehicle
+    free = bonuses.filter(bonus => bonus.policy is none and bonus.vehicle == source)
+    return free.max_by(bonus => bonus.renewal)
+  }
+
+  earlier = history.policies.first_where(each => each.id == named)
+    else fail Problem.named_policy_unknown(policy.id, named)
+  if policy.first_day <= earlier.last_day { fail Problem.named_policy_not_ended(policy.id, named) }
+
+  bonus = bonuses.first_where(each => each.used_by.has(named)) else panic("it has run")
+  for at in 1..bonus.used_by.size {
+    if bonus.used_by[at - 1] == named {
+      fail Problem.named_policy_continued(policy.id, named, bonus.used_by[at])
+    }
+  }
+
+  bonus
 }
 
 // Does what falls due as the day begins: a lapse, or the end of a policy year.
@@ -166,6 +201,7 @@ fn Bonus.drive(edit self, insurer: Insurer, claims: [Claim], day: Date, is_worst
 fn Bonus.as_of_now(self) -> View {
   View {
     vehicle: @vehicle,
+    policy_id: @used_by[@used_by.size - 1],
     since: @since,
     renewal: @renewal,
     open_claims: @open_claims,

@@ -13,6 +13,9 @@ type Few = Int where 0 <= it <= 3
 type Car = golf | mini | polo
 type Recovered = nothing | half | everything
 
+// Where a booking's bonus comes from. A policy is named by how many have been booked since.
+type Source = own | car(Car) | policy(booked_since: Few)
+
 data Terms { top: Few, drop: Few, lapse: Few, min_level: Few, allowed: Few, window: Few }
 data Crash { month: u8, fault: Fault, recovered: Recovered }
 
@@ -22,12 +25,21 @@ data Booking {
   years: Few,
   extra_months: Few,
   protected: Bool,
-  from: Car?,
+  from: Source,
   crashes: List<Crash>,
 }
 
 // A booking that has been given its place in time. Months count from January 2000.
 data Cover { booking: Booking, start: Int, end: Int }
+
+// The position of the cover that the one at `at` names. It's negative if there's no such cover.
+fn Cover.named(self, at: Int) -> Int? {
+  if @booking.from is :policy(booked_since) { at - 1 - booked_since } else { none }
+}
+
+fn Booking.from_car(self) -> Car? {
+  if @from is :car(car) { car } else { none }
+}
 
 fn Terms.top_level(self) -> Int { @top + 3 }
 fn Terms.lapse_months(self) -> Int { 1 + 6 * @lapse }
@@ -37,7 +49,13 @@ fn Terms.after(self, level: Int, claims: Int) -> Int { max(0, level - @drop * mi
 fn Cover.month_of(self, crash: Crash) -> Int { @start + Int(crash.month) % (@end - @start) }
 
 // The model's entitlement.
-data Bonus { car: Car, free_from: Int, level: Int = 0, claim_months: List<Int> = [] }
+data Bonus {
+  car: Car,
+  free_from: Int,
+  last_cover: Int,
+  level: Int = 0,
+  claim_months: List<Int> = [],
+}
 
 fn Bonus.lapse_by(edit self, terms: Terms, month: Int) {
   if month - @free_from >= terms.lapse_months() { @level = 0 }
@@ -77,15 +95,21 @@ fn Bonus.live_through(edit self, terms: Terms, cover: Cover, is_worst: Bool) {
 // Returns each entitlement's car and level, or none if a transfer has nothing to take.
 fn model(terms: Terms, covers: [Cover], month: Int, is_worst: Bool) -> List<(Text, Int)>? {
   var bonuses = List<Bonus>()
-  for cover in covers {
-    source = cover.booking.from else cover.booking.car
-    free = bonuses.filter(bonus => bonus.car == source and bonus.free_from <= cover.start)
+  for number, cover in covers {
+    source = cover.booking.from_car() else cover.booking.car
+    wanted = match cover.named(number) {
+      some(named) => bonuses.filter(bonus => bonus.last_cover == named)
+      none => bonuses.filter(bonus => bonus.car == source)
+    }
+
+    free = wanted.filter(bonus => bonus.free_from <= cover.start)
     if free.max_by(bonus => bonus.free_from) is some(newest) {
       at = bonuses.find(newest) else panic("it came from this list")
+      bonuses[at].last_cover = number
       bonuses[at].live_through(terms, cover, is_worst)
     } else {
-      if cover.booking.from is not none { return none }
-      var bonus = Bonus { car: source, free_from: cover.start }
+      if cover.booking.from != :own { return none }
+      var bonus = Bonus { car: source, free_from: cover.start, last_cover: number }
       bonus.live_through(terms, cover, is_worst)
       bonuses.push(bonus)
     }
@@ -143,14 +167,15 @@ fn insurer_of(terms: Terms) -> Insurer {
 // The lists are made newest first, since their order mustn't matter.
 fn history_of(covers: [Cover]) -> History {
   var entered = History { vehicles: ["golf", "mini", "polo"], policies: [] }
-  for cover in reverse covers {
+  for number, cover in reverse covers {
     entered.policies.push(Policy {
-      id: "P{cover.start}",
+      id: "P{number}",
       vehicle: "{cover.booking.car}",
       first_day: date_of(cover.start),
       last_day: date_of(cover.end, 14),
       protected: cover.booking.protected,
-      bonus_from: cover.booking.from.map(car => "{car}"),
+      bonus_from: cover.booking.from_car().map(car => "{car}"),
+      bonus_from_policy: cover.named(number).map(named => "P{named}"),
     })
 
     for crash in cover.booking.crashes {
@@ -179,11 +204,19 @@ test "the library agrees with the model" (terms: Terms, bookings: List<Booking>,
     covers.push(cover)
     month = (covers.map(each => each.end).max() else 0) + wait
     best = model(terms, covers, month, false) else {
-      expect standings.compare(
-        [insurer],
-        history_of(covers),
-        date_of(month),
-      ) fails :no_free_entitlement(_, _)
+      refused = history_of(covers)
+      if cover.booking.from is :car(_) {
+        expect standings.compare([insurer], refused, date_of(month)) fails :no_free_entitlement(
+          _, _,
+        )
+      } else {
+        expect standings.compare([insurer], refused, date_of(month)) fails :named_policy_unknown(
+          _, _,
+        )
+          | :named_policy_not_ended(_, _)
+          | :named_policy_continued(_, _, _)
+      }
+
       _ = covers.pop()
       continue
     }
