@@ -281,3 +281,44 @@ test "a named bonus that can't be taken exits with 1, and says why" with scenari
     stderr: "ncd: client: policy P1 {reason}\n",
   })
 }
+
+test "four years from a leap day earn four levels, as one policy or as four" with scenarios {
+  stdout = """
+    Golf (entitlement since 2020-02-29), at renewal on 2024-02-29
+    Insurer         Standing
+    Kestrel Direct  level 4, 55% off
+
+      Kestrel Direct
+        2020-02-29 to 2021-03-01  0 -> 1  claim-free
+        2021-03-01 to 2022-03-01  1 -> 2  claim-free
+        2022-03-01 to 2023-03-01  2 -> 3  claim-free
+        2023-03-01 to 2024-02-29  3 -> 4  claim-free
+
+    """
+  as_one: List<Policy> = [cover("P1", "Golf", "2020-02-29", "2024-02-28")]
+  as_four: List<Policy> = [
+    cover("P1", "Golf", "2020-02-29", "2021-02-28"),
+    cover("P2", "Golf", "2021-03-01", "2022-02-28"),
+    cover("P3", "Golf", "2022-03-01", "2023-02-28"),
+    cover("P4", "Golf", "2023-03-01", "2024-02-28"),
+  ]
+  expect_with_kestrel(each(as_one, as_four), CommandResult { stdout }, "--on 2024-02-01 --explain")
+}
+
+test "365 days that include a leap day earn a level, and 364 days don't" with scenarios {
+  stdout = """
+    Golf (entitlement since 2023-06-01), at renewal on 2025-05-30
+    Insurer         Standing
+    Kestrel Direct  level 1, 25% off
+
+      Kestrel Direct
+        2023-06-01 to 2024-05-31  0 -> 1  claim-free
+        2024-05-31 to 2025-05-30  1 -> 1  less than a year
+
+    """
+  policies: List<Policy> = [
+    cover("P1", "Golf", "2023-06-01", "2024-05-30"),
+    cover("P2", "Golf", "2024-05-31", "2025-05-29"),
+  ]
+  expect_with_kestrel(policies, CommandResult { stdout }, "--on 2025-05-01 --explain")
+}

@@ -20,9 +20,10 @@ test "a policy from a leap day returns to it" {
   expect renewals("2020-02-29", "2024-02-28") == "2021-03-01, 2022-03-01, 2023-03-01, 2024-02-29"
 }
 
-test "the 365 days before a leap day are a full year only on a policy from a leap day" {
+test "the 365 days before a leap day are a full year, whenever the policy began" {
   expect renewals("2020-02-29", "2024-02-28").ends_with("2023-03-01, 2024-02-29")
-  expect renewals("2023-03-01", "2024-02-28") == "2024-02-29 short"
+  expect renewals("2023-03-01", "2024-02-28") == "2024-02-29"
+  expect renewals("2023-03-01", "2024-02-27") == "2024-02-28 short"
 }
 
 test "a policy insures its own vehicle, on its first and last days too" {
