@@ -153,16 +153,16 @@ fn Bonus.wake(edit self, insurer: Insurer, day: Date, asked: Date) {
   is_anniversary = day == months_after(policy.first_day, 12 * (@years + 1))
   if not is_anniversary and day <= policy.last_day { return }
 
+  began = months_after(policy.first_day, 12 * @years)
   rungs = insurer.ladder.rungs
   if @charged > 0 {
     row = rungs[@level].step_back
     @level = row.get(@charged - 1) else row[row.size - 1]
-  } else if @claimed == 0 and is_anniversary and @level + 1 < rungs.size {
+  } else if @claimed == 0 and day >= days_after(began, 365) and @level + 1 < rungs.size {
     @level += 1
   }
 
   // If the date asked about was in this year, the client is told how the year ended.
-  began = months_after(policy.first_day, 12 * @years)
   @renewal = day
   if began <= asked and @view is some(earlier) and asked < day {
     @view = View { ..@as_of_now(), vehicle: earlier.vehicle }

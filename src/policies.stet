@@ -56,22 +56,21 @@ pub spec fn times_included(years: [PolicyYear], date: Date) -> Int {
 }
 
 // A policy's nth year holds just the days of cover on which n whole years have passed since the
-// policy began. It's full if twelve more months have passed by its renewal.
+// policy began.
 pub spec fn is_year_of(policy: Policy, year: PolicyYear) -> Bool {
   n = calendar.whole_months(policy.first_day, year.start) / 12
   policy.first_day <= year.start < year.renewal
     and year.is_protected == policy.protected
-    and year.is_full == (calendar.whole_months(policy.first_day, year.renewal) >= 12 * (n + 1))
     and every date: Date {
       year.includes(date)
         == (policy.is_in_force(date) and calendar.whole_months(policy.first_day, date) / 12 == n)
     }
 }
 
-// However months are counted, nobody earns a level in under 365 days, or drives 366 for nothing.
+// However months are counted, nobody earns a level in under 365 days, or drives 365 for nothing.
 pub spec fn has_fair_length(year: PolicyYear) -> Bool {
   days = year.renewal.day_number() - year.start.day_number()
-  if year.is_full { 365 <= days <= 366 } else { 1 <= days <= 365 }
+  if year.is_full { 365 <= days <= 366 } else { 1 <= days <= 364 }
 }
 
 pub fn PolicyYear.includes(self, date: Date) -> Bool { @start <= date < @renewal }
@@ -114,7 +113,9 @@ pub fn Policy.years(self) -> List<PolicyYear> {
   claim every date: Date { times_included(result, date) == Int(@is_in_force(date)) }
 
   claim every year in result { is_year_of(self, year) and has_fair_length(year) }
-  claim result.count(year => year.is_full) == calendar.whole_months(@first_day, @expiry()) / 12
+
+  // Twelve months are always enough for a full year.
+  claim result.count(year => year.is_full) >= calendar.whole_months(@first_day, @expiry()) / 12
 
   expiry = @expiry()
   var years = List<PolicyYear>(), start = @first_day
@@ -127,7 +128,7 @@ pub fn Policy.years(self) -> List<PolicyYear> {
     }
 
     invariant every year in years { is_year_of(self, year) and has_fair_length(year) }
-    invariant years.count(year => year.is_full) == calendar.whole_months(@first_day, start) / 12
+    invariant years.count(year => year.is_full) >= calendar.whole_months(@first_day, start) / 12
 
     (renewal, is_full) = match calendar.anniversary(@first_day, years.size + 1) {
       some(anniversary) if anniversary <= expiry => (anniversary, true)
