@@ -51,7 +51,7 @@ The second is one client, with a list of the names of their `vehicles`, and thei
 | A policy's field | Meaning |
 |-|-|
 | `id`, `vehicle` | Your reference, and the vehicle that it begins on. |
-| `first_day`, `last_day` | Both are covered, so a year is 2026-03-01 to 2027-02-28. A longer policy renews on each anniversary. |
+| `first_day`, `last_day` | Both are covered, so a year is 2026-03-01 to 2027-02-28. A longer policy renews on each anniversary. A year needs 365 days to earn a level. |
 | `protected`? | `true` if the client bought protection. |
 | `bonus_from`? | Another vehicle, whose entitlement this policy takes over. If that has several unused ones, it's the most recently used. |
 | `bonus_from_policy`? | In place of `bonus_from`, the id of an earlier policy on any vehicle, whose entitlement this one takes over. It has to have ended, and no other policy may have continued it. With neither field, a policy continues its own vehicle's entitlement, or begins one at level 0. |
@@ -102,8 +102,7 @@ call returns. Those that a client would ask about are in src/guarantees.stet and
 
 **Years**
 - Each day of a policy is in exactly one of its years, and no other day is. A year is full just when
-  it completes another twelve months from the policy's first day. A full year has 365 or 366 days,
-  and a short one has at most 365.
+  it has at least 365 days, and none has more than 366.
 - Each claim that counts, and is dated before the renewal, is counted in exactly one year.
 
 **Levels and discounts**

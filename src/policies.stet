@@ -5,6 +5,7 @@ import ./calendar
 import ./claims { Name }
 
 const end_of_calendar = Date { year: 9999, month: 12, day: 31 }
+const full_year_days = 365
 
 // From `date`, the policy and its entitlement are on this vehicle instead.
 pub data VehicleChange is Json { date: Date, vehicle: Name }
@@ -43,7 +44,7 @@ fn are_in_order(changes: [VehicleChange], first_day: Date, last_day: Date) -> Bo
   true
 }
 
-// The cover from one renewal up to the day before the next. It's short if the policy ended early.
+// The cover from one renewal up to the day before the next. It's full if it has 365 days or more.
 pub data PolicyYear { start: Date, renewal: Date, is_full: Bool, is_protected: Bool }
 
 pub spec fn are_consecutive(years: [PolicyYear]) -> Bool {
@@ -130,12 +131,13 @@ pub fn Policy.years(self) -> List<PolicyYear> {
     invariant every year in years { is_year_of(self, year) and has_fair_length(year) }
     invariant years.count(year => year.is_full) >= calendar.whole_months(@first_day, start) / 12
 
-    (renewal, is_full) = match calendar.anniversary(@first_day, years.size + 1) {
-      some(anniversary) if anniversary <= expiry => (anniversary, true)
-      else => (expiry, false)
+    renewal = match calendar.anniversary(@first_day, years.size + 1) {
+      some(anniversary) if anniversary <= expiry => anniversary
+      else => expiry
     }
 
     proof calendar.a_year_is_365_or_366_days(@first_day, years.size, start, renewal)
+    is_full = renewal.day_number() - start.day_number() >= full_year_days
     years.push(PolicyYear { start, renewal, is_full, is_protected: @protected })
     start = renewal
   }
