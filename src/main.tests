@@ -322,3 +322,17 @@ test "365 days that include a leap day earn a level, and 364 days don't" with sc
   ]
   expect_with_kestrel(policies, CommandResult { stdout }, "--on 2025-05-01 --explain")
 }
+
+test "a misspelled field or a syntax error gives its line once" with scenarios {
+  misspelled = `line 6: "policies[1]": protectd isn't allowed here. Did you mean protected?`
+  (file, right, wrong, message) = each(
+    ("client", "protected", "protectd", misspelled),
+    ("client", `protected":`, "protectd\":\n", misspelled),
+    ("client", "true", "tru", "line 6: must be JSON, but has a syntax error at column 43"),
+    ("insurers", "62.5", "62.5.", "line 25: must be JSON, but has a syntax error at column 24"),
+  )
+  with_examples(() => {
+    expect run_with_slip(file, right, wrong)
+      == CommandResult { exit_code: 1, stderr: "ncd: {file}: {message}\n" }
+  })
+}
