@@ -336,3 +336,23 @@ test "a misspelled field or a syntax error gives its line once" with scenarios {
       == CommandResult { exit_code: 1, stderr: "ncd: {file}: {message}\n" }
   })
 }
+
+fn expect_one_line(error: json.Error, source: [u8]) {
+  message = with_line(error, source)
+  expect message.starts_with("line ") and message.count("line ") == 1
+}
+
+test "wherever a slip is made in either file, its message begins with a line and gives no other" {
+  slip = each("x", "9", "-", ",", "/", "]", "}", "\n", `"`, `\`, `"line 1": 0,`, `"id": "line 1",`)
+  for at in 0..example_client.size {
+    source = concat([example_client[..at], slip, example_client[at..]])
+    _ = json.decode_strict<History>(source) catch error { expect_one_line(error, source) }
+  }
+
+  for at in 0..example_insurers.size {
+    source = concat([example_insurers[..at], slip, example_insurers[at..]])
+    _ = insurers.parse(source) catch e {
+      if e is json.Error(error) { expect_one_line(error, source) }
+    }
+  }
+}
