@@ -57,4 +57,6 @@ None.
 - A ladder is refused if a claim raises the level, if more claims land higher than fewer, or if a
   higher level lands lower or has a smaller discount. Rules 4 and 5 depend on that.
 - An unknown field in either file is refused, and so is a `min_level` above the ladder's top.
+- A message about a file's syntax, or one of its fields, begins with the line and gives it once.
+  One about a ladder or a history that doesn't hold together gives names or ids instead.
 - Two insurers may have the same name, and each gets its own row.

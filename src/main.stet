@@ -52,10 +52,22 @@ fn compare_files(options: Options) -> Text {
   report.render(comparisons, date, options.explain)
 }
 
+// Gives the line once, at the start, though some of json's reasons have it too.
 fn with_line(error: json.Error, source: [u8]) -> Text {
-  offset = error.offset else return "{error}"
+  place = place_of(error, source) else return "{error}"
+  message = "{error}".replace("{place}: ", "").replace("at {place}, ", "at ")
+  "{place}: {message}"
+}
+
+// Returns text such as "line 3", or none if the error is about the whole file.
+fn place_of(error: json.Error, source: [u8]) -> Text? {
+  // An unknown field's reason begins with the line of its name, which may be above its value's.
+  reason = "{error.reason}"
+  if reason.starts_with("line ") { return reason.cut(':').0 }
+
+  offset = try error.offset
   line_number = source.first_items(offset).count(byte => byte == '\n') + 1
-  "line {line_number}: {error}"
+  "line {line_number}"
 }
 
 fn today() -> Date { zone.local(system.time_zone()).to_local(Clock.now()).date }

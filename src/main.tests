@@ -329,7 +329,7 @@ test "a misspelled field or a syntax error gives its line once" with scenarios {
     ("client", "protected", "protectd", misspelled),
     ("client", `protected":`, "protectd\":\n", misspelled),
     ("client", "true", "tru", "line 6: must be JSON, but has a syntax error at column 43"),
-    ("insurers", "62.5", "62.5.", "line 25: must be JSON, but has a syntax error at column 24"),
+    ("insurers", "62.5", "62.5.", "line 25: must be JSON, but has a syntax error at column 20"),
   )
   with_examples(() => {
     expect run_with_slip(file, right, wrong)
