@@ -356,3 +356,18 @@ test "wherever a slip is made in either file, its message begins with a line and
     }
   }
 }
+
+test "--help prints the usage, and exits with 0" with scenarios {
+  stdout = """
+    usage: ncd [options] INSURERS CLIENT
+    Shows a client's no-claims discount at renewal under each insurer's ladder.
+      INSURERS   each insurer's terms, as JSON
+      CLIENT     the client's vehicles, policies and claims, as JSON
+      --on DATE  use this date in place of today's
+      --explain  also show how each policy year changed the level
+      -h, --help
+
+    """
+  arguments = each("--help", "-h", "insurers client --help")
+  with_examples(() => { expect run_command(arguments) == CommandResult { stdout } })
+}
