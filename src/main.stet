@@ -73,6 +73,12 @@ fn place_of(error: json.Error, source: [u8]) -> Text? {
 fn today() -> Date { zone.local(system.time_zone()).to_local(Clock.now()).date }
 
 fn main() -> u8 {
+  // All output goes through the one call that tells if it was lost.
+  claim Console.print never called and Console.line never called
+  claim Exit.quit never called
+  claim (result == 0) == (io.write_stdout returned _)
+  claim (result == 3) == (io.write_stdout failed)
+
   options = cli.read<Options>("ncd") catch e { return cli.report(e) }
   output = compare_files(options) catch e {
     return match e {
