@@ -79,7 +79,14 @@ fn main() -> u8 {
   claim (result == 0) == (io.write_stdout returned _)
   claim (result == 3) == (io.write_stdout failed)
 
-  options = cli.read<Options>("ncd") catch e { return cli.report(e) }
+  options = cli.read<Options>("ncd", prints_help: false) catch e {
+    return if e.reason is :help {
+      print(e.help.map(line => "{line}\n").join(""))
+    } else {
+      cli.report(e)
+    }
+  }
+
   output = compare_files(options) catch e {
     return match e {
       Mistake(mistake) =>
@@ -89,6 +96,11 @@ fn main() -> u8 {
     }
   }
 
+  print(output)
+}
+
+// Returns the exit code.
+fn print(output: Str) -> u8 {
   io.write_stdout(output) catch e { return io.report(3, "ncd: output was lost: {e}") }
   0
 }
