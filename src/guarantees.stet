@@ -2,7 +2,7 @@
 part proofs/open_claims, proofs/more_claims, proofs/accounts, proofs/cover
 
 import time { Date }
-import ./claims { Claim, Outlook, held_dates, is_held_against, is_made_good, is_open }
+import ./claims { Claim, Name, Outlook, held_dates, is_held_against, is_made_good, is_open }
 import ./entitlements { Entitlement, are_oldest_first, claims_on, from_history, has_its_claims }
 import ./history { History, is_sound, times_insured }
 import ./insurers { Insurer }
@@ -265,6 +265,24 @@ pub proof fn insured_car_is_shown_at_renewal(
       if begun[at].policies.has(policy) { found[at].vehicle == car and found[at].renewal > date }
     } by {
       running_policy_is_shown(found[at], insurers, begun[at], policy, date)
+    }
+  }
+}
+
+// Whether the policy comes straight after the one with this id, and only once that has ended.
+pub spec fn continues(cover: [Policy], policy: Policy, named: Str) -> Bool {
+  any at in 1..cover.size {
+    cover[at] == policy and cover[at - 1].id == named and cover[at - 1].last_day < policy.first_day
+  }
+}
+
+// A policy that names another continues that one's entitlement, and earns for no other.
+pub proof fn named_policy_is_continued(history: History, policy: Policy, named: Name) {
+  require history.policies.has(policy), policy.bonus_from_policy == named
+
+  claim if from_history(history) returns found {
+    (any each in found { each.policies.has(policy) }) and every each in found {
+      if each.policies.has(policy) { continues(each.policies, policy, named) }
     }
   }
 }
