@@ -286,3 +286,36 @@ pub proof fn named_policy_is_continued(history: History, policy: Policy, named: 
     }
   }
 }
+
+// Whether each claim-free year earns a level, up to the top, just when it has 365 days or more.
+pub spec fn rewards_365_days(found: Outcome, insurer: Insurer) -> Bool {
+  every step in found.steps {
+    days = step.year.renewal.day_number() - step.year.start.day_number()
+    step.claims > 0
+      or step.closing == min(step.opening + Int(days >= 365), insurer.ladder.rungs.size - 1)
+  }
+}
+
+pub proof fn claim_free_year_earns_a_level(
+  insurers: [Insurer],
+  history: History,
+  date: Date,
+  outlook: Outlook,
+) {
+  claim if compare(insurers, history, date) returns found {
+    every car in found {
+      every at, each in car.standings { rewards_365_days(at_outlook(each, outlook), insurers[at]) }
+    }
+  }
+
+  if compare(insurers, history, date) returns found {
+    spec begun = begun_by(from_history(history), date)
+    prove every car in 0..found.size {
+      every at, each in found[car].standings {
+        rewards_365_days(at_outlook(each, outlook), insurers[at])
+      }
+    } by {
+      car_is_rewarded(found[car], insurers, begun[car], outlook, date)
+    }
+  }
+}

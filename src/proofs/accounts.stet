@@ -79,3 +79,41 @@ proof fn last_date_adds(years: [PolicyYear], dates: [Date]) {
 
   if years.size > 0 { last_date_adds(years[..years.size - 1], dates) }
 }
+
+proof fn car_is_rewarded(
+  found: Comparison,
+  insurers: [Insurer],
+  entitlement: Entitlement,
+  outlook: Outlook,
+  date: Date,
+) {
+  require is_comparison(found, insurers, entitlement, date)
+
+  claim every at, each in found.standings {
+    rewards_365_days(at_outlook(each, outlook), insurers[at])
+  }
+
+  spec years = entitlement.years_begun_by(date)
+  spec dates = held_dates(entitlement.claims, outlook)
+  prove every at, each in found.standings {
+    rewards_365_days(at_outlook(each, outlook), insurers[at])
+  } by {
+    fair_years_are_rewarded(at_outlook(each, outlook), insurers[at], years, dates)
+  }
+}
+
+proof fn fair_years_are_rewarded(
+  found: Outcome,
+  insurer: Insurer,
+  years: [PolicyYear],
+  dates: [Date],
+) {
+  require has_walked(found.steps, insurer, years, dates),
+    every year in years { has_fair_length(year) }
+
+  claim rewards_365_days(found, insurer)
+
+  prove every at, step in found.steps {
+    step.opening <= after_years(insurer, years[..at], dates) < insurer.ladder.rungs.size
+  }
+}
