@@ -31,6 +31,14 @@ fleet 100 > fleet.json
 "$PROGRAM" insurers.json fleet.json --on 2019-07-01 --explain > out
 test "$(grep -c '^Acme  *level 2, 45% off  level 0, 0% off$' out)" = 100
 
+# Nothing changes if each renewal names the policy before it.
+awk 'match($0, /"P[0-9]+"/) {
+  n = substr($0, RSTART + 2, RLENGTH - 3)
+  if (n % 50) sub(/"protected"/, "\"bonus_from_policy\": \"P" (n - 1) "\", &")
+} { print }' fleet.json > named.json
+test "$(grep -c bonus_from_policy named.json)" = 4900
+"$PROGRAM" insurers.json named.json --on 2019-07-01 --explain | cmp - out
+
 # With no --on, it uses today's local date. These zones are a day apart, so UTC can't pass for both.
 fleet 1 > one.json
 for zone in EAST-12 WEST12; do
