@@ -63,7 +63,7 @@ The second is one client, with a list of the names of their `vehicles`, and thei
 | `fault` | `at_fault`, `not_at_fault` or `undecided`. |
 | `cost`?, `recoveries`? | What the insurer paid, and a list of the amounts that it got back from other parties. If they reach the cost, the claim doesn't count, whatever its fault. |
 
-NOTES.md has the finer rules, and the questions that the brief left open.
+NOTES.md has the finer rules.
 
 ## The library
 
@@ -94,8 +94,10 @@ call returns. Those that a client would ask about are in src/guarantees.stet and
 
 **Entitlements**
 - An entitlement never supports two vehicles on the same day, and each policy earns for exactly one
-  entitlement. A policy only takes one over from the vehicle that it renews or names in
-  `bonus_from`.
+  entitlement.
+- A policy with `bonus_from_policy` comes straight after the one that it names, in that one's
+  entitlement, and only once it has ended. Any other policy only takes an entitlement over from the
+  vehicle that it renews or names in `bonus_from`.
 - Each claim reaches exactly one entitlement: the one that insured its vehicle on its date.
 - A car that's insured on the date is listed with a renewal after it. An entitlement is a spare just
   when another is listed for the same car with a later renewal.
@@ -114,22 +116,28 @@ call returns. Those that a client would ask about are in src/guarantees.stet and
   Adding any claim never raises a level or a discount.
 - However the open claims are settled, each level and discount is between the worst and the best.
   If a car lists no open claim, its best and worst are the same.
+- A claim-free year of 365 days or more earns a level, up to the top of the ladder, and a shorter
+  one leaves the level where it was.
 - A level is never more than the entitlement's full, claim-free years. With no claims that count and
   no gap that reaches the insurer's limit, it's exactly that many, up to the top of the ladder.
 
 **Refusals**
 - `Ladder.new` refuses just the ladders that reward a claim or punish a higher level.
 - A history is refused if it repeats a vehicle or an id, names an unlisted vehicle, has a vehicle on
-  two policies on any day, or has a claim without cover. Any other is accepted if it has no
-  transfer. If it has one, only its policies decide. So adding a covered claim with a new id never
-  gets one refused.
+  two policies on any day, has a policy with both `bonus_from` and `bonus_from_policy`, or has a
+  claim without cover. Any other is accepted if it has no transfer, by either field. If it has one,
+  only its policies decide. So adding a covered claim with a new id never gets one refused.
+
+Of the command, it's proved that unless it panics, it exits with 0 just when its output was written,
+and with 3 just when writing it failed. That includes `--help`.
 
 ## What's only tested
 
-- That every policy is given its turn, by first day and with transfers before renewals. It's proved
-  that on its turn a policy takes the most recently used free entitlement, and is refused just if
-  it's a transfer and there is none. But a slip in giving out the turns could still hand a policy
-  the wrong entitlement, restart it at level 0 or refuse a sound transfer.
+- That every policy is given its turn, in the order that NOTES.md gives. It's proved that on its
+  turn a policy without `bonus_from_policy` takes the most recently used free entitlement, and that
+  a policy is refused just if it's a transfer with nothing to take. But a slip in giving out the
+  turns could still refuse a sound transfer. It could also hand the wrong entitlement to a policy
+  without `bonus_from_policy`, or restart it at level 0.
 - That new cover for a car would begin at the level that it's shown without cover.
 - The order of the cars in the answer, and which reason a refusal gives.
 - Reading the files, the check of `min_level`, today's date, and all that the command prints.
