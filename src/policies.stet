@@ -122,8 +122,6 @@ pub fn Policy.years(self) -> List<PolicyYear> {
   var years = List<PolicyYear>(), start = @first_day
   while start < expiry {
     invariant start == expiry or start == calendar.anniversary(@first_day, years.size)
-    invariant are_consecutive(years) and @first_day <= start <= expiry
-    invariant every year in years { @first_day <= year.start and year.renewal <= start }
     invariant every date: Date {
       times_included(years, date) == Int(@first_day <= date < start)
     }

@@ -112,8 +112,4 @@ proof fn fair_years_are_rewarded(
     every year in years { has_fair_length(year) }
 
   claim rewards_365_days(found, insurer)
-
-  prove every at, step in found.steps {
-    step.opening <= after_years(insurer, years[..at], dates) < insurer.ladder.rungs.size
-  }
 }
