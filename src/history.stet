@@ -54,7 +54,9 @@ pub spec fn is_sound(history: History) -> Bool {
     and has_no_repeats(history.policies.map(policy => policy.id))
     and has_no_repeats(history.claims.map(item => item.id))
     and (every policy in history.policies { names_only(history.vehicles, policy) })
-    and (every policy in history.policies { not has_two_sources(policy) })
+    and (every policy in history.policies {
+      policy.bonus_from is none or policy.bonus_from_policy is none
+    })
     and (every item in history.claims {
       history.vehicles.has(item.vehicle)
         and times_insured(history.policies, item.vehicle, item.date) >= 1
