@@ -7,8 +7,9 @@ None.
 1. One earned entitlement never supports two vehicles at the same time, however a policy names it.
 2. Protection forgives only the allowed number of claims within its window.
 3. A claim fully recovered from another party leaves the level exactly where it would have been
-   without that claim.
-4. However my open claims are decided, my level is between the worst and the best that I was shown.
+   without that claim, whatever its kind and the insurer's terms.
+4. However my open claims are decided or recovered, my level with each insurer is between the worst
+   and the best that I was shown.
 5. A claim never leaves me better off, and I never get a level that I haven't driven a year for.
 6. A gap in cover costs me my level only when it reaches that insurer's limit.
 7. Each of my claims reaches exactly one entitlement, and each day of my cover is in exactly one
@@ -20,7 +21,9 @@ None.
 11. A policy that names an earlier one continues just that policy's entitlement, or the history is
     refused.
 12. A claim-free policy year of 365 days or more always earns a level, up to the top of the ladder,
-    and a shorter one never does.
+    and a shorter one never does. A year with a claim that counts or pauses isn't claim-free.
+13. A claim that an insurer ignores never changes my level or protection with that insurer, and one
+    that pauses never steps me back in its year or uses my protection.
 
 ## Other rules
 - Every insurer replays the whole history from level 0, as if it had written every policy.
@@ -28,14 +31,17 @@ None.
   years don't add up, so enter a change of car in mid-year under `vehicle_changes`.
 - A claim counts in the policy year of its date, however late it's settled or recovered. An earlier
   `--on` date uses all that's known now, including claims later in that policy year.
-- The recorded fault is trusted, so a `not_at_fault` claim doesn't count even if it wasn't
-  recovered. One that insurers hold against the client anyway, such as a theft, has to be entered as
-  `at_fault`.
+- The recorded fault is trusted, so under `by_fault` a `not_at_fault` claim doesn't count even if it
+  wasn't recovered. Settling a claim changes neither its kind nor a fault that was already decided.
+- An undecided claim is fully recovered at best, even without `recovery_pending`. With it, it's still
+  listed as open, and not as awaiting recovery.
 - A part recovery changes nothing. A cost of 0 is refused, and so are recoveries with no cost.
 - Every claim that counts uses up protection, even one that wasn't forgiven or was made before
   protection was bought.
 - A year whose claims were all forgiven holds the level where it was.
 - If only some of a year's claims are forgiven, the rest step back as if they were the only ones.
+- A pause uses no protection, but it can keep the level below `min_level`, so that a later year's
+  claim isn't forgiven.
 - Each entitlement has its own protection window, which a lapse doesn't clear. A claim leaves the
   window on the day that `window_months` whole months have passed.
 - A gap in cover costs nothing until it reaches the insurer's limit, and then everything. Gaps and
