@@ -15,15 +15,17 @@ pub data Claim {
   vehicle: Name,
   date: Date,
   fault: Fault,
-  cost: Amount? = none,           // what the insurer paid out, if that's known
-  recoveries: List<Amount> = [],  // what it got back from other parties
+  cost: Amount? = none,            // what the insurer paid out, if that's known
+  recoveries: List<Amount> = [],   // what it got back from other parties
+  recovery_pending: Bool = false,  // whether the cost is still being sought from another party
 } where cost is not none or recoveries.is_empty(), "has recoveries, so it needs a cost"
 
 pub Claim is Json
 
 pub type Effect = counts | cleared | open
 
-// Whether every open claim goes the client's way, or none does.
+// At best, every open claim is fully recovered. At worst, nothing more is recovered, and an
+// undecided claim is at fault.
 pub type Outlook = best | worst
 
 pub spec fn is_made_good(item: Claim) -> Bool {
@@ -31,11 +33,16 @@ pub spec fn is_made_good(item: Claim) -> Bool {
 }
 
 pub spec fn is_held_against(item: Claim, outlook: Outlook) -> Bool {
-  not is_made_good(item)
-    and (item.fault == :at_fault or (item.fault == :undecided and outlook == :worst))
+  is_unrecovered(item, outlook) and item.fault != :not_at_fault
 }
 
-pub spec fn is_open(item: Claim) -> Bool { item.fault == :undecided and not is_made_good(item) }
+pub spec fn is_open(item: Claim) -> Bool {
+  (item.fault == :undecided or item.recovery_pending) and not is_made_good(item)
+}
+
+pub spec fn is_unrecovered(item: Claim, outlook: Outlook) -> Bool {
+  not is_made_good(item) and not (outlook == :best and is_open(item))
+}
 
 pub spec fn held_dates(claims: [Claim], outlook: Outlook) -> [Date] {
   claims.filter(item => is_held_against(item, outlook)).map(item => item.date)
@@ -57,6 +64,7 @@ pub fn Claim.is_fully_recovered(self) -> Bool {
 
 pub fn Claim.effect(self) -> Effect {
   if @is_fully_recovered() { return :cleared }
+  if @recovery_pending { return :open }
 
   match @fault {
     :at_fault => :counts
@@ -65,12 +73,15 @@ pub fn Claim.effect(self) -> Effect {
   }
 }
 
+// Whether it's still short of a full recovery under this outlook.
+pub fn Claim.stands(self, outlook: Outlook) -> Bool {
+  claim result == is_unrecovered(self, outlook)
+
+  if @effect() == :open { outlook == :worst } else { not @is_fully_recovered() }
+}
+
 pub fn Claim.counts(self, outlook: Outlook) -> Bool {
   claim result == is_held_against(self, outlook)
 
-  match @effect() {
-    :counts => true
-    :cleared => false
-    :open => outlook == :worst
-  }
+  @stands(outlook) and @fault != :not_at_fault
 }

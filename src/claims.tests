@@ -32,6 +32,20 @@ test "an open claim counts only at worst" {
   expect not crash(:undecided, none, []).counts(:best)
 }
 
+test "a pending recovery keeps a claim open until all of its cost is back" {
+  fault = each(Fault.all)
+  expect Claim { ..crash(fault, none, []), recovery_pending: true }.effect() == :open
+  expect Claim { ..crash(fault, 900, [899.99]), recovery_pending: true }.effect() == :open
+  expect Claim { ..crash(fault, 900, [900]), recovery_pending: true }.effect() == :cleared
+}
+
+test "a pending recovery succeeds at best, and at worst leaves a decided fault as it is" {
+  (fault, at_worst) =
+    each((Fault.at_fault, true), (Fault.not_at_fault, false), (Fault.undecided, true))
+  pending = Claim { ..crash(fault, none, []), recovery_pending: true }
+  expect (pending.counts(:best), pending.counts(:worst)) == (false, at_worst)
+}
+
 test "a claim is refused if it can't be told whether it was recovered" {
   start = `{"id":"C1","vehicle":"Golf","date":"2025-06-01","fault":"undecided",`
   expect json.decode<Claim>(start + `"cost":0}`) fails json.Error { path: "cost", .. }

@@ -371,3 +371,23 @@ test "--help prints the usage, and exits with 0" with scenarios {
   arguments = each("--help", "-h", "insurers client --help")
   with_examples(() => { expect run_command(arguments) == CommandResult { stdout } })
 }
+
+test "a claim that awaits recovery is listed, even if no level depends on it" with scenarios {
+  expected = """
+    Golf (entitlement since 2018-03-01), at renewal on 2027-03-01
+    Claim C3 of 2026-10-02 is awaiting recovery.
+    Insurer         Best              Worst
+    Harbour Mutual  level 5, 65% off  level 5, 65% off
+    Kestrel Direct  level 7, 70% off  level 7, 70% off
+    Plain Cover     level 3, 50% off  level 3, 50% off
+
+    """
+  with_examples(() => {
+    blameless = run_with_slip("client", `"undecided"`, `"not_at_fault", "recovery_pending": true`)
+    expect blameless.stdout.starts_with(expected)
+
+    // An undecided claim is open already.
+    expect run_with_slip("client", `"undecided"`, `"undecided", "recovery_pending": true`)
+      == run_with_slip("client", `"undecided"`, `"undecided", "recovery_pending": false`)
+  })
+}

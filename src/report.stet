@@ -28,7 +28,11 @@ fn heading(comparison: Comparison, date: Date) -> Text {
     car_title(comparison, date)
   }
 
-  for item in comparison.open_claims { text.add(line("Claim {item.id} of {item.date} is open.")) }
+  for item in comparison.open_claims {
+    state = if item.fault == :undecided { "open" } else { "awaiting recovery" }
+    text.add(line("Claim {item.id} of {item.date} is {state}."))
+  }
+
   text
 }
 
