@@ -7,6 +7,7 @@ import ./src/calendar
 import ./src/claims
 import ./src/history
 import ./src/insurers
+import ./src/kinds
 import ./src/ladder
 import ./src/policies
 import ./src/protection
@@ -24,6 +25,8 @@ pub type Percent = ladder.Percent
 pub type Protection = protection.Protection
 pub type Allowance = protection.Allowance
 pub type Months = calendar.Months
+pub type ClaimTerms = kinds.ClaimTerms
+pub type Term = kinds.Term
 
 // A client's history.
 pub type History = history.History
@@ -31,6 +34,7 @@ pub type Policy = policies.Policy
 pub type VehicleChange = policies.VehicleChange
 pub type Claim = claims.Claim
 pub type Fault = claims.Fault
+pub type Kind = kinds.Kind
 pub type Amount = claims.Amount
 pub type Money = claims.Money
 pub type Name = claims.Name

@@ -1,6 +1,7 @@
 // A client's claims, and which of them count against the discount.
 import json { Json }
 import time { Date }
+import ./kinds { Kind }
 
 pub type Name = Text where not it.is_blank(), "can't be blank"
 pub type Money = Decimal(2)
@@ -15,6 +16,7 @@ pub data Claim {
   vehicle: Name,
   date: Date,
   fault: Fault,
+  kind: Kind = :accident,
   cost: Amount? = none,            // what the insurer paid out, if that's known
   recoveries: List<Amount> = [],   // what it got back from other parties
   recovery_pending: Bool = false,  // whether the cost is still being sought from another party

@@ -2,6 +2,7 @@
 import json { Json }
 import ./calendar { Months }
 import ./claims { Name }
+import ./kinds { ClaimTerms }
 import ./ladder { Ladder, Rungs }
 import ./protection { Protection }
 
@@ -10,6 +11,7 @@ pub data Insurer {
   ladder: Ladder,
   lapse_months: Months,            // a gap in cover this long loses the entitlement's level
   protection: Protection? = none,  // none if the insurer doesn't offer it
+  claim_terms: ClaimTerms = ClaimTerms {},
 }
 
 // An insurer as it's written in a file, before its ladder has been checked.
@@ -18,6 +20,7 @@ data Entry is Json {
   ladder: Rungs,
   lapse_months: Months,
   protection: Protection? = none,
+  claim_terms: ClaimTerms = ClaimTerms {},
 }
 
 pub type Problem = bad_ladder(name: Text, ladder.Problem) | protection_out_of_reach(name: Text)
@@ -42,5 +45,11 @@ fn Entry.to_insurer(self) -> Insurer {
     fail Problem.protection_out_of_reach(@name)
   }
 
-  Insurer { name: @name, ladder: checked, lapse_months: @lapse_months, protection: @protection }
+  Insurer {
+    name: @name,
+    ladder: checked,
+    lapse_months: @lapse_months,
+    protection: @protection,
+    claim_terms: @claim_terms,
+  }
 }

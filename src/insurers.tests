@@ -9,6 +9,13 @@ test "an insurer's terms are read" {
   expect acme.name == "Acme" and acme.lapse_months == 24
   expect acme.protection == Protection { min_level: 1, claims: 2, window_months: 60 }
   expect acme.ladder.discount(1) == 32.5
+  expect acme.claim_terms == ClaimTerms {}
+}
+
+test "its terms for kinds of claim are read" {
+  given = `"claim_terms": {"glass": "ignored", "theft": "pauses"}, "ladder"`
+  expect parse(two_rungs.replace(`"ladder"`, given))[0].claim_terms
+    == ClaimTerms { glass: :ignored, theft: :pauses }
 }
 
 test "terms that make no sense are refused, with the insurer's name" {

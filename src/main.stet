@@ -55,8 +55,15 @@ fn compare_files(options: Options) -> Text {
 // Gives the line once, at the start, though some of json's reasons have it too.
 fn with_line(error: json.Error, source: [u8]) -> Text {
   place = place_of(error, source) else return "{error}"
-  message = "{error}".replace("{place}: ", "").replace("at {place}, ", "at ")
+  message = with_kind(error).replace("{place}: ", "").replace("at {place}, ", "at ")
   "{place}: {message}"
+}
+
+// json's message leaves an unknown name out of the path. This puts it back for a kind in
+// `claim_terms`, if it's one word, and so can't be mistaken for part of the message.
+fn with_kind(error: json.Error) -> Text {
+  if not error.path.contains(".claim_terms.") or error.path.has(' ') { return "{error}" }
+  "{error}".replace(error.logged_path(), error.path)
 }
 
 // Returns text such as "line 3", or none if the error is about the whole file.

@@ -391,3 +391,42 @@ test "a claim that awaits recovery is listed, even if no level depends on it" wi
       == run_with_slip("client", `"undecided"`, `"undecided", "recovery_pending": false`)
   })
 }
+
+test "a claim of an unknown kind exits with 1, and gives the line and the field" with scenarios {
+  kinds = "accident, glass, theft, fire, vandalism, weather or uninsured_driver"
+  stderr = "ncd: client: line 14: \"claims[2].kind\": must be {kinds}\n"
+  with_examples(() => {
+    expect run_with_slip("client", `"C3",`, `"C3", "kind": "windscreen",`)
+      == CommandResult { exit_code: 1, stderr }
+  })
+}
+
+test "an unknown or repeated kind in claim_terms, or an unknown term, does too" with scenarios {
+  (terms, message) = each(
+    (`"thfet": "counts"`, `"[0].claim_terms.thfet": thfet isn't allowed here. Did you mean theft?`),
+    (
+      `"windscreen": "counts"`,
+      `"[0].claim_terms.windscreen": the name at column 1 isn't allowed here`,
+    ),
+    (`"line 1": "counts"`, `"[0].claim_terms": the name at column 1 isn't allowed here`),
+    (`"theft": "holds"`, `"[0].claim_terms.theft": must be by_fault, counts, pauses or ignored`),
+    (`"fire": "counts", "fire": "pauses"`, `"[0].claim_terms.fire": appears twice`),
+    (`"fire": "by_fault", "fire": "by_fault"`, `"[0].claim_terms.fire": appears twice`),
+  )
+  with_examples(() => {
+    write_file(
+      "insurers",
+      kestrel.replace(`"ladder"`, "\"claim_terms\": \{\n{terms}},\n\"ladder\""),
+    )
+    expect run_command("insurers client --on 2027-01-07")
+      == CommandResult { exit_code: 1, stderr: "ncd: insurers: line 4: {message}\n" }
+  })
+}
+
+test "an unknown kind can't control the terminal" with scenarios {
+  with_examples(() => {
+    write_file("insurers", kestrel.replace(`"ladder"`, `"claim_terms": {"\u001b[2J": 0}, "ladder"`))
+    run = run_command("insurers client --on 2027-01-07")
+    expect run.exit_code == 1 and not run.stderr.bytes.has(27)
+  })
+}
