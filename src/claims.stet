@@ -1,7 +1,7 @@
 // A client's claims, and which of them count against the discount.
 import json { Json }
 import time { Date }
-import ./kinds { Kind }
+import ./kinds { ClaimTerms, Kind }
 
 pub type Name = Text where not it.is_blank(), "can't be blank"
 pub type Money = Decimal(2)
@@ -24,6 +24,7 @@ pub data Claim {
 
 pub Claim is Json
 
+// What a claim does where the term is `by_fault`. One that's open is open under any term.
 pub type Effect = counts | cleared | open
 
 // At best, every open claim is fully recovered. At worst, nothing more is recovered, and an
@@ -82,8 +83,16 @@ pub fn Claim.stands(self, outlook: Outlook) -> Bool {
   if @effect() == :open { outlook == :worst } else { not @is_fully_recovered() }
 }
 
-pub fn Claim.counts(self, outlook: Outlook) -> Bool {
+pub fn Claim.counts(self, outlook: Outlook, terms: ClaimTerms = ClaimTerms {}) -> Bool {
   claim result == is_held_against(self, outlook)
 
-  @stands(outlook) and @fault != :not_at_fault
+  @stands(outlook) and match terms.for_kind(@kind) {
+    :by_fault => @fault != :not_at_fault
+    :counts => true
+    :pauses | :ignored => false
+  }
+}
+
+pub fn Claim.pauses(self, outlook: Outlook, terms: ClaimTerms) -> Bool {
+  terms.for_kind(@kind) == :pauses and @stands(outlook)
 }

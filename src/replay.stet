@@ -6,6 +6,7 @@ import ./calendar
 import ./claims { Claim, Outlook, held_dates }
 import ./entitlements { Entitlement }
 import ./insurers { Insurer }
+import ./kinds { ClaimTerms }
 import ./ladder { Ladder, Level, Percent }
 import ./levels
 import ./policies { PolicyYear, are_consecutive }
@@ -16,8 +17,9 @@ pub data Step {
   year: PolicyYear,
   had_lapsed: Bool,  // whether the gap before this year was too long
   opening: Level,
-  claims: Int,           // how many of the year's claims count
+  claims: Int,           // how many of the year's claims count with this insurer
   forgiven: List<Date>,  // the dates of those that protection forgave
+  is_paused: Bool,       // whether none of its claims counts, but one pauses
   closing: Level,
 }
 
@@ -97,36 +99,41 @@ pub fn outcome(
 
   claim keeps_to_allowance(result.steps, insurer)
 
-  claim_dates = counted_dates(entitlement.claims, outlook)
-  steps = walk(insurer, entitlement.years_begun_by(date), claim_dates)
+  steps = walk(insurer, entitlement.years_begun_by(date), entitlement.claims, outlook)
   (level, has_lapsed) = carried_over(insurer, steps, date)
   Outcome { steps, has_lapsed, level, discount: insurer.ladder.discount(level) }
 }
 
-// This is all that the walk learns of the claims, so one that doesn't count leaves no trace.
-fn counted_dates(claims: [Claim], outlook: Outlook) -> List<Date> {
-  claim result == held_dates(claims, outlook)
+fn counted_dates(items: [Claim], outlook: Outlook, terms: ClaimTerms) -> List<Date> {
+  claim result == held_dates(items, outlook)
 
-  claims.filter(item => item.counts(outlook)).map(item => item.date)
+  items.filter(item => item.counts(outlook, terms)).map(item => item.date)
 }
 
-fn walk(insurer: Insurer, years: [PolicyYear], claim_dates: [Date]) -> List<Step> {
+fn paused_dates(items: [Claim], outlook: Outlook, terms: ClaimTerms) -> List<Date> {
+  items.filter(item => item.pauses(outlook, terms)).map(item => item.date)
+}
+
+fn walk(insurer: Insurer, years: [PolicyYear], items: [Claim], outlook: Outlook) -> List<Step> {
   proved require are_consecutive(years)
 
-  claim has_walked(result, insurer, years, claim_dates)
-  claim ends_right(result, insurer, years, claim_dates)
+  spec held = held_dates(items, outlook)
+  claim has_walked(result, insurer, years, held)
+  claim ends_right(result, insurer, years, held)
   claim if insurer.protection is some(terms) {
     every start: Date { forgiven_in_window(result, terms, start) <= terms.claims }
   } by {
     if insurer.protection is some(terms) {
-      forgiveness_is_spent_once(result, years, within_allowance(terms, claim_dates), terms)
+      forgiveness_is_spent_once(result, years, within_allowance(terms, held), terms)
     }
   }
 
+  claim_dates = counted_dates(items, outlook, insurer.claim_terms)
+  pause_dates = paused_dates(items, outlook, insurer.claim_terms)
   forgivable = insurer.protection?.forgivable(claim_dates) else []
   var steps = List<Step>()
   for at, year in years {
-    invariant has_walked(steps, insurer, years[..at], claim_dates)
+    invariant has_walked(steps, insurer, years[..at], held)
 
     (opening, had_lapsed) = carried_over(insurer, steps, year.start)
     claims = claim_dates.count(date => year.includes(date))
@@ -136,9 +143,15 @@ fn walk(insurer: Insurer, years: [PolicyYear], claim_dates: [Date]) -> List<Step
       []
     }
 
-    closing = closing_level(insurer.ladder, year, opening, claims, forgiven.size)
-    step = Step { year, had_lapsed, opening, claims, forgiven, closing }
-    prove is_step(step, insurer, years[..at], year, claim_dates)
+    is_paused = claims == 0 and pause_dates.any(date => year.includes(date))
+    closing = if is_paused {
+      opening
+    } else {
+      closing_level(insurer.ladder, year, opening, claims, forgiven.size)
+    }
+
+    step = Step { year, had_lapsed, opening, claims, forgiven, is_paused, closing }
+    prove is_step(step, insurer, years[..at], year, held)
     steps.push(step)
   }
 

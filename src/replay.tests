@@ -1,3 +1,5 @@
+import ./claims { Fault }
+import ./kinds { Term }
 import ./policies { Policy }
 import ./samples { acme, client, crash, day, policy }
 
@@ -85,4 +87,60 @@ test "a recovered claim doesn't use up protection" {
   recovered = Claim { ..crash("Golf", "2023-05-05"), cost: 900, recoveries: [900] }
   protected = Policy { ..since_2018(), protected: true }
   expect replayed([protected], [recovered, crash("Golf", "2024-05-05")], "2024-06-01").level == 5
+}
+
+fn theft(date: Str, fault: Fault) -> Claim {
+  Claim { ..crash("Golf", date, fault), id: "Theft/{date}", kind: :theft }
+}
+
+fn where_theft(term: Term) -> Insurer {
+  Insurer { ..acme(), claim_terms: ClaimTerms { theft: term } }
+}
+
+fn levels_where_theft(term: Term, take claims: List<Claim>, protected: Bool = false) -> List<Int> {
+  replayed([Policy { ..since_2018(), protected }], claims, "2024-06-01", :worst, where_theft(term))
+    .levels()
+}
+
+test "whatever its fault, a claim steps back, holds the level or is overlooked, as its term says" {
+  stolen = theft("2022-05-05", each(Fault.all))
+  expect levels_where_theft(:counts, [stolen]) == [1, 2, 3, 4, 2, 3, 4]
+  expect levels_where_theft(:pauses, [stolen]) == [1, 2, 3, 4, 4, 5, 5]
+  expect levels_where_theft(:ignored, [stolen]) == [1, 2, 3, 4, 5, 5, 5]
+}
+
+test "a term for one kind leaves the others to their fault" {
+  claims: List<Claim> = [crash("Golf", "2019-05-05", :not_at_fault), crash("Golf", "2022-05-05")]
+  expect levels_where_theft(each(Term.all), claims) == [1, 2, 3, 4, 2, 3, 4]
+}
+
+test "only a claim that counts is forgiven, or uses up protection" {
+  claims: List<Claim> = [theft("2022-05-05", each(Fault.all)), crash("Golf", "2024-05-05")]
+  expect levels_where_theft(:counts, claims, true) == [1, 2, 3, 4, 4, 5, 3]
+  expect levels_where_theft(:pauses, claims, true) == [1, 2, 3, 4, 4, 5, 5]
+  expect levels_where_theft(:ignored, claims, true) == [1, 2, 3, 4, 5, 5, 5]
+}
+
+test "a pause changes no level in a year that has a claim that counts, or another pause" {
+  protected = each(false, true)
+  other = each(crash("Golf", "2022-06-06"), theft("2022-06-06", :at_fault))
+  expect levels_where_theft(:pauses, [theft("2022-05-05", :at_fault), other], protected)
+    == levels_where_theft(:pauses, [other], protected)
+}
+
+test "a pause can keep the level below the one where protection begins" {
+  claims: List<Claim> = [theft("2021-05-05", :not_at_fault), crash("Golf", "2022-05-05")]
+  expect levels_where_theft(:pauses, claims, true) == [1, 2, 3, 3, 1, 2, 3]
+}
+
+test "under any term, a recovered claim leaves no trace, and nor does an open one at best" {
+  insurer = where_theft(each(Term.all))
+  pending = Claim { ..theft("2020-05-05", each(Fault.all)), recovery_pending: true }
+  (item, outlook) = each(
+    (Claim { ..pending, cost: 900, recoveries: [900] }, Outlook.worst),
+    (pending, Outlook.best),
+    (theft("2020-05-05", :undecided), Outlook.best),
+  )
+  expect replayed([since_2018()], [item], "2021-06-01", outlook, insurer)
+    == replayed([since_2018()], [], "2021-06-01")
 }

@@ -94,6 +94,7 @@ fn year_by_year(title: Str, outcome: Outcome) -> Text {
 }
 
 fn reason(step: Step) -> Text {
+  if step.is_paused { return "paused" }
   if step.claims == 0 {
     return if step.year.is_full { "claim-free" } else { "less than a year" }
   }
