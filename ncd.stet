@@ -44,6 +44,7 @@ pub type Comparison = standings.Comparison
 pub type Standing = standings.Standing
 pub type Outcome = replay.Outcome
 pub type Step = replay.Step
+pub type NotedClaim = claims.NotedClaim
 pub type PolicyYear = policies.PolicyYear
 pub type Effect = claims.Effect
 pub type Outlook = claims.Outlook

@@ -1,7 +1,7 @@
 // A client's claims, and which of them count against the discount.
 import json { Json }
 import time { Date }
-import ./kinds { ClaimTerms, Kind }
+import ./kinds { ClaimTerms, Kind, Term }
 
 pub type Name = Text where not it.is_blank(), "can't be blank"
 pub type Money = Decimal(2)
@@ -30,6 +30,9 @@ pub type Effect = counts | cleared | open
 // At best, every open claim is fully recovered. At worst, nothing more is recovered, and an
 // undecided claim is at fault.
 pub type Outlook = best | worst
+
+// A claim whose term with an insurer isn't `by_fault`, as the workings give it.
+pub data NotedClaim { id: Name, date: Date, kind: Kind, term: Term }
 
 pub spec fn is_made_good(item: Claim) -> Bool {
   item.cost is some(cost) and item.recoveries.sum(amount => amount.units) >= cost.units
@@ -95,4 +98,8 @@ pub fn Claim.counts(self, outlook: Outlook, terms: ClaimTerms = ClaimTerms {}) -
 
 pub fn Claim.pauses(self, outlook: Outlook, terms: ClaimTerms) -> Bool {
   terms.for_kind(@kind) == :pauses and @stands(outlook)
+}
+
+pub fn Claim.with_term(self, terms: ClaimTerms) -> NotedClaim {
+  NotedClaim { id: @id, date: @date, kind: @kind, term: terms.for_kind(@kind) }
 }

@@ -3,7 +3,7 @@ part proofs/replay
 
 import time { Date }
 import ./calendar
-import ./claims { Claim, Outlook, held_dates }
+import ./claims { Claim, NotedClaim, Outlook, held_dates }
 import ./entitlements { Entitlement }
 import ./insurers { Insurer }
 import ./kinds { ClaimTerms }
@@ -21,6 +21,7 @@ pub data Step {
   forgiven: List<Date>,  // the dates of those that protection forgave
   is_paused: Bool,       // whether none of its claims counts, but one pauses
   closing: Level,
+  noted: List<NotedClaim>,  // by date and then by id, without those that are fully recovered
 }
 
 pub data Outcome {
@@ -114,6 +115,12 @@ fn paused_dates(items: [Claim], outlook: Outlook, terms: ClaimTerms) -> List<Dat
   items.filter(item => item.pauses(outlook, terms)).map(item => item.date)
 }
 
+fn noted_claims(items: [Claim], outlook: Outlook, terms: ClaimTerms) -> List<NotedClaim> {
+  items
+    .filter(item => terms.for_kind(item.kind) != :by_fault and item.stands(outlook))
+    .map(item => item.with_term(terms))
+}
+
 fn walk(insurer: Insurer, years: [PolicyYear], items: [Claim], outlook: Outlook) -> List<Step> {
   proved require are_consecutive(years)
 
@@ -130,6 +137,7 @@ fn walk(insurer: Insurer, years: [PolicyYear], items: [Claim], outlook: Outlook)
 
   claim_dates = counted_dates(items, outlook, insurer.claim_terms)
   pause_dates = paused_dates(items, outlook, insurer.claim_terms)
+  all_noted = noted_claims(items, outlook, insurer.claim_terms)
   forgivable = insurer.protection?.forgivable(claim_dates) else []
   var steps = List<Step>()
   for at, year in years {
@@ -150,7 +158,8 @@ fn walk(insurer: Insurer, years: [PolicyYear], items: [Claim], outlook: Outlook)
       closing_level(insurer.ladder, year, opening, claims, forgiven.size)
     }
 
-    step = Step { year, had_lapsed, opening, claims, forgiven, is_paused, closing }
+    noted = all_noted.filter(item => year.includes(item.date))
+    step = Step { year, had_lapsed, opening, claims, forgiven, is_paused, closing, noted }
     prove is_step(step, insurer, years[..at], year, held)
     steps.push(step)
   }

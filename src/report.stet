@@ -72,21 +72,19 @@ fn describe(outcome: Outcome) -> Text {
 }
 
 fn workings(standing: Standing) -> List<Text> {
-  if standing.best == standing.worst { return [year_by_year(standing.insurer, standing.best)] }
+  best = year_by_year(standing.best)
+  worst = year_by_year(standing.worst)
+  if best == worst { return [line("  {standing.insurer}") + best] }
 
-  [
-    year_by_year("{standing.insurer}, at best", standing.best),
-    year_by_year("{standing.insurer}, at worst", standing.worst),
-  ]
+  [line("  {standing.insurer}, at best") + best, line("  {standing.insurer}, at worst") + worst]
 }
 
-fn year_by_year(title: Str, outcome: Outcome) -> Text {
-  var text = line("  {title}")
+fn year_by_year(outcome: Outcome) -> Text {
+  var text = ""
   for step in outcome.steps {
     if step.had_lapsed { text.add(lapse_line) }
-    text.add(
-      "    {step.year.start} to {step.year.renewal}  {step.opening} -> {step.closing}  {reason(step)}\n"
-    )
+    text.add("    {step.year.start} to {step.year.renewal}  {step.opening} -> {step.closing}  ")
+    text.add(line(reason(step) + brackets(step)))
   }
 
   if outcome.has_lapsed { text.add(lapse_line) }
@@ -101,6 +99,13 @@ fn reason(step: Step) -> Text {
 
   claims = step.claims.with_noun("claim", "claims")
   if step.forgiven.is_empty() { claims } else { "{claims}, {step.forgiven.size} forgiven" }
+}
+
+fn brackets(step: Step) -> Text {
+  if step.noted.is_empty() { return "" }
+
+  listed = step.noted.map(item => "{item.id} {item.kind}: {item.term}").join(", ")
+  " ({listed})"
 }
 
 // Names come from files, so they mustn't be able to control the terminal.
