@@ -18,10 +18,11 @@ Kestrel Direct  level 7, 70% off  level 4, 55% off
 Plain Cover     level 3, 50% off  level 0, 0% off
 
 Mini (entitlement since 2021-06-01), at renewal on 2027-09-01
-Insurer         Standing
-Harbour Mutual  level 2, 40% off
-Kestrel Direct  level 4, 55% off
-Plain Cover     level 2, 35% off
+Claim C4 of 2026-11-20 is awaiting recovery.
+Insurer         Best              Worst
+Harbour Mutual  level 2, 40% off  level 1, 30% off
+Kestrel Direct  level 4, 55% off  level 1, 25% off
+Plain Cover     level 2, 35% off  level 2, 35% off
 ```
 
 It shows the renewal that ends the policy year running on the date, which is today unless you give
@@ -30,8 +31,13 @@ listed if it has no entitlement left. If a car has taken over another entitlemen
 is listed as a spare, with the level that it would bring to a policy on that date, and the last
 policy to have used it by then. That's the id to give in `bonus_from_policy`.
 
-Add `--explain` to see each year's step. It exits with 1 for a mistake in a file, 2 for a wrong
-option or a file that can't be read, and 3 if output was lost.
+Add `--explain` to see each year's step. It gives the number of claims that count with that insurer,
+and in brackets those whose term isn't `by_fault`, unless they're fully recovered:
+
+    2026-09-01 to 2027-09-01  1 -> 1  paused (C4 theft: pauses)
+
+The command exits with 1 for a mistake in a file, 2 for a wrong option or a file that can't be read,
+and 3 if output was lost.
 
 ## What you enter
 
@@ -44,6 +50,14 @@ The first file is a list of insurers:
 | `ladder` | One entry for each level, from 0 up. `discount` is a percentage. `step_back` lists the level after 1 claim in a year, after 2, and so on, and its last entry stands for any more. |
 | `lapse_months` | A gap in cover of this many whole months returns the level to 0. |
 | `protection`? | Forgives up to `claims` claims in any `window_months` months, in a protected year that begins at `min_level` or above. |
+| `claim_terms`? | A term for each kind of claim, as in `{"glass": "ignored", "theft": "pauses"}`. A kind that's left out is `by_fault`. |
+
+| Term | What a claim of that kind does |
+|-|-|
+| `by_fault` | It counts if it was the client's fault, and otherwise does nothing. |
+| `counts` | Whatever its fault, it steps back, uses up protection and can be forgiven. |
+| `pauses` | Whatever its fault, its policy year earns no level. It doesn't step back or use protection. |
+| `ignored` | Nothing, whatever its fault. |
 
 The second is one client, with a list of the names of their `vehicles`, and their `policies` and
 `claims`?, in any order:
@@ -61,7 +75,13 @@ The second is one client, with a list of the names of their `vehicles`, and thei
 |-|-|
 | `id`, `vehicle`, `date` | Your reference, and the vehicle and date of the incident. |
 | `fault` | `at_fault`, `not_at_fault` or `undecided`. |
-| `cost`?, `recoveries`? | What the insurer paid, and a list of the amounts that it got back from other parties. If they reach the cost, the claim doesn't count, whatever its fault. |
+| `kind`? | `accident` (the default), `glass`, `theft`, `fire`, `vandalism`, `weather` or `uninsured_driver`. |
+| `cost`?, `recoveries`? | What the insurer paid, and a list of the amounts that it got back from other parties. If they reach the cost, the claim leaves no trace, whatever its fault or term. |
+| `recovery_pending`? | `true` if the cost is still being sought from another party. It doesn't need a `cost`. |
+
+Until it's fully recovered, a claim is open if it's `undecided` or has `recovery_pending`. At best,
+every open claim is fully recovered. At worst, nothing more is recovered, an undecided claim is at
+fault, and a decided fault stays as it is.
 
 NOTES.md has the finer rules.
 
@@ -86,6 +106,9 @@ pub fn print_levels(insurers_json: [u8], client_json: [u8], date: Date) {
   }
 }
 ```
+
+Give terms as `ClaimTerms { theft: :pauses }`. Each `Step` of an outcome says whether its year
+`is_paused`, and its `noted` lists the claims that the workings put in brackets.
 
 ## What's proved
 

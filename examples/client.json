@@ -11,6 +11,8 @@
     {"id": "C1", "vehicle": "Fiesta", "date": "2020-11-12", "fault": "undecided",
      "cost": 1850.40, "recoveries": [1000, 850.40]},
     {"id": "C2", "vehicle": "Golf", "date": "2024-07-19", "fault": "at_fault", "cost": 3200},
-    {"id": "C3", "vehicle": "Golf", "date": "2026-10-02", "fault": "undecided"}
+    {"id": "C3", "vehicle": "Golf", "date": "2026-10-02", "fault": "undecided"},
+    {"id": "C4", "vehicle": "Mini", "date": "2026-11-20", "fault": "not_at_fault",
+     "kind": "theft", "recovery_pending": true}
   ]
 }

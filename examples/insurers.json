@@ -3,6 +3,8 @@
     "name": "Harbour Mutual",
     "lapse_months": 24,
     "protection": {"min_level": 4, "claims": 2, "window_months": 60},
+    "claim_terms": {"glass": "ignored", "theft": "pauses", "vandalism": "pauses",
+                    "uninsured_driver": "ignored", "fire": "by_fault"},
     "ladder": [
       {"discount": 0, "step_back": [0]},
       {"discount": 30, "step_back": [0]},
@@ -16,6 +18,8 @@
     "name": "Kestrel Direct",
     "lapse_months": 36,
     "protection": {"min_level": 3, "claims": 1, "window_months": 36},
+    "claim_terms": {"accident": "counts", "theft": "counts", "weather": "counts",
+                    "glass": "pauses"},
     "ladder": [
       {"discount": 0, "step_back": [0]},
       {"discount": 25, "step_back": [0]},

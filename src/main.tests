@@ -32,10 +32,11 @@ test "each car is shown with each insurer, at best and at worst if a claim is op
     Plain Cover     level 3, 50% off  level 0, 0% off
 
     Mini (entitlement since 2021-06-01), at renewal on 2027-09-01
-    Insurer         Standing
-    Harbour Mutual  level 2, 40% off
-    Kestrel Direct  level 4, 55% off
-    Plain Cover     level 2, 35% off
+    Claim C4 of 2026-11-20 is awaiting recovery.
+    Insurer         Best              Worst
+    Harbour Mutual  level 2, 40% off  level 1, 30% off
+    Kestrel Direct  level 4, 55% off  level 1, 25% off
+    Plain Cover     level 2, 35% off  level 2, 35% off
 
     """
   with_examples(() => {
@@ -67,7 +68,7 @@ test "a mistake in a file exits with 1, and says where it is" with scenarios {
       "[4, 5]",
       "Kestrel Direct: level 7 steps back less far for more claims",
     ),
-    ("insurers", "62.5", "625", `line 25: "[1].ladder[5].discount": must be 0 to 100`),
+    ("insurers", "62.5", "625", `line 29: "[1].ladder[5].discount": must be 0 to 100`),
     ("client", "2023-05-31", "2020-05-31", `line 7: "policies[2]": ends before it begins`),
     (
       "client",
@@ -121,7 +122,7 @@ test "--explain shows each year, and both outlooks where they differ" with scena
   with_examples(() => {
     output = run_command("insurers client --on 2027-01-07 --explain").stdout
     expect output.contains(held)
-    expect output.contains("    2026-03-01 to 2027-03-01  7 -> 4  1 claim\n")
+    expect output.contains("    2026-03-01 to 2027-03-01  7 -> 4  1 claim (C3 accident: counts)\n")
     expect output.contains(lapsed + "    2025-09-01 to 2026-09-01  0 -> 1  claim-free\n")
     expect run_command("insurers client --on 2025-01-01 --explain").stdout.ends_with(lapsed)
 
@@ -329,7 +330,7 @@ test "a misspelled field or a syntax error gives its line once" with scenarios {
     ("client", "protected", "protectd", misspelled),
     ("client", `protected":`, "protectd\":\n", misspelled),
     ("client", "true", "tru", "line 6: must be JSON, but has a syntax error at column 43"),
-    ("insurers", "62.5", "62.5.", "line 25: must be JSON, but has a syntax error at column 20"),
+    ("insurers", "62.5", "62.5.", "line 29: must be JSON, but has a syntax error at column 20"),
   )
   with_examples(() => {
     expect run_with_slip(file, right, wrong)
@@ -383,7 +384,12 @@ test "a claim that awaits recovery is listed, even if no level depends on it" wi
 
     """
   with_examples(() => {
-    blameless = run_with_slip("client", `"undecided"`, `"not_at_fault", "recovery_pending": true`)
+    // Every insurer here takes a fire by its fault.
+    blameless = run_with_slip(
+      "client",
+      `"undecided"`,
+      `"not_at_fault", "kind": "fire", "recovery_pending": true`,
+    )
     expect blameless.stdout.starts_with(expected)
 
     // An undecided claim is open already.

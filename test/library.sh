@@ -11,7 +11,7 @@ cp "$project/examples/insurers.json" "$project/examples/client.json" src/
 cat > src/main.stet <<'END'
 import json
 import time { Date }
-import broker/ncd { History }
+import broker/ncd { Claim, ClaimTerms, History, Insurer, Kind, NotedClaim, Term }
 
 const insurers_json: [u8] = embed "insurers.json"
 const client_json: [u8] = embed "client.json"
@@ -24,6 +24,19 @@ fn main() {
       Console.print("{car.vehicle}, {standing.insurer}: {standing.worst.level} to {standing.best.level}")
     }
   }
+
+  // A caller can give a kind, a pending recovery and a term as values, and read what they did.
+  claim_terms = ClaimTerms { weather: Term.pauses }
+  insurer = Insurer { ..ncd.parse_insurers(insurers_json)[2], claim_terms }
+  flood = Claim {
+    id: "C5", vehicle: "Mini", date, fault: :at_fault, kind: Kind.weather, recovery_pending: true,
+  }
+
+  cars = ncd.compare([insurer], History { ..client, claims: [flood] }, date)
+  for step in cars[1].standings[0].worst.steps.filter(step => step.is_paused) {
+    cause: NotedClaim = step.noted[0]
+    Console.print("{step.year.start}: {cause.id}, {cause.kind}, {cause.term}")
+  }
 }
 END
 
@@ -32,7 +45,8 @@ diff - out <<'END'
 Golf, Harbour Mutual: 5 to 5
 Golf, Kestrel Direct: 4 to 7
 Golf, Plain Cover: 0 to 3
-Mini, Harbour Mutual: 2 to 2
-Mini, Kestrel Direct: 4 to 4
+Mini, Harbour Mutual: 1 to 2
+Mini, Kestrel Direct: 1 to 4
 Mini, Plain Cover: 2 to 2
+2026-09-01: C5, weather, pauses
 END
