@@ -436,3 +436,206 @@ test "an unknown kind can't control the terminal" with scenarios {
     expect run.exit_code == 1 and not run.stderr.bytes.has(27)
   })
 }
+
+// Uses the first few insurers of the example, and a client who only has a Golf.
+fn expect_for_golf(
+  insurer_count: Int,
+  policies: List<Policy>,
+  claims: Str,
+  stdout: Str,
+  options: Str = "--explain",
+) {
+  terms = json.decode<List<json.RawJson>>(example_insurers)[..insurer_count].map(entry => entry)
+  client = json.encode(History { vehicles: ["Golf"], policies })
+  on_golf = claims.replace(`{`, `{"vehicle": "Golf", `)
+  scenarios.run(main, autostart: false, () => {
+    write_file("insurers", json.encode(terms))
+    write_file("client", client.replace(`"claims":[]`, "\"claims\": [{on_golf}]"))
+    expect run_command("insurers client --on 2027-01-07 {options}") == CommandResult { stdout }
+  })
+}
+
+test "one theft holds the level, steps back or is overlooked, as each insurer says" with scenarios {
+  claims = `
+    {"id": "C1", "date": "2026-06-10", "fault": "not_at_fault", "kind": "theft", "cost": 5000}
+    `
+  stdout = """
+    Golf (entitlement since 2022-03-01), at renewal on 2027-03-01
+    Insurer         Standing
+    Harbour Mutual  level 4, 60% off
+    Kestrel Direct  level 2, 35% off
+    Plain Cover     level 3, 50% off
+
+      Harbour Mutual
+        2022-03-01 to 2023-03-01  0 -> 1  claim-free
+        2023-03-01 to 2024-03-01  1 -> 2  claim-free
+        2024-03-01 to 2025-03-01  2 -> 3  claim-free
+        2025-03-01 to 2026-03-01  3 -> 4  claim-free
+        2026-03-01 to 2027-03-01  4 -> 4  paused (C1 theft: pauses)
+
+      Kestrel Direct
+        2022-03-01 to 2023-03-01  0 -> 1  claim-free
+        2023-03-01 to 2024-03-01  1 -> 2  claim-free
+        2024-03-01 to 2025-03-01  2 -> 3  claim-free
+        2025-03-01 to 2026-03-01  3 -> 4  claim-free
+        2026-03-01 to 2027-03-01  4 -> 2  1 claim (C1 theft: counts)
+
+      Plain Cover
+        2022-03-01 to 2023-03-01  0 -> 1  claim-free
+        2023-03-01 to 2024-03-01  1 -> 2  claim-free
+        2024-03-01 to 2025-03-01  2 -> 3  claim-free
+        2025-03-01 to 2026-03-01  3 -> 3  claim-free
+        2026-03-01 to 2027-03-01  3 -> 3  claim-free
+
+    """
+  expect_for_golf(3, [cover("G1", "Golf", "2022-03-01", "2027-02-28")], claims, stdout)
+}
+
+test "only the claims that count with an insurer use its protection" with scenarios {
+  claims = `
+    {"id": "C1", "date": "2023-05-01", "fault": "at_fault", "kind": "glass"},
+    {"id": "C2", "date": "2024-05-01", "fault": "not_at_fault", "kind": "theft"},
+    {"id": "C3", "date": "2025-05-01", "fault": "at_fault"},
+    {"id": "C9", "date": "2026-05-01", "fault": "not_at_fault", "kind": "vandalism"},
+    {"id": "C10", "date": "2026-05-01", "fault": "not_at_fault", "kind": "glass"},
+    {"id": "C11", "date": "2026-08-01", "fault": "at_fault", "kind": "fire"}
+    `
+  stdout = """
+    Golf (entitlement since 2019-03-01), at renewal on 2027-03-01
+    Insurer         Standing
+    Harbour Mutual  level 5, 65% off
+    Kestrel Direct  level 0, 0% off
+
+      Harbour Mutual
+        2019-03-01 to 2020-03-01  0 -> 1  claim-free
+        2020-03-01 to 2021-03-01  1 -> 2  claim-free
+        2021-03-01 to 2022-03-01  2 -> 3  claim-free
+        2022-03-01 to 2023-03-01  3 -> 4  claim-free
+        2023-03-01 to 2024-03-01  4 -> 5  claim-free (C1 glass: ignored)
+        2024-03-01 to 2025-03-01  5 -> 5  paused (C2 theft: pauses)
+        2025-03-01 to 2026-03-01  5 -> 5  1 claim, 1 forgiven
+        2026-03-01 to 2027-03-01  5 -> 5  1 claim, 1 forgiven (C10 glass: ignored, C9 vandalism: pauses)
+
+      Kestrel Direct
+        2019-03-01 to 2020-03-01  0 -> 1  claim-free
+        2020-03-01 to 2021-03-01  1 -> 2  claim-free
+        2021-03-01 to 2022-03-01  2 -> 3  claim-free
+        2022-03-01 to 2023-03-01  3 -> 4  claim-free
+        2023-03-01 to 2024-03-01  4 -> 4  paused (C1 glass: pauses)
+        2024-03-01 to 2025-03-01  4 -> 4  1 claim, 1 forgiven (C2 theft: counts)
+        2025-03-01 to 2026-03-01  4 -> 2  1 claim (C3 accident: counts)
+        2026-03-01 to 2027-03-01  2 -> 0  1 claim (C10 glass: pauses)
+
+    """
+  policies: List<Policy> = [
+    Policy { ..cover("G1", "Golf", "2019-03-01", "2027-02-28"), protected: true },
+  ]
+  expect_for_golf(2, policies, claims, stdout)
+}
+
+test "a blameless client is shown that her bonus depends on a recovery" with scenarios {
+  claims = `
+    {"id": "C1", "date": "2026-06-10", "fault": "not_at_fault",
+     "cost": 5000, "recoveries": [2000], "recovery_pending": true}
+    `
+  stdout = """
+    Golf (entitlement since 2022-03-01), at renewal on 2027-03-01
+    Claim C1 of 2026-06-10 is awaiting recovery.
+    Insurer         Best                Worst
+    Harbour Mutual  level 5, 65% off    level 5, 65% off
+    Kestrel Direct  level 5, 62.5% off  level 2, 35% off
+    Plain Cover     level 3, 50% off    level 3, 50% off
+
+    """
+  expect_for_golf(3, [cover("G1", "Golf", "2022-03-01", "2027-02-28")], claims, stdout, options: "")
+}
+
+test "a fully recovered claim isn't open or in the workings, under any term" with scenarios {
+  claims = `
+    {"id": "C1", "date": "2025-06-10", "fault": "not_at_fault", "kind": "theft",
+     "cost": 900, "recoveries": [400, 500], "recovery_pending": true},
+    {"id": "C2", "date": "2026-06-10", "fault": "undecided", "kind": "glass",
+     "cost": 300, "recoveries": [300]}
+    `
+  stdout = """
+    Golf (entitlement since 2022-03-01), at renewal on 2027-03-01
+    Insurer         Standing
+    Harbour Mutual  level 5, 65% off
+    Kestrel Direct  level 5, 62.5% off
+
+      Harbour Mutual
+        2022-03-01 to 2023-03-01  0 -> 1  claim-free
+        2023-03-01 to 2024-03-01  1 -> 2  claim-free
+        2024-03-01 to 2025-03-01  2 -> 3  claim-free
+        2025-03-01 to 2026-03-01  3 -> 4  claim-free
+        2026-03-01 to 2027-03-01  4 -> 5  claim-free
+
+      Kestrel Direct
+        2022-03-01 to 2023-03-01  0 -> 1  claim-free
+        2023-03-01 to 2024-03-01  1 -> 2  claim-free
+        2024-03-01 to 2025-03-01  2 -> 3  claim-free
+        2025-03-01 to 2026-03-01  3 -> 4  claim-free
+        2026-03-01 to 2027-03-01  4 -> 5  claim-free
+
+    """
+  expect_for_golf(2, [cover("G1", "Golf", "2022-03-01", "2027-02-28")], claims, stdout)
+}
+
+test "undecided and pending claims are both recovered at best" with scenarios {
+  claims = `
+    {"id": "C2", "date": "2026-06-10", "fault": "at_fault", "recovery_pending": true},
+    {"id": "C1", "date": "2025-06-10", "fault": "undecided", "kind": "theft"}
+    `
+  stdout = """
+    Golf (entitlement since 2022-03-01), at renewal on 2027-03-01
+    Claim C1 of 2025-06-10 is open.
+    Claim C2 of 2026-06-10 is awaiting recovery.
+    Insurer         Best              Worst
+    Harbour Mutual  level 5, 65% off  level 1, 30% off
+
+      Harbour Mutual, at best
+        2022-03-01 to 2023-03-01  0 -> 1  claim-free
+        2023-03-01 to 2024-03-01  1 -> 2  claim-free
+        2024-03-01 to 2025-03-01  2 -> 3  claim-free
+        2025-03-01 to 2026-03-01  3 -> 4  claim-free
+        2026-03-01 to 2027-03-01  4 -> 5  claim-free
+
+      Harbour Mutual, at worst
+        2022-03-01 to 2023-03-01  0 -> 1  claim-free
+        2023-03-01 to 2024-03-01  1 -> 2  claim-free
+        2024-03-01 to 2025-03-01  2 -> 3  claim-free
+        2025-03-01 to 2026-03-01  3 -> 3  paused (C1 theft: pauses)
+        2026-03-01 to 2027-03-01  3 -> 1  1 claim
+
+    """
+  expect_for_golf(1, [cover("G1", "Golf", "2022-03-01", "2027-02-28")], claims, stdout)
+}
+
+test "a short year is paused too, and an ignored claim leaves its year's reason as it was"
+    with scenarios {
+  claims = `
+    {"id": "C1", "date": "2025-08-31", "fault": "not_at_fault", "kind": "vandalism"},
+    {"id": "C2", "date": "2025-09-01", "fault": "at_fault", "kind": "glass"},
+    {"id": "C3", "date": "2026-06-10", "fault": "not_at_fault", "kind": "uninsured_driver",
+     "cost": 4000},
+    {"id": "C4", "date": "2026-07-01", "fault": "not_at_fault", "kind": "weather", "cost": 800}
+    `
+  stdout = """
+    Golf (entitlement since 2024-03-01), at renewal on 2027-03-01
+    Insurer         Standing
+    Harbour Mutual  level 2, 40% off
+
+      Harbour Mutual
+        2024-03-01 to 2025-03-01  0 -> 1  claim-free
+        2025-03-01 to 2025-09-01  1 -> 1  paused (C1 vandalism: pauses)
+        2025-09-01 to 2026-03-01  1 -> 1  less than a year (C2 glass: ignored)
+        2026-03-01 to 2027-03-01  1 -> 2  claim-free (C3 uninsured_driver: ignored)
+
+    """
+  policies: List<Policy> = [
+    cover("G1", "Golf", "2024-03-01", "2025-08-31"),
+    cover("G2", "Golf", "2025-09-01", "2026-02-28"),
+    cover("G3", "Golf", "2026-03-01", "2027-02-28"),
+  ]
+  expect_for_golf(1, policies, claims, stdout)
+}
