@@ -6,13 +6,14 @@ import ./claims { Claim, Fault, Name }
 import ./daily { View, days_after, months_after }
 import ./history { History }
 import ./insurers { Insurer }
+import ./kinds { ClaimTerms, Kind, Term }
 import ./ladder { Ladder, Rung }
 import ./policies { Policy, VehicleChange }
 import ./protection { Protection }
 import ./replay { Outcome }
 import ./report
 import ./samples { client, day }
-import ./standings { Comparison, compare }
+import ./standings { Comparison, Standing, compare }
 
 const cars: List<Name> = ["Golf", "Mini", "Polo"]
 
@@ -27,6 +28,20 @@ const origins: List<Text> = [
 type Draw { rng: Rng, insurer: Insurer, history: History = client([]), dates: List<Date> }
 
 fn pick<T: Copy>(edit rng: Rng, choices: [T]) -> T { choices[rng.below(choices.size)] }
+
+fn draw_claim_terms(edit rng: Rng) -> ClaimTerms {
+  if rng.below(3) == 0 { return ClaimTerms {} }
+
+  ClaimTerms {
+    accident: pick(edit rng, Term.all),
+    glass: pick(edit rng, Term.all),
+    theft: pick(edit rng, Term.all),
+    fire: pick(edit rng, Term.all),
+    vandalism: pick(edit rng, Term.all),
+    weather: pick(edit rng, Term.all),
+    uninsured_driver: pick(edit rng, Term.all),
+  }
+}
 
 fn draw_insurer(edit rng: Rng) -> Insurer {
   drop = rng.below(3)
@@ -46,6 +61,7 @@ fn draw_insurer(edit rng: Rng) -> Insurer {
     ladder: Ladder.new(rungs),
     lapse_months: pick(edit rng, spans),
     protection: if rng.below(4) == 0 { none } else { terms },
+    claim_terms: draw_claim_terms(edit rng),
   }
 }
 
@@ -114,8 +130,10 @@ fn Draw.add_claim(edit self, id: Name) {
     vehicle: pick(edit @rng, cars),
     date: @date(),
     fault: pick(edit @rng, [Fault.at_fault, :at_fault, :undecided, :undecided, :not_at_fault]),
+    kind: pick(edit @rng, Kind.all),
     cost: 100,
     recoveries: List.filled(pick(edit @rng, [0, 0, 0, 1, 2]), 50),
+    recovery_pending: @rng.below(4) == 0,
   }
 
   longer = History { ..@history, claims: @history.claims + [item] }
@@ -134,6 +152,16 @@ fn drawn(seed: u64) -> Draw {
   draw
 }
 
+// How each year's line ends, when the report explains this outcome.
+fn printed_reasons(comparison: Comparison, outcome: Outcome) -> List<Text> {
+  alone = Standing { insurer: "Drawn", best: outcome, worst: outcome }
+  text = report.render([Comparison { ..comparison, standings: [alone] }], comparison.since, true)
+  text.lines().filter_map(line => {
+    from_closing = try line.cut_text(" -> ").1
+    from_closing.cut_text("  ").1.map(reason => "{reason}")
+  })
+}
+
 fn view_of(comparison: Comparison, outcome: Outcome) -> View {
   View {
     vehicle: comparison.vehicle,
@@ -143,6 +171,7 @@ fn view_of(comparison: Comparison, outcome: Outcome) -> View {
     open_claims: comparison.open_claims.map(item => item.id),
     level: outcome.level,
     has_lapsed: outcome.has_lapsed,
+    reasons: printed_reasons(comparison, outcome),
   }
 }
 
@@ -234,6 +263,12 @@ fn features(draw: Draw, asked: Date) -> List<Text> {
     ("two for one car", Set.of(found.map(each => each.vehicle)).size < found.size),
     ("lapse", steps.any(step => step.had_lapsed)),
     ("forgiven", steps.any(step => step.forgiven.size > 0)),
+    ("paused", steps.any(step => step.is_paused)),
+    ("several in brackets", steps.any(step => step.noted.size > 1)),
+    (
+      "awaiting recovery",
+      found.any(each => each.open_claims.any(item => item.fault != :undecided)),
+    ),
     ("best isn't worst", found.any(each => each.standings[0].best != each.standings[0].worst)),
   ].filter_map(((name, is_there)) => if is_there { "{name}" } else { none })
 }
@@ -247,7 +282,7 @@ test "the drawn histories often have each awkward thing" {
     for name in features(draw, asked) { seen.increment(name) }
   }
 
-  expect seen.count((_, times) => times >= 5) == 11
+  expect seen.count((_, times) => times >= 5) == 14
 }
 
 // Each car asks for cover in each of five calendar months. So policies often begin together

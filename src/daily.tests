@@ -4,6 +4,7 @@ import time { Date }
 import ./claims { Claim }
 import ./history { History, Problem }
 import ./insurers { Insurer }
+import ./kinds { Term }
 import ./policies { Policy }
 
 // What the client is told about one entitlement, by one insurer and under one outlook.
@@ -15,6 +16,7 @@ pub data View {
   open_claims: List<Text>,
   level: Int,
   has_lapsed: Bool,
+  reasons: List<Text>,  // how each year's line in the workings ends
 }
 
 // Policies that begin on one day go in this order.
@@ -37,6 +39,9 @@ data Bonus {
   has_lapsed: Bool = false,
   claimed: Int = 0,  // this year's claims that count
   charged: Int = 0,  // those of them that weren't forgiven
+  is_paused: Bool = false,
+  brackets: List<Text> = [],
+  reasons: List<Text> = [],
   window_ends: List<Date> = [],
   open_claims: List<Text> = [],
   view: View? = none,
@@ -154,13 +159,16 @@ fn Bonus.wake(edit self, insurer: Insurer, day: Date, asked: Date) {
   if not is_anniversary and day <= policy.last_day { return }
 
   began = months_after(policy.first_day, 12 * @years)
+  is_full = day >= days_after(began, 365)
   rungs = insurer.ladder.rungs
   if @charged > 0 {
     row = rungs[@level].step_back
     @level = row.get(@charged - 1) else row[row.size - 1]
-  } else if @claimed == 0 and day >= days_after(began, 365) and @level + 1 < rungs.size {
+  } else if @claimed == 0 and not @is_paused and is_full and @level + 1 < rungs.size {
     @level += 1
   }
+
+  @reasons.push(@reason(is_full))
 
   // If the date asked about was in this year, the client is told how the year ended.
   @renewal = day
@@ -171,7 +179,37 @@ fn Bonus.wake(edit self, insurer: Insurer, day: Date, asked: Date) {
   @years += 1
   @claimed = 0
   @charged = 0
+  @is_paused = false
+  @brackets = []
   if day > policy.last_day { @policy = none }
+}
+
+fn Bonus.reason(self, is_full: Bool) -> Text {
+  var text: Text = match @claimed {
+    0 if @is_paused => "paused"
+    0 if is_full => "claim-free"
+    0 => "less than a year"
+    1 => "1 claim"
+    else => "{@claimed} claims"
+  }
+
+  if @claimed > @charged { text.add(", {@claimed - @charged} forgiven") }
+  if @brackets.size > 0 { text.add(" (" + @brackets.join(", ") + ")") }
+  text
+}
+
+fn term_of(insurer: Insurer, item: Claim) -> Term {
+  terms = insurer.claim_terms
+  in_order = [
+    terms.accident,
+    terms.glass,
+    terms.theft,
+    terms.fire,
+    terms.vandalism,
+    terms.weather,
+    terms.uninsured_driver,
+  ]
+  in_order[Int(item.kind)]
 }
 
 fn Bonus.drive(edit self, insurer: Insurer, claims: [Claim], day: Date, is_worst: Bool) {
@@ -183,8 +221,16 @@ fn Bonus.drive(edit self, insurer: Insurer, claims: [Claim], day: Date, is_worst
       continue
     }
 
-    if item.fault == :undecided { @open_claims.push(item.id) }
-    if item.fault == :not_at_fault or (item.fault == :undecided and not is_worst) { continue }
+    if item.fault == :undecided or item.recovery_pending {
+      @open_claims.push(item.id)
+      if not is_worst { continue }
+    }
+
+    term = term_of(insurer, item)
+    if term != :by_fault { @brackets.push("{item.id} {item.kind.name}: {term.name}") }
+    if term == :pauses { @is_paused = true }
+    if term is :pauses | :ignored { continue }
+    if term == :by_fault and item.fault == :not_at_fault { continue }
 
     var is_forgiven = false
     if insurer.protection is some(terms) {
@@ -207,5 +253,6 @@ fn Bonus.as_of_now(self) -> View {
     open_claims: @open_claims,
     level: @level,
     has_lapsed: @has_lapsed,
+    reasons: @reasons,
   }
 }

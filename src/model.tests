@@ -4,6 +4,7 @@ import time { Date }
 import ./claims { Claim, Fault }
 import ./history { History }
 import ./insurers { Insurer }
+import ./kinds { ClaimTerms, Term }
 import ./ladder { Ladder, Rung }
 import ./policies { Policy }
 import ./protection { Protection }
@@ -16,8 +17,17 @@ type Recovered = nothing | half | everything
 // Where a booking's bonus comes from. A policy is named by how many have been booked since.
 type Source = own | car(Car) | policy(booked_since: Few)
 
-data Terms { top: Few, drop: Few, lapse: Few, min_level: Few, allowed: Few, window: Few }
-data Crash { month: u8, fault: Fault, recovered: Recovered }
+data Terms {
+  top: Few,
+  drop: Few,
+  lapse: Few,
+  min_level: Few,
+  allowed: Few,
+  window: Few,
+  theft: Term,
+}
+
+data Crash { month: u8, fault: Fault, recovered: Recovered, is_theft: Bool, is_pending: Bool }
 
 data Booking {
   car: Car,
@@ -63,13 +73,16 @@ fn Bonus.lapse_by(edit self, terms: Terms, month: Int) {
 
 fn Bonus.live_through(edit self, terms: Terms, cover: Cover, is_worst: Bool) {
   @lapse_by(terms, cover.start)
-  var claimed = 0, charged = 0
+  var claimed = 0, charged = 0, is_paused = false
   for month in cover.start..cover.end {
     for crash in cover.booking.crashes {
-      is_blamed = crash.fault == :at_fault or (crash.fault == :undecided and is_worst)
-      if cover.month_of(crash) != month or crash.recovered == :everything or not is_blamed {
-        continue
-      }
+      if cover.month_of(crash) != month or crash.recovered == :everything { continue }
+      if (crash.fault == :undecided or crash.is_pending) and not is_worst { continue }
+
+      term = if crash.is_theft { terms.theft } else { Term.by_fault }
+      if term == :pauses { is_paused = true }
+      is_blamed = term == :counts or (term == :by_fault and crash.fault != :not_at_fault)
+      if not is_blamed { continue }
 
       @claim_months.push(month)
       in_window = @claim_months.count(past => month < past + terms.window_months())
@@ -82,9 +95,13 @@ fn Bonus.live_through(edit self, terms: Terms, cover: Cover, is_worst: Bool) {
     ends_year = (month + 1 - cover.start) % 12 == 0
     if ends_year or month + 1 == cover.end {
       @level = terms.after(@level, charged)
-      if ends_year and claimed == 0 { @level = min(@level + 1, terms.top_level()) }
+      if ends_year and claimed == 0 and not is_paused {
+        @level = min(@level + 1, terms.top_level())
+      }
+
       claimed = 0
       charged = 0
+      is_paused = false
     }
   }
 
@@ -161,6 +178,7 @@ fn insurer_of(terms: Terms) -> Insurer {
     ladder: Ladder.new(rungs),
     lapse_months: terms.lapse_months(),
     protection,
+    claim_terms: ClaimTerms { theft: terms.theft },
   }
 }
 
@@ -184,6 +202,8 @@ fn history_of(covers: [Cover]) -> History {
         vehicle: "{cover.booking.car}",
         date: date_of(cover.month_of(crash)),
         fault: crash.fault,
+        kind: if crash.is_theft { :theft } else { :accident },
+        recovery_pending: crash.is_pending,
         cost: 100,
         recoveries: match crash.recovered {
           :nothing => []
