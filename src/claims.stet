@@ -38,10 +38,6 @@ pub spec fn is_made_good(item: Claim) -> Bool {
   item.cost is some(cost) and item.recoveries.sum(amount => amount.units) >= cost.units
 }
 
-pub spec fn is_held_against(item: Claim, outlook: Outlook) -> Bool {
-  is_unrecovered(item, outlook) and item.fault != :not_at_fault
-}
-
 pub spec fn is_open(item: Claim) -> Bool {
   (item.fault == :undecided or item.recovery_pending) and not is_made_good(item)
 }
@@ -50,8 +46,46 @@ pub spec fn is_unrecovered(item: Claim, outlook: Outlook) -> Bool {
   not is_made_good(item) and not (outlook == :best and is_open(item))
 }
 
-pub spec fn held_dates(claims: [Claim], outlook: Outlook) -> [Date] {
-  claims.filter(item => is_held_against(item, outlook)).map(item => item.date)
+pub spec type Penalty = counts | pauses
+
+pub spec fn is_held_against(
+  item: Claim,
+  outlook: Outlook,
+  terms: ClaimTerms,
+  penalty: Penalty,
+) -> Bool {
+  term = terms.for_kind(item.kind)
+  is_blamed = item.fault == :at_fault or (item.fault == :undecided and outlook == :worst)
+  is_unrecovered(item, outlook) and match penalty {
+    :counts => term == :counts or (term == :by_fault and is_blamed)
+    :pauses => term == :pauses
+  }
+}
+
+pub spec fn held_dates(
+  claims: [Claim],
+  outlook: Outlook,
+  terms: ClaimTerms,
+  penalty: Penalty,
+) -> [Date] {
+  claims.filter(item => is_held_against(item, outlook, terms, penalty)).map(item => item.date)
+}
+
+pub spec fn noted_among(claims: [Claim], outlook: Outlook, terms: ClaimTerms) -> [NotedClaim] {
+  claims
+    .filter(item => terms.for_kind(item.kind) != :by_fault and is_unrecovered(item, outlook))
+    .map(item => item.with_term(terms))
+}
+
+// All that an insurer makes of some claims, under one outlook.
+pub spec data Held { counted: List<Date>, paused: List<Date>, noted: List<NotedClaim> }
+
+pub spec fn held_from(claims: [Claim], outlook: Outlook, terms: ClaimTerms) -> Held {
+  Held {
+    counted: held_dates(claims, outlook, terms, :counts),
+    paused: held_dates(claims, outlook, terms, :pauses),
+    noted: noted_among(claims, outlook, terms),
+  }
 }
 
 pub fn Claim.is_fully_recovered(self) -> Bool {
@@ -87,7 +121,7 @@ pub fn Claim.stands(self, outlook: Outlook) -> Bool {
 }
 
 pub fn Claim.counts(self, outlook: Outlook, terms: ClaimTerms = ClaimTerms {}) -> Bool {
-  claim result == is_held_against(self, outlook)
+  claim result == is_held_against(self, outlook, terms, :counts)
 
   @stands(outlook) and match terms.for_kind(@kind) {
     :by_fault => @fault != :not_at_fault
@@ -97,6 +131,8 @@ pub fn Claim.counts(self, outlook: Outlook, terms: ClaimTerms = ClaimTerms {}) -
 }
 
 pub fn Claim.pauses(self, outlook: Outlook, terms: ClaimTerms) -> Bool {
+  claim result == is_held_against(self, outlook, terms, :pauses)
+
   terms.for_kind(@kind) == :pauses and @stands(outlook)
 }
 

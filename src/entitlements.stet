@@ -30,9 +30,13 @@ pub spec fn can_hand_on(earlier: Policy, later: Policy) -> Bool {
     }
 }
 
+pub spec fn comes_before(a: Claim, b: Claim) -> Bool {
+  a.date < b.date or (a.date == b.date and a.id < b.id)
+}
+
 pub spec fn are_oldest_first(items: [Claim]) -> Bool {
   every i in 0..items.size {
-    every j in 0..i { items[j].date <= items[i].date }
+    every j in 0..i { not comes_before(items[i], items[j]) }
   }
 }
 

@@ -1,12 +1,18 @@
 // What a client can rely on, proved of `compare` for every history and list of insurers.
-part proofs/open_claims, proofs/more_claims, proofs/accounts, proofs/cover
+part proofs/open_claims, proofs/more_claims, proofs/added_claim, proofs/accounts, proofs/cover
 
 import time { Date }
-import ./claims { Claim, Name, Outlook, held_dates, is_held_against, is_made_good, is_open }
-import ./entitlements { Entitlement, are_oldest_first, claims_on, from_history, has_its_claims }
+import ./claims {
+  Claim, Held, Name, Outlook, Penalty, held_dates, held_from, is_held_against, is_made_good,
+  is_open, is_unrecovered, noted_among,
+}
+import ./entitlements {
+  Entitlement, are_oldest_first, claims_on, comes_before, from_history, has_its_claims,
+}
 import ./history { History, is_sound, times_insured }
 import ./insurers { Insurer }
-import ./laws { is_among }
+import ./kinds { ClaimTerms }
+import ./laws { can_become, is_among, is_full_and_clean, is_no_heavier }
 import ./levels { after_years, in_year }
 import ./policies {
   Policy, PolicyYear, are_consecutive, has_fair_length, is_year_of, times_included,
@@ -99,25 +105,13 @@ pub proof fn recovered_claim_leaves_no_trace(
 
   if compare(insurers, shorter, date) returns without {
     if compare(insurers, longer, date) returns found {
-      one_more_claim(shorter, longer, item, :best)
-      one_more_claim(shorter, longer, item, :worst)
-      begun_are_pairs(
-        from_history(longer),
-        longer.claims,
-        from_history(shorter),
-        shorter.claims,
-        date,
-      )
+      begun_differ_by(shorter, longer, item, date)
       spec a = begun_by(from_history(longer), date)
       spec b = begun_by(from_history(shorter), date)
       prove every car in 0..a.size {
         lines_up(found[car], without[car]) and found[car].standings == without[car].standings
       } by {
-        pair_has_same_dates(a[car], longer.claims, b[car], shorter.claims, :best)
-
-        // The claim doesn't count at worst either.
-        pair_has_same_dates(a[car], longer.claims, b[car], shorter.claims, :worst)
-        same_dates_same_standings(insurers, a[car], found[car], b[car], without[car], date)
+        recovered_keeps_standings(insurers, a[car], found[car], b[car], without[car], item, date)
       }
     }
   }
@@ -161,10 +155,7 @@ pub spec fn settles(later: History, now: History) -> Bool {
   later.policies == now.policies
     and later.claims.size == now.claims.size
     and every at, item in now.claims {
-      later.claims[at] == item
-        or (is_open(item)
-          and later.claims[at].date == item.date
-          and later.claims[at].vehicle == item.vehicle)
+      can_become(item, later.claims[at]) and later.claims[at].vehicle == item.vehicle
     }
 }
 
@@ -188,19 +179,22 @@ pub proof fn settled_history_is_between_worst_and_best(
 }
 
 // Whether the outcome counts each claim made on this cover before the renewal once, and has no
-// level that wasn't earned by a full year of this cover without one.
+// level that wasn't earned by a full year of this cover without one that counts or pauses.
 pub spec fn is_accounted_for(
   found: Outcome,
+  terms: ClaimTerms,
   cover: [Policy],
   all: [Claim],
   outlook: Outlook,
   renewal: Date,
 ) -> Bool {
-  dates = held_dates(claims_on(cover, all), outlook)
-  found.steps.sum(step => step.claims) == dates.count(day => day < renewal)
-    and found.level <= found.steps.count(step => step.year.is_full and step.claims == 0)
+  held = held_from(claims_on(cover, all), outlook, terms)
+  found.steps.sum(step => step.claims) == held.counted.count(day => day < renewal)
+    and found.level
+      <= found.steps.count(step => step.year.is_full and step.claims == 0 and not step.is_paused)
     and every step in found.steps {
-      step.claims == in_year(step.year, dates)
+      step.claims == in_year(step.year, held.counted)
+        and step.is_paused == (step.claims == 0 and in_year(step.year, held.paused) > 0)
         and has_fair_length(step.year)
         and any policy in cover { is_year_of(policy, step.year) }
     }
@@ -214,9 +208,10 @@ pub proof fn every_claim_and_level_is_accounted_for(
 ) {
   claim if compare(insurers, history, date) returns found {
     every car, entitlement in begun_by(from_history(history), date) {
-      every each in found[car].standings {
+      every at, each in found[car].standings {
         is_accounted_for(
           at_outlook(each, outlook),
+          insurers[at].claim_terms,
           entitlement.policies,
           history.claims,
           outlook,
@@ -228,9 +223,10 @@ pub proof fn every_claim_and_level_is_accounted_for(
 
   if compare(insurers, history, date) returns found {
     prove every car, entitlement in begun_by(from_history(history), date) {
-      every each in found[car].standings {
+      every at, each in found[car].standings {
         is_accounted_for(
           at_outlook(each, outlook),
+          insurers[at].claim_terms,
           entitlement.policies,
           history.claims,
           outlook,
@@ -292,6 +288,7 @@ pub spec fn rewards_365_days(found: Outcome, insurer: Insurer) -> Bool {
   every step in found.steps {
     days = step.year.renewal.day_number() - step.year.start.day_number()
     step.claims > 0
+      or step.is_paused
       or step.closing == min(step.opening + Int(days >= 365), insurer.ladder.rungs.size - 1)
   }
 }

@@ -3,9 +3,12 @@
 part proofs/laws
 
 import time { Date }
-import ./claims { Claim, Outlook, held_dates, is_held_against, is_made_good }
+import ./claims {
+  Claim, Held, Outlook, Penalty, held_dates, held_from, is_held_against, is_made_good, is_open,
+}
 import ./entitlements { Entitlement }
 import ./insurers { Insurer }
+import ./kinds { ClaimTerms }
 import ./ladder
 import ./levels { after_year, after_years, in_year, is_too_long, on_date }
 import ./policies { PolicyYear }
@@ -20,16 +23,19 @@ pub spec fn adds_a_claim(shorter: Entitlement, longer: Entitlement, at: Int) -> 
     and shorter.claims == longer.claims[..at] + longer.claims[at + 1..]
 }
 
+// An open claim may end with any cost and recoveries, and an undecided one with any fault.
+pub spec fn can_become(item: Claim, later: Claim) -> Bool {
+  later == item
+    or (is_open(item)
+      and (later.date, later.kind) == (item.date, item.kind)
+      and (item.fault == :undecided or later.fault == item.fault))
+}
+
 // `later` differs from `now` only in what became of the claims that were open.
 pub spec fn settles(later: Entitlement, now: Entitlement) -> Bool {
   later.policies == now.policies
     and later.claims.size == now.claims.size
-    and every at, item in now.claims {
-      later.claims[at] == item
-        or (later.claims[at].date == item.date
-          and item.fault == :undecided
-          and not is_made_good(item))
-    }
+    and every at, item in now.claims { can_become(item, later.claims[at]) }
 }
 
 pub proof fn recovered_claim_changes_nothing(
@@ -45,7 +51,11 @@ pub proof fn recovered_claim_changes_nothing(
   claim outcome(insurer, longer, date, outlook).level
     == outcome(insurer, shorter, date, outlook).level
 
-  split_at(longer.claims, at, outlook)
+  split_at(longer.claims, at, outlook, insurer.claim_terms, :counts)
+  split_at(longer.claims, at, outlook, insurer.claim_terms, :pauses)
+  spec without = held_from(shorter.claims, outlook, insurer.claim_terms)
+  spec held = held_from(longer.claims, outlook, insurer.claim_terms)
+  prove held == without
 }
 
 pub proof fn claim_never_helps(
@@ -61,11 +71,13 @@ pub proof fn claim_never_helps(
   claim outcome(insurer, longer, date, outlook).level
     <= outcome(insurer, shorter, date, outlook).level
 
-  removal_is_among(longer.claims, at, outlook)
+  spec terms = insurer.claim_terms
+  removal_is_among(longer.claims, at, outlook, terms, :counts)
+  removal_is_among(longer.claims, at, outlook, terms, :pauses)
   fewer_claims_never_hurt(
     insurer,
-    held_dates(shorter.claims, outlook),
-    held_dates(longer.claims, outlook),
+    held_from(shorter.claims, outlook, terms),
+    held_from(longer.claims, outlook, terms),
   )
 }
 
@@ -82,19 +94,20 @@ pub proof fn settlement_is_between_worst_and_best(
     <= outcome(insurer, later, date, outlook).level
     <= standing(insurer, now, date).best.level
 
-  // Every claim that counts at best still counts later.
-  held_is_among(now.claims, :best, later.claims, outlook)
-  fewer_claims_never_hurt(insurer, held_dates(now.claims, :best), held_dates(later.claims, outlook))
+  spec terms = insurer.claim_terms
+  spec settled = held_from(later.claims, outlook, terms)
 
-  // Every claim that counts later was counted at worst.
-  held_is_among(later.claims, outlook, now.claims, :worst)
+  // Every claim that counts or pauses at best still does later.
+  held_is_among(now.claims, :best, later.claims, outlook, terms, :counts)
+  held_is_among(now.claims, :best, later.claims, outlook, terms, :pauses)
+  fewer_claims_never_hurt(insurer, held_from(now.claims, :best, terms), settled)
+
+  // Every claim that counts or pauses later did so at worst.
+  held_is_among(later.claims, outlook, now.claims, :worst, terms, :counts)
+  held_is_among(later.claims, outlook, now.claims, :worst, terms, :pauses)
 
   // So the same lemma gives the lower bound.
-  fewer_claims_never_hurt(
-    insurer,
-    held_dates(later.claims, outlook),
-    held_dates(now.claims, :worst),
-  )
+  fewer_claims_never_hurt(insurer, settled, held_from(now.claims, :worst, terms))
 }
 
 // So each law about levels holds for what the client pays too.
@@ -111,28 +124,32 @@ pub proof fn discount_follows_level(
   claim if lower.level <= higher.level { lower.discount <= higher.discount }
 }
 
-// These two are about `on_date`, which `outcome` is proved to give.
-pub proof fn every_level_is_earned(
-  insurer: Insurer,
-  years: [PolicyYear],
-  claims: [Date],
-  date: Date,
-) {
-  claim on_date(insurer, years, claims, date)
-    <= years.count(year => year.is_full and in_year(year, claims) == 0)
-
-  earned(insurer, years, claims)
+pub spec fn is_full_and_clean(year: PolicyYear, held: Held) -> Bool {
+  year.is_full and in_year(year, held.counted) == 0 and in_year(year, held.paused) == 0
 }
 
-pub proof fn short_gaps_cost_nothing(insurer: Insurer, years: [PolicyYear], date: Date) {
+// These two are about `on_date`, which `outcome` is proved to give.
+pub proof fn every_level_is_earned(insurer: Insurer, years: [PolicyYear], held: Held, date: Date) {
+  claim on_date(insurer, years, held, date) <= years.count(year => is_full_and_clean(year, held))
+
+  earned(insurer, years, held)
+}
+
+pub proof fn short_gaps_cost_nothing(
+  insurer: Insurer,
+  years: [PolicyYear],
+  held: Held,
+  date: Date,
+) {
+  require held.counted.is_empty(), held.paused.is_empty()
   require every at in 1..years.size {
     not is_too_long(insurer, years[at - 1].renewal, years[at].start)
   }
 
   require years.last() is some(last) and not is_too_long(insurer, last.renewal, date)
 
-  claim on_date(insurer, years, [], date)
+  claim on_date(insurer, years, held, date)
     == min(years.count(year => year.is_full), insurer.ladder.rungs.size - 1)
 
-  unbroken(insurer, years)
+  unbroken(insurer, years, held)
 }

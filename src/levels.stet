@@ -1,15 +1,16 @@
 // The rules for a level, stated for proofs. The replay is proved to give these answers.
 import time { Date }
 import ./calendar
+import ./claims { Held }
 import ./insurers { Insurer }
 import ./ladder { landing }
 import ./policies { PolicyYear }
 import ./protection { within_allowance }
 
-// The level on `date`, after these years, given the dates of the claims that count.
-pub spec fn on_date(insurer: Insurer, years: [PolicyYear], claims: [Date], date: Date) -> Int {
+// The level on `date`, after these years, given what the insurer makes of the claims.
+pub spec fn on_date(insurer: Insurer, years: [PolicyYear], held: Held, date: Date) -> Int {
   last = years.last() else return 0
-  if is_too_long(insurer, last.renewal, date) { 0 } else { after_years(insurer, years, claims) }
+  if is_too_long(insurer, last.renewal, date) { 0 } else { after_years(insurer, years, held) }
 }
 
 pub spec fn has_lapsed(insurer: Insurer, years: [PolicyYear], date: Date) -> Bool {
@@ -20,23 +21,24 @@ pub spec fn is_too_long(insurer: Insurer, gap_start: Date, gap_end: Date) -> Boo
   calendar.whole_months(gap_start, gap_end) >= insurer.lapse_months
 }
 
-pub spec fn after_years(insurer: Insurer, years: [PolicyYear], claims: [Date]) -> Int {
+pub spec fn after_years(insurer: Insurer, years: [PolicyYear], held: Held) -> Int {
   claim 0 <= result < insurer.ladder.rungs.size
 
   year = years.last() else return 0
   earlier = years[..years.size - 1]
   is_kept = earlier.last() is some(last) and not is_too_long(insurer, last.renewal, year.start)
-  after_year(insurer, year, claims, if is_kept { after_years(insurer, earlier, claims) } else { 0 })
+  after_year(insurer, year, held, if is_kept { after_years(insurer, earlier, held) } else { 0 })
 }
 
-pub spec fn after_year(insurer: Insurer, year: PolicyYear, claims: [Date], level: Int) -> Int {
+pub spec fn after_year(insurer: Insurer, year: PolicyYear, held: Held, level: Int) -> Int {
   rungs = insurer.ladder.rungs
   if level < 0 or level >= rungs.size { return 0 }
-  if in_year(year, claims) == 0 {
-    return if year.is_full { min(level + 1, rungs.size - 1) } else { level }
+  if in_year(year, held.counted) == 0 {
+    earns = year.is_full and in_year(year, held.paused) == 0
+    return if earns { min(level + 1, rungs.size - 1) } else { level }
   }
 
-  charged = unforgiven(insurer, year, claims, level)
+  charged = unforgiven(insurer, year, held.counted, level)
   if charged > 0 { landing(rungs[level], charged) } else { level }
 }
 

@@ -3,7 +3,7 @@ part proofs/replay
 
 import time { Date }
 import ./calendar
-import ./claims { Claim, NotedClaim, Outlook, held_dates }
+import ./claims { Claim, Held, NotedClaim, Outlook, held_dates, held_from, noted_among }
 import ./entitlements { Entitlement }
 import ./insurers { Insurer }
 import ./kinds { ClaimTerms }
@@ -41,30 +41,25 @@ pub spec fn keeps_to_allowance(steps: [Step], insurer: Insurer) -> Bool {
   every start: Date { forgiven_in_window(steps, terms, start) <= terms.claims }
 }
 
-// Whether it's just what the rules give on `date`, after these years and claims on these dates.
+// Whether it's just what the rules give on `date`, after these years and claims.
 pub spec fn is_outcome(
   found: Outcome,
   insurer: Insurer,
   years: [PolicyYear],
-  dates: [Date],
+  held: Held,
   date: Date,
 ) -> Bool {
-  found.level == levels.on_date(insurer, years, dates, date)
+  found.level == levels.on_date(insurer, years, held, date)
     and found.level < insurer.ladder.rungs.size
     and found.discount == insurer.ladder.rungs[found.level].discount
     and found.has_lapsed == levels.has_lapsed(insurer, years, date)
-    and has_walked(found.steps, insurer, years, dates)
+    and has_walked(found.steps, insurer, years, held)
 }
 
 // Whether the steps are just what the rules say of each of these years.
-pub spec fn has_walked(
-  steps: [Step],
-  insurer: Insurer,
-  years: [PolicyYear],
-  dates: [Date],
-) -> Bool {
+pub spec fn has_walked(steps: [Step], insurer: Insurer, years: [PolicyYear], held: Held) -> Bool {
   steps.size == years.size
-    and every at, step in steps { is_step(step, insurer, years[..at], years[at], dates) }
+    and every at, step in steps { is_step(step, insurer, years[..at], years[at], held) }
 }
 
 pub spec fn is_step(
@@ -72,14 +67,16 @@ pub spec fn is_step(
   insurer: Insurer,
   earlier: [PolicyYear],
   year: PolicyYear,
-  dates: [Date],
+  held: Held,
 ) -> Bool {
   step.year == year
     and step.had_lapsed == levels.has_lapsed(insurer, earlier, year.start)
-    and step.opening == levels.on_date(insurer, earlier, dates, year.start)
-    and step.claims == levels.in_year(year, dates)
-    and step.forgiven == levels.forgiven(insurer, year, dates, step.opening)
-    and step.closing == levels.after_year(insurer, year, dates, step.opening)
+    and step.opening == levels.on_date(insurer, earlier, held, year.start)
+    and step.claims == levels.in_year(year, held.counted)
+    and step.is_paused == (step.claims == 0 and levels.in_year(year, held.paused) > 0)
+    and step.noted == held.noted.filter(item => year.start <= item.date < year.renewal)
+    and step.forgiven == levels.forgiven(insurer, year, held.counted, step.opening)
+    and step.closing == levels.after_year(insurer, year, held, step.opening)
 }
 
 // Gives the level at the end of the policy year that's running on `date`. If none is, it gives the
@@ -94,7 +91,7 @@ pub fn outcome(
     result,
     insurer,
     entitlement.years_begun_by(date),
-    held_dates(entitlement.claims, outlook),
+    held_from(entitlement.claims, outlook, insurer.claim_terms),
     date,
   )
 
@@ -106,16 +103,20 @@ pub fn outcome(
 }
 
 fn counted_dates(items: [Claim], outlook: Outlook, terms: ClaimTerms) -> List<Date> {
-  claim result == held_dates(items, outlook)
+  claim result == held_dates(items, outlook, terms, :counts)
 
   items.filter(item => item.counts(outlook, terms)).map(item => item.date)
 }
 
 fn paused_dates(items: [Claim], outlook: Outlook, terms: ClaimTerms) -> List<Date> {
+  claim result == held_dates(items, outlook, terms, :pauses)
+
   items.filter(item => item.pauses(outlook, terms)).map(item => item.date)
 }
 
 fn noted_claims(items: [Claim], outlook: Outlook, terms: ClaimTerms) -> List<NotedClaim> {
+  claim result == noted_among(items, outlook, terms)
+
   items
     .filter(item => terms.for_kind(item.kind) != :by_fault and item.stands(outlook))
     .map(item => item.with_term(terms))
@@ -124,14 +125,14 @@ fn noted_claims(items: [Claim], outlook: Outlook, terms: ClaimTerms) -> List<Not
 fn walk(insurer: Insurer, years: [PolicyYear], items: [Claim], outlook: Outlook) -> List<Step> {
   proved require are_consecutive(years)
 
-  spec held = held_dates(items, outlook)
+  spec held = held_from(items, outlook, insurer.claim_terms)
   claim has_walked(result, insurer, years, held)
   claim ends_right(result, insurer, years, held)
   claim if insurer.protection is some(terms) {
     every start: Date { forgiven_in_window(result, terms, start) <= terms.claims }
   } by {
     if insurer.protection is some(terms) {
-      forgiveness_is_spent_once(result, years, within_allowance(terms, held), terms)
+      forgiveness_is_spent_once(result, years, within_allowance(terms, held.counted), terms)
     }
   }
 
@@ -160,6 +161,12 @@ fn walk(insurer: Insurer, years: [PolicyYear], items: [Claim], outlook: Outlook)
 
     noted = all_noted.filter(item => year.includes(item.date))
     step = Step { year, had_lapsed, opening, claims, forgiven, is_paused, closing, noted }
+    prove opening == levels.on_date(insurer, years[..at], held, year.start)
+    prove claims == levels.in_year(year, held.counted)
+    prove is_paused == (claims == 0 and levels.in_year(year, held.paused) > 0)
+    prove step.noted == held.noted.filter(item => year.start <= item.date < year.renewal)
+    prove step.forgiven == levels.forgiven(insurer, year, held.counted, opening)
+    prove closing == levels.after_year(insurer, year, held, opening)
     prove is_step(step, insurer, years[..at], year, held)
     steps.push(step)
   }

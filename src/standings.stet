@@ -1,6 +1,6 @@
 // The library's way in: a client's standing at renewal with every insurer.
 import time { Date }
-import ./claims { Claim, held_dates, is_open }
+import ./claims { Claim, held_from, is_open }
 import ./entitlements { Entitlement }
 import ./history { History, is_sound }
 import ./insurers { Insurer }
@@ -61,8 +61,8 @@ pub spec fn is_standing(
   date: Date,
 ) -> Bool {
   found.insurer == insurer.name
-    and is_outcome(found.best, insurer, years, held_dates(items, :best), date)
-    and is_outcome(found.worst, insurer, years, held_dates(items, :worst), date)
+    and is_outcome(found.best, insurer, years, held_from(items, :best, insurer.claim_terms), date)
+    and is_outcome(found.worst, insurer, years, held_from(items, :worst, insurer.claim_terms), date)
     and keeps_to_allowance(found.best.steps, insurer)
     and keeps_to_allowance(found.worst.steps, insurer)
 }

@@ -11,51 +11,101 @@ proof fn car_is_accounted_for(
 ) {
   require is_comparison(found, insurers, entitlement, date), has_its_claims(entitlement, all)
 
-  claim every each in found.standings {
-    is_accounted_for(at_outlook(each, outlook), entitlement.policies, all, outlook, found.renewal)
+  claim every at, each in found.standings {
+    is_accounted_for(
+      at_outlook(each, outlook),
+      insurers[at].claim_terms,
+      entitlement.policies,
+      all,
+      outlook,
+      found.renewal,
+    )
   }
 
   spec years = entitlement.years_begun_by(date)
-  spec dates = held_dates(entitlement.claims, outlook)
-  spec own = claims_on(entitlement.policies, all)
-  prove is_permutation(dates, held_dates(own, outlook))
   last_renewal_is_latest(years)
-  claims_have_cover(entitlement.policies, all, outlook)
-  prove every day in dates { entitlements.is_covered(entitlement.policies, day) }
-  years_share_out(years, dates, found.renewal)
-  prove every year in years {
-    in_year(year, dates) == in_year(year, held_dates(own, outlook))
-  }
-
-  prove dates.count(day => day < found.renewal)
-    == held_dates(own, outlook).count(day => day < found.renewal)
   prove every at, each in found.standings {
-    is_accounted_for(at_outlook(each, outlook), entitlement.policies, all, outlook, found.renewal)
+    is_accounted_for(
+      at_outlook(each, outlook),
+      insurers[at].claim_terms,
+      entitlement.policies,
+      all,
+      outlook,
+      found.renewal,
+    )
   } by {
-    steps_add_up(at_outlook(each, outlook).steps, insurers[at], years, dates)
-    laws.every_level_is_earned(insurers[at], years, dates, date)
+    outcome_is_accounted_for(
+      at_outlook(each, outlook),
+      insurers[at],
+      entitlement,
+      all,
+      years,
+      outlook,
+      date,
+      found.renewal,
+    )
   }
 }
 
-proof fn claims_have_cover(cover: [Policy], all: [Claim], outlook: Outlook) {
-  claim every day in held_dates(claims_on(cover, all), outlook) {
+proof fn outcome_is_accounted_for(
+  found: Outcome,
+  insurer: Insurer,
+  entitlement: Entitlement,
+  all: [Claim],
+  years: [PolicyYear],
+  outlook: Outlook,
+  date: Date,
+  renewal: Date,
+) {
+  spec terms = insurer.claim_terms
+  spec cover = entitlement.policies
+  spec held = held_from(entitlement.claims, outlook, terms)
+
+  require is_outcome(found, insurer, years, held, date), has_its_claims(entitlement, all)
+  require every year in years {
+    has_fair_length(year) and any policy in cover { is_year_of(policy, year) }
+  }
+
+  require every day: Date {
+    if entitlements.is_covered(cover, day) { times_included(years, day) == Int(day < renewal) }
+  }
+
+  claim is_accounted_for(found, terms, cover, all, outlook, renewal)
+
+  spec own = held_from(claims_on(cover, all), outlook, terms)
+  prove is_permutation(held.counted, own.counted)
+  prove is_permutation(held.paused, own.paused)
+  claims_have_cover(cover, all, outlook, terms)
+  prove every day in held.counted { entitlements.is_covered(cover, day) }
+  years_share_out(years, held.counted, renewal)
+  prove every year in years { in_year(year, held.counted) == in_year(year, own.counted) }
+  prove every year in years { in_year(year, held.paused) == in_year(year, own.paused) }
+  prove held.counted.count(day => day < renewal) == own.counted.count(day => day < renewal)
+  steps_add_up(found.steps, insurer, years, held)
+  laws.every_level_is_earned(insurer, years, held, date)
+}
+
+proof fn claims_have_cover(cover: [Policy], all: [Claim], outlook: Outlook, terms: ClaimTerms) {
+  claim every day in held_dates(claims_on(cover, all), outlook, terms, :counts) {
     entitlements.is_covered(cover, day)
   }
 }
 
-proof fn steps_add_up(steps: [Step], insurer: Insurer, years: [PolicyYear], dates: [Date]) {
-  require has_walked(steps, insurer, years, dates)
+proof fn steps_add_up(steps: [Step], insurer: Insurer, years: [PolicyYear], held: Held) {
+  require has_walked(steps, insurer, years, held)
 
   claim every step in steps {
-    years.has(step.year) and step.claims == in_year(step.year, dates)
+    years.has(step.year)
+      and step.claims == in_year(step.year, held.counted)
+      and step.is_paused == (step.claims == 0 and in_year(step.year, held.paused) > 0)
   }
 
-  claim steps.sum(step => step.claims) == years.sum(year => in_year(year, dates))
-  claim steps.count(step => step.year.is_full and step.claims == 0)
-    == years.count(year => year.is_full and in_year(year, dates) == 0)
+  claim steps.sum(step => step.claims) == years.sum(year => in_year(year, held.counted))
+  claim steps.count(step => step.year.is_full and step.claims == 0 and not step.is_paused)
+    == years.count(year => is_full_and_clean(year, held))
 
   if steps.size > 0 {
-    steps_add_up(steps[..steps.size - 1], insurer, years[..years.size - 1], dates)
+    steps_add_up(steps[..steps.size - 1], insurer, years[..years.size - 1], held)
   }
 }
 
@@ -94,11 +144,11 @@ proof fn car_is_rewarded(
   }
 
   spec years = entitlement.years_begun_by(date)
-  spec dates = held_dates(entitlement.claims, outlook)
   prove every at, each in found.standings {
     rewards_365_days(at_outlook(each, outlook), insurers[at])
   } by {
-    fair_years_are_rewarded(at_outlook(each, outlook), insurers[at], years, dates)
+    spec held = held_from(entitlement.claims, outlook, insurers[at].claim_terms)
+    fair_years_are_rewarded(at_outlook(each, outlook), insurers[at], years, held)
   }
 }
 
@@ -106,9 +156,9 @@ proof fn fair_years_are_rewarded(
   found: Outcome,
   insurer: Insurer,
   years: [PolicyYear],
-  dates: [Date],
+  held: Held,
 ) {
-  require has_walked(found.steps, insurer, years, dates),
+  require has_walked(found.steps, insurer, years, held),
     every year in years { has_fair_length(year) }
 
   claim rewards_365_days(found, insurer)

@@ -8,47 +8,69 @@ pub spec fn is_among(fewer: [Date], more: [Date]) -> Bool {
     or (kept == last and is_among(fewer[..fewer.size - 1], more[..more.size - 1]))
 }
 
-proof fn split_at(items: [Claim], at: Int, outlook: Outlook) {
-  require 0 <= at < items.size, not is_held_against(items[at], outlook)
-
-  claim held_dates(items, outlook) == held_dates(items[..at] + items[at + 1..], outlook)
+pub spec fn is_no_heavier(fewer: Held, more: Held) -> Bool {
+  is_among(fewer.counted, more.counted) and is_among(fewer.paused, more.paused)
 }
 
-proof fn held_is_among(a: [Claim], a_outlook: Outlook, b: [Claim], b_outlook: Outlook) {
+proof fn split_at(items: [Claim], at: Int, outlook: Outlook, terms: ClaimTerms, penalty: Penalty) {
+  require 0 <= at < items.size, not is_held_against(items[at], outlook, terms, penalty)
+
+  claim held_dates(items, outlook, terms, penalty)
+    == held_dates(items[..at] + items[at + 1..], outlook, terms, penalty)
+}
+
+proof fn held_is_among(
+  a: [Claim],
+  a_outlook: Outlook,
+  b: [Claim],
+  b_outlook: Outlook,
+  terms: ClaimTerms,
+  penalty: Penalty,
+) {
   require a.size == b.size
   require every at, item in a {
     item.date == b[at].date
-      and (not is_held_against(item, a_outlook) or is_held_against(b[at], b_outlook))
+      and (not is_held_against(item, a_outlook, terms, penalty)
+        or is_held_against(b[at], b_outlook, terms, penalty))
   }
 
-  claim is_among(held_dates(a, a_outlook), held_dates(b, b_outlook))
+  claim is_among(held_dates(a, a_outlook, terms, penalty), held_dates(b, b_outlook, terms, penalty))
 
   if a.size > 0 {
-    held_is_among(a[..a.size - 1], a_outlook, b[..b.size - 1], b_outlook)
-    last_is_held(a, a_outlook)
+    held_is_among(a[..a.size - 1], a_outlook, b[..b.size - 1], b_outlook, terms, penalty)
+    last_is_held(a, a_outlook, terms, penalty)
   }
 }
 
-proof fn last_is_held(items: [Claim], outlook: Outlook) {
+proof fn last_is_held(items: [Claim], outlook: Outlook, terms: ClaimTerms, penalty: Penalty) {
   require items.size > 0
 
   spec last = items[items.size - 1]
-  claim held_dates(items, outlook)
-    == held_dates(items[..items.size - 1], outlook)
-      + if is_held_against(last, outlook) { [last.date] } else { [] }
+  claim held_dates(items, outlook, terms, penalty)
+    == held_dates(items[..items.size - 1], outlook, terms, penalty)
+      + if is_held_against(last, outlook, terms, penalty) { [last.date] } else { [] }
 }
 
-proof fn removal_is_among(items: [Claim], at: Int, outlook: Outlook) {
+proof fn removal_is_among(
+  items: [Claim],
+  at: Int,
+  outlook: Outlook,
+  terms: ClaimTerms,
+  penalty: Penalty,
+) {
   require 0 <= at < items.size
 
-  claim is_among(held_dates(items[..at] + items[at + 1..], outlook), held_dates(items, outlook))
+  claim is_among(
+    held_dates(items[..at] + items[at + 1..], outlook, terms, penalty),
+    held_dates(items, outlook, terms, penalty),
+  )
 
   spec earlier = items[..items.size - 1]
-  last_is_held(items, outlook)
+  last_is_held(items, outlook, terms, penalty)
   if at == earlier.size {
-    held_is_among(earlier, outlook, earlier, outlook)
+    held_is_among(earlier, outlook, earlier, outlook, terms, penalty)
   } else {
-    removal_is_among(earlier, at, outlook)
+    removal_is_among(earlier, at, outlook, terms, penalty)
   }
 }
 
@@ -113,25 +135,28 @@ proof fn fewer_are_in_excess(terms: Protection, year: PolicyYear, fewer: [Date],
 proof fn one_year_keeps_order(
   insurer: Insurer,
   year: PolicyYear,
-  fewer: [Date],
-  more: [Date],
+  fewer: Held,
+  more: Held,
   high: Int,
   low: Int,
 ) {
-  require is_among(fewer, more), 0 <= low <= high < insurer.ladder.rungs.size
+  require is_no_heavier(fewer, more), 0 <= low <= high < insurer.ladder.rungs.size
 
   claim after_year(insurer, year, more, low) <= after_year(insurer, year, fewer, high)
 
-  fewer_are_in_year(year, fewer, more)
-  if insurer.protection is some(terms) { fewer_are_in_excess(terms, year, fewer, more) }
+  fewer_are_in_year(year, fewer.counted, more.counted)
+  fewer_are_in_year(year, fewer.paused, more.paused)
+  if insurer.protection is some(terms) {
+    fewer_are_in_excess(terms, year, fewer.counted, more.counted)
+  }
 
-  spec few = levels.unforgiven(insurer, year, fewer, high)
-  spec many = levels.unforgiven(insurer, year, more, low)
+  spec few = levels.unforgiven(insurer, year, fewer.counted, high)
+  spec many = levels.unforgiven(insurer, year, more.counted, low)
   if few > 0 { ladder.table_is_fair(insurer.ladder, high, low, few, many) }
 }
 
-pub proof fn years_keep_order(insurer: Insurer, years: [PolicyYear], fewer: [Date], more: [Date]) {
-  require is_among(fewer, more)
+pub proof fn years_keep_order(insurer: Insurer, years: [PolicyYear], fewer: Held, more: Held) {
+  require is_no_heavier(fewer, more)
 
   claim after_years(insurer, years, more) <= after_years(insurer, years, fewer)
 
@@ -149,8 +174,8 @@ pub proof fn years_keep_order(insurer: Insurer, years: [PolicyYear], fewer: [Dat
   }
 }
 
-proof fn fewer_claims_never_hurt(insurer: Insurer, fewer: [Date], more: [Date]) {
-  require is_among(fewer, more)
+proof fn fewer_claims_never_hurt(insurer: Insurer, fewer: Held, more: Held) {
+  require is_no_heavier(fewer, more)
 
   claim every years: [PolicyYear] {
     after_years(insurer, years, more) <= after_years(insurer, years, fewer)
@@ -159,23 +184,23 @@ proof fn fewer_claims_never_hurt(insurer: Insurer, fewer: [Date], more: [Date]) 
   }
 }
 
-proof fn earned(insurer: Insurer, years: [PolicyYear], claims: [Date]) {
-  claim after_years(insurer, years, claims)
-    <= years.count(year => year.is_full and in_year(year, claims) == 0)
+proof fn earned(insurer: Insurer, years: [PolicyYear], held: Held) {
+  claim after_years(insurer, years, held) <= years.count(year => is_full_and_clean(year, held))
 
   if years.last() is some(year) {
     spec earlier = years[..years.size - 1]
-    earned(insurer, earlier, claims)
+    earned(insurer, earlier, held)
   }
 }
 
-proof fn unbroken(insurer: Insurer, years: [PolicyYear]) {
+proof fn unbroken(insurer: Insurer, years: [PolicyYear], held: Held) {
+  require held.counted.is_empty(), held.paused.is_empty()
   require every at in 1..years.size {
     not is_too_long(insurer, years[at - 1].renewal, years[at].start)
   }
 
-  claim after_years(insurer, years, [])
+  claim after_years(insurer, years, held)
     == min(years.count(year => year.is_full), insurer.ladder.rungs.size - 1)
 
-  if years.size > 0 { unbroken(insurer, years[..years.size - 1]) }
+  if years.size > 0 { unbroken(insurer, years[..years.size - 1], held) }
 }

@@ -1,17 +1,26 @@
-// Compares two histories that have the same policies, by how many claims count on each day.
+// Compares two histories that have the same policies, by how many claims count or pause on each
+// day.
 part of guarantees
 
-spec fn held_on(items: [Claim], outlook: Outlook, cover: [Policy], day: Date) -> Int {
+spec fn held_on(
+  items: [Claim],
+  outlook: Outlook,
+  terms: ClaimTerms,
+  penalty: Penalty,
+  cover: [Policy],
+  day: Date,
+) -> Int {
   items.count(
     item => item.date == day
-      and is_held_against(item, outlook)
+      and is_held_against(item, outlook, terms, penalty)
       and times_insured(cover, item.vehicle, item.date) > 0
   )
 }
 
 spec fn holds_no_more(a: [Claim], a_outlook: Outlook, b: [Claim], b_outlook: Outlook) -> Bool {
-  every cover: [Policy], day: Date {
-    held_on(a, a_outlook, cover, day) <= held_on(b, b_outlook, cover, day)
+  every terms: ClaimTerms, penalty: Penalty, cover: [Policy], day: Date {
+    held_on(a, a_outlook, terms, penalty, cover, day)
+      <= held_on(b, b_outlook, terms, penalty, cover, day)
   }
 }
 
@@ -19,29 +28,39 @@ proof fn one_more_claim(shorter: History, longer: History, item: Claim, outlook:
   require adds_claim(shorter, longer, item)
 
   claim holds_no_more(shorter.claims, outlook, longer.claims, outlook)
-  claim if is_made_good(item) {
-    holds_no_more(longer.claims, outlook, shorter.claims, outlook)
-  }
 }
 
-proof fn filters_count_alike(items: [Claim], outlook: Outlook, cover: [Policy], day: Date) {
-  claim held_dates(claims_on(cover, items), outlook).count_of(day)
-    == held_on(items, outlook, cover, day)
+proof fn filters_count_alike(
+  items: [Claim],
+  outlook: Outlook,
+  terms: ClaimTerms,
+  penalty: Penalty,
+  cover: [Policy],
+  day: Date,
+) {
+  claim held_dates(claims_on(cover, items), outlook, terms, penalty).count_of(day)
+    == held_on(items, outlook, terms, penalty, cover, day)
 
   if items.size > 0 {
-    filters_count_alike(items[..items.size - 1], outlook, cover, day)
+    filters_count_alike(items[..items.size - 1], outlook, terms, penalty, cover, day)
   }
 }
 
-proof fn entitlement_counts(entitlement: Entitlement, all: [Claim], outlook: Outlook) {
+proof fn entitlement_counts(
+  entitlement: Entitlement,
+  all: [Claim],
+  outlook: Outlook,
+  terms: ClaimTerms,
+  penalty: Penalty,
+) {
   require has_its_claims(entitlement, all)
 
-  spec dates = held_dates(entitlement.claims, outlook)
+  spec dates = held_dates(entitlement.claims, outlook, terms, penalty)
   claim are_in_order(dates)
   claim every day: Date {
-    dates.count_of(day) == held_on(all, outlook, entitlement.policies, day)
+    dates.count_of(day) == held_on(all, outlook, terms, penalty, entitlement.policies, day)
   } by {
-    filters_count_alike(all, outlook, entitlement.policies, day)
+    filters_count_alike(all, outlook, terms, penalty, entitlement.policies, day)
   }
 }
 
@@ -99,14 +118,22 @@ proof fn pair_is_among(
   b: Entitlement,
   b_claims: [Claim],
   b_outlook: Outlook,
+  terms: ClaimTerms,
+  penalty: Penalty,
 ) {
   require is_pair(a, a_claims, b, b_claims), holds_no_more(a_claims, a_outlook, b_claims, b_outlook)
 
-  claim is_among(held_dates(a.claims, a_outlook), held_dates(b.claims, b_outlook))
+  claim is_among(
+    held_dates(a.claims, a_outlook, terms, penalty),
+    held_dates(b.claims, b_outlook, terms, penalty),
+  )
 
-  entitlement_counts(a, a_claims, a_outlook)
-  entitlement_counts(b, b_claims, b_outlook)
-  smaller_counts_are_among(held_dates(a.claims, a_outlook), held_dates(b.claims, b_outlook))
+  entitlement_counts(a, a_claims, a_outlook, terms, penalty)
+  entitlement_counts(b, b_claims, b_outlook, terms, penalty)
+  smaller_counts_are_among(
+    held_dates(a.claims, a_outlook, terms, penalty),
+    held_dates(b.claims, b_outlook, terms, penalty),
+  )
 }
 
 proof fn car_keeps_order(
@@ -121,7 +148,12 @@ proof fn car_keeps_order(
 ) {
   require fewer.policies == more.policies
   require is_comparison(high, insurers, fewer, date), is_comparison(low, insurers, more, date)
-  require is_among(held_dates(fewer.claims, high_outlook), held_dates(more.claims, low_outlook))
+  require every terms: ClaimTerms {
+    is_no_heavier(
+      held_from(fewer.claims, high_outlook, terms),
+      held_from(more.claims, low_outlook, terms),
+    )
+  }
 
   claim is_car_no_better(low, low_outlook, high, high_outlook)
 
@@ -133,8 +165,8 @@ proof fn car_keeps_order(
     laws.years_keep_order(
       insurer,
       fewer.years_begun_by(date),
-      held_dates(fewer.claims, high_outlook),
-      held_dates(more.claims, low_outlook),
+      held_from(fewer.claims, high_outlook, insurer.claim_terms),
+      held_from(more.claims, low_outlook, insurer.claim_terms),
     )
   }
 }
@@ -164,7 +196,34 @@ proof fn more_claims_never_help(
       prove every car in 0..a.size {
         is_car_no_better(low[car], low_outlook, high[car], high_outlook)
       } by {
-        pair_is_among(a[car], fewer.claims, high_outlook, b[car], more.claims, low_outlook)
+        prove every terms: ClaimTerms {
+          is_no_heavier(
+            held_from(a[car].claims, high_outlook, terms),
+            held_from(b[car].claims, low_outlook, terms),
+          )
+        } by {
+          pair_is_among(
+            a[car],
+            fewer.claims,
+            high_outlook,
+            b[car],
+            more.claims,
+            low_outlook,
+            terms,
+            :counts,
+          )
+          pair_is_among(
+            a[car],
+            fewer.claims,
+            high_outlook,
+            b[car],
+            more.claims,
+            low_outlook,
+            terms,
+            :pauses,
+          )
+        }
+
         car_keeps_order(
           insurers,
           a[car],
@@ -177,79 +236,5 @@ proof fn more_claims_never_help(
         )
       }
     }
-  }
-}
-
-proof fn pair_has_same_dates(
-  a: Entitlement,
-  a_claims: [Claim],
-  b: Entitlement,
-  b_claims: [Claim],
-  outlook: Outlook,
-) {
-  require is_pair(a, a_claims, b, b_claims)
-  require holds_no_more(a_claims, outlook, b_claims, outlook)
-  require holds_no_more(b_claims, outlook, a_claims, outlook)
-
-  claim held_dates(a.claims, outlook) == held_dates(b.claims, outlook)
-
-  pair_is_among(a, a_claims, outlook, b, b_claims, outlook)
-  pair_is_among(b, b_claims, outlook, a, a_claims, outlook)
-  among_is_shorter(held_dates(a.claims, outlook), held_dates(b.claims, outlook))
-  among_is_shorter(held_dates(b.claims, outlook), held_dates(a.claims, outlook))
-}
-
-proof fn among_is_shorter(fewer: [Date], more: [Date]) {
-  require is_among(fewer, more)
-
-  claim fewer.size < more.size or fewer == more
-
-  if fewer.size > 0 and more.size > 0 {
-    spec earlier = more[..more.size - 1]
-    if is_among(fewer, earlier) {
-      among_is_shorter(fewer, earlier)
-    } else {
-      among_is_shorter(fewer[..fewer.size - 1], earlier)
-    }
-  }
-}
-
-proof fn same_dates_same_standings(
-  insurers: [Insurer],
-  a: Entitlement,
-  first: Comparison,
-  b: Entitlement,
-  second: Comparison,
-  date: Date,
-) {
-  require a.policies == b.policies
-  require is_comparison(first, insurers, a, date), is_comparison(second, insurers, b, date)
-  require held_dates(a.claims, :best) == held_dates(b.claims, :best)
-  require held_dates(a.claims, :worst) == held_dates(b.claims, :worst)
-
-  claim lines_up(first, second) and first.standings == second.standings
-
-  spec years = a.years_begun_by(date)
-  spec best = held_dates(a.claims, :best)
-  spec worst = held_dates(a.claims, :worst)
-  prove every at, insurer in insurers { first.standings[at] == second.standings[at] } by {
-    alike_years_give_one_outcome(
-      first.standings[at].best,
-      second.standings[at].best,
-      insurer,
-      years,
-      best,
-      best,
-      date,
-    )
-    alike_years_give_one_outcome(
-      first.standings[at].worst,
-      second.standings[at].worst,
-      insurer,
-      years,
-      worst,
-      worst,
-      date,
-    )
   }
 }

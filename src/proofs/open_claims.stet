@@ -8,18 +8,30 @@ spec fn are_in_order(dates: [Date]) -> Bool {
   }
 }
 
-proof fn held_are_in_order(items: [Claim], outlook: Outlook) {
+proof fn held_are_in_order(items: [Claim], outlook: Outlook, terms: ClaimTerms, penalty: Penalty) {
   require are_oldest_first(items)
 
-  claim are_in_order(held_dates(items, outlook))
+  claim are_in_order(held_dates(items, outlook, terms, penalty))
 }
 
-proof fn outlooks_agree_before(items: [Claim], end: Date) {
+proof fn outlooks_agree_before(items: [Claim], terms: ClaimTerms, penalty: Penalty, end: Date) {
   require every item in items { item.date >= end or not is_open(item) }
 
-  claim before(held_dates(items, :best), end) == before(held_dates(items, :worst), end)
+  claim before(held_dates(items, :best, terms, penalty), end)
+    == before(held_dates(items, :worst, terms, penalty), end)
 
-  if items.size > 0 { outlooks_agree_before(items[..items.size - 1], end) }
+  if items.size > 0 {
+    outlooks_agree_before(items[..items.size - 1], terms, penalty, end)
+  }
+}
+
+proof fn outlooks_note_alike(items: [Claim], terms: ClaimTerms, year: PolicyYear) {
+  require every item in items { item.date >= year.renewal or not is_open(item) }
+
+  claim noted_among(items, :best, terms).filter(item => year.start <= item.date < year.renewal)
+    == noted_among(items, :worst, terms).filter(item => year.start <= item.date < year.renewal)
+
+  if items.size > 0 { outlooks_note_alike(items[..items.size - 1], terms, year) }
 }
 
 // A claim can't change what was forgiven before it.
@@ -44,7 +56,7 @@ proof fn allowance_ignores_later_claims(
 }
 
 // Whether the year can't tell the two lists of dates apart, whatever level it opens on.
-spec fn look_alike(insurer: Insurer, year: PolicyYear, a: [Date], b: [Date]) -> Bool {
+spec fn count_alike(insurer: Insurer, year: PolicyYear, a: [Date], b: [Date]) -> Bool {
   in_year(year, a) == in_year(year, b)
     and if insurer.protection is some(terms) {
       in_year(year, within_allowance(terms, a)) == in_year(year, within_allowance(terms, b))
@@ -56,12 +68,41 @@ spec fn look_alike(insurer: Insurer, year: PolicyYear, a: [Date], b: [Date]) -> 
 proof fn year_ignores_later_claims(insurer: Insurer, year: PolicyYear, dates: [Date], end: Date) {
   require are_in_order(dates), year.renewal <= end
 
-  claim look_alike(insurer, year, dates, before(dates, end))
+  claim count_alike(insurer, year, dates, before(dates, end))
 
   if insurer.protection is some(terms) { allowance_ignores_later_claims(terms, year, dates, end) }
 }
 
-proof fn alike_years_end_alike(insurer: Insurer, years: [PolicyYear], a: [Date], b: [Date]) {
+spec fn look_alike(insurer: Insurer, year: PolicyYear, a: Held, b: Held) -> Bool {
+  count_alike(insurer, year, a.counted, b.counted)
+    and in_year(year, a.paused) == in_year(year, b.paused)
+    and a.noted.filter(item => year.start <= item.date < year.renewal)
+      == b.noted.filter(item => year.start <= item.date < year.renewal)
+}
+
+proof fn settled_year_looks_alike(insurer: Insurer, year: PolicyYear, items: [Claim]) {
+  require are_oldest_first(items)
+  require every item in items { item.date >= year.renewal or not is_open(item) }
+
+  spec terms = insurer.claim_terms
+  spec best = held_from(items, :best, terms)
+  spec worst = held_from(items, :worst, terms)
+  claim look_alike(insurer, year, best, worst)
+
+  held_are_in_order(items, :best, terms, :counts)
+
+  // An open claim after the renewal comes later in the list too, so it uses up no protection.
+  held_are_in_order(items, :worst, terms, :counts)
+  outlooks_agree_before(items, terms, :counts, year.renewal)
+  year_ignores_later_claims(insurer, year, best.counted, year.renewal)
+  year_ignores_later_claims(insurer, year, worst.counted, year.renewal)
+  outlooks_agree_before(items, terms, :pauses, year.renewal)
+  prove in_year(year, best.paused) == in_year(year, before(best.paused, year.renewal))
+  prove in_year(year, worst.paused) == in_year(year, before(worst.paused, year.renewal))
+  outlooks_note_alike(items, terms, year)
+}
+
+proof fn alike_years_end_alike(insurer: Insurer, years: [PolicyYear], a: Held, b: Held) {
   require every year in years { look_alike(insurer, year, a, b) }
 
   claim after_years(insurer, years, a) == after_years(insurer, years, b)
@@ -76,8 +117,8 @@ proof fn alike_years_give_one_outcome(
   second: Outcome,
   insurer: Insurer,
   years: [PolicyYear],
-  a: [Date],
-  b: [Date],
+  a: Held,
+  b: Held,
   date: Date,
 ) {
   require is_outcome(first, insurer, years, a, date), is_outcome(second, insurer, years, b, date)
@@ -110,18 +151,12 @@ proof fn settled_is_certain(
 
   if found.open_claims.is_empty() {
     spec years = entitlement.years_begun_by(date)
-    spec best = held_dates(entitlement.claims, :best)
-    spec worst = held_dates(entitlement.claims, :worst)
     last_renewal_is_latest(years)
-    held_are_in_order(entitlement.claims, :best)
-
-    // An open claim after the renewal comes later in the list too, so it uses up no protection.
-    held_are_in_order(entitlement.claims, :worst)
-    outlooks_agree_before(entitlement.claims, found.renewal)
     prove every at, each in found.standings { each.best == each.worst } by {
+      spec best = held_from(entitlement.claims, :best, insurers[at].claim_terms)
+      spec worst = held_from(entitlement.claims, :worst, insurers[at].claim_terms)
       prove every year in years { look_alike(insurers[at], year, best, worst) } by {
-        year_ignores_later_claims(insurers[at], year, best, found.renewal)
-        year_ignores_later_claims(insurers[at], year, worst, found.renewal)
+        settled_year_looks_alike(insurers[at], year, entitlement.claims)
       }
 
       alike_years_give_one_outcome(each.best, each.worst, insurers[at], years, best, worst, date)

@@ -1,10 +1,10 @@
 part of replay
 
-spec fn ends_right(steps: [Step], insurer: Insurer, years: [PolicyYear], dates: [Date]) -> Bool {
+spec fn ends_right(steps: [Step], insurer: Insurer, years: [PolicyYear], held: Held) -> Bool {
   steps.size == years.size
     and (years.is_empty()
       or (steps[steps.size - 1].year == years[years.size - 1]
-        and steps[steps.size - 1].closing == levels.after_years(insurer, years, dates)))
+        and steps[steps.size - 1].closing == levels.after_years(insurer, years, held)))
 }
 
 // A step forgives all of its year's forgivable claims, or none.
