@@ -150,6 +150,89 @@ pub proof fn added_claim_never_helps(
   more_claims_never_help(insurers, shorter, outlook, longer, outlook, date)
 }
 
+// Whether the two are the same in everything but the brackets of their workings.
+pub spec fn is_unchanged(found: Outcome, without: Outcome) -> Bool {
+  (found.level, found.discount, found.has_lapsed)
+      == (without.level, without.discount, without.has_lapsed)
+    and found.steps.size == without.steps.size
+    and every at, step in found.steps { step == Step { ..without.steps[at], noted: step.noted } }
+}
+
+pub proof fn ignored_claim_changes_nothing(
+  insurers: [Insurer],
+  at: Int,
+  shorter: History,
+  longer: History,
+  item: Claim,
+  date: Date,
+  outlook: Outlook,
+) {
+  require adds_claim(shorter, longer, item)
+  require 0 <= at < insurers.size, insurers[at].claim_terms.for_kind(item.kind) == :ignored
+
+  claim if compare(insurers, shorter, date) returns without {
+    if compare(insurers, longer, date) returns found {
+      found.size == without.size and every car in 0..found.size {
+        is_unchanged(
+          at_outlook(found[car].standings[at], outlook),
+          at_outlook(without[car].standings[at], outlook),
+        )
+      }
+    }
+  }
+
+  added_claim_keeps_to_its_term(insurers, at, shorter, longer, item, date, outlook)
+}
+
+// Whether a claim on `day` has cost no more than the level that its year would have earned.
+pub spec fn is_only_paused(found: Outcome, without: Outcome, insurer: Insurer, day: Date) -> Bool {
+  found.steps.size == without.steps.size and every at, step in found.steps {
+    keeps_protection(step, without.steps[at], insurer)
+      and if step.year.includes(day) { is_not_set_back(step, without.steps[at]) }
+  }
+}
+
+// The same claims count and are forgiven, unless the level is now too low for protection.
+pub spec fn keeps_protection(step: Step, was: Step, insurer: Insurer) -> Bool {
+  is_too_low = insurer.protection is some(terms) and step.opening < terms.min_level <= was.opening
+  step.year == was.year
+    and step.claims == was.claims
+    and (step.forgiven == was.forgiven or is_too_low)
+}
+
+pub spec fn is_not_set_back(step: Step, was: Step) -> Bool {
+  step.opening == was.opening
+    and step.closing == (if step.is_paused { step.opening } else { was.closing })
+}
+
+pub proof fn pausing_claim_only_pauses(
+  insurers: [Insurer],
+  at: Int,
+  shorter: History,
+  longer: History,
+  item: Claim,
+  date: Date,
+  outlook: Outlook,
+) {
+  require adds_claim(shorter, longer, item)
+  require 0 <= at < insurers.size, insurers[at].claim_terms.for_kind(item.kind) == :pauses
+
+  claim if compare(insurers, shorter, date) returns without {
+    if compare(insurers, longer, date) returns found {
+      found.size == without.size and every car in 0..found.size {
+        is_only_paused(
+          at_outlook(found[car].standings[at], outlook),
+          at_outlook(without[car].standings[at], outlook),
+          insurers[at],
+          item.date,
+        )
+      }
+    }
+  }
+
+  added_claim_keeps_to_its_term(insurers, at, shorter, longer, item, date, outlook)
+}
+
 // `later` differs from `now` only in what became of the claims that were open.
 pub spec fn settles(later: History, now: History) -> Bool {
   later.policies == now.policies

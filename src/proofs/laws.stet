@@ -132,7 +132,7 @@ proof fn fewer_are_in_excess(terms: Protection, year: PolicyYear, fewer: [Date],
   }
 }
 
-proof fn one_year_keeps_order(
+pub proof fn one_year_keeps_order(
   insurer: Insurer,
   year: PolicyYear,
   fewer: Held,
@@ -140,12 +140,13 @@ proof fn one_year_keeps_order(
   high: Int,
   low: Int,
 ) {
-  require is_no_heavier(fewer, more), 0 <= low <= high < insurer.ladder.rungs.size
+  require is_among(fewer.counted, more.counted)
+  require in_year(year, fewer.paused) <= in_year(year, more.paused)
+  require 0 <= low <= high < insurer.ladder.rungs.size
 
   claim after_year(insurer, year, more, low) <= after_year(insurer, year, fewer, high)
 
   fewer_are_in_year(year, fewer.counted, more.counted)
-  fewer_are_in_year(year, fewer.paused, more.paused)
   if insurer.protection is some(terms) {
     fewer_are_in_excess(terms, year, fewer.counted, more.counted)
   }
@@ -163,6 +164,7 @@ pub proof fn years_keep_order(insurer: Insurer, years: [PolicyYear], fewer: Held
   if years.last() is some(year) {
     spec earlier = years[..years.size - 1]
     years_keep_order(insurer, earlier, fewer, more)
+    fewer_are_in_year(year, fewer.paused, more.paused)
     one_year_keeps_order(
       insurer,
       year,
