@@ -5,6 +5,7 @@ set -eu
 cat > insurers.json <<'END'
 [{"name": "Acme", "lapse_months": 24,
   "protection": {"min_level": 1, "claims": 1, "window_months": 36},
+  "claim_terms": {"theft": "pauses"},
   "ladder": [{"discount": 0, "step_back": [0]}, {"discount": 30, "step_back": [0]},
              {"discount": 45, "step_back": [1, 0]}]}]
 END
@@ -38,6 +39,12 @@ awk 'match($0, /"P[0-9]+"/) {
 } { print }' fleet.json > named.json
 test "$(grep -c bonus_from_policy named.json)" = 4900
 "$PROGRAM" insurers.json named.json --on 2019-07-01 --explain | cmp - out
+
+# If each claim is a theft that's awaiting recovery, every year is paused at worst.
+sed 's/"undecided"/"not_at_fault", "kind": "theft", "recovery_pending": true/' fleet.json > thefts.json
+"$PROGRAM" insurers.json thefts.json --on 2019-07-01 --explain > out
+test "$(grep -c ' is awaiting recovery\.$' out)" = 5000
+test "$(grep -c '  0 -> 0  paused (C[0-9]* theft: pauses)$' out)" = 5000
 
 # With no --on, it uses today's local date. These zones are a day apart, so UTC can't pass for both.
 fleet 1 > one.json
