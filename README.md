@@ -128,21 +128,29 @@ call returns. Those that a client would ask about are in src/guarantees.stet and
 **Years**
 - Each day of a policy is in exactly one of its years, and no other day is. A year is full just when
   it has at least 365 days, and none has more than 366.
-- Each claim that counts, and is dated before the renewal, is counted in exactly one year.
+- Each claim that counts with an insurer, and is dated before the renewal, is counted in exactly one
+  year. A year is paused just when it has none of those, but has a claim that pauses.
 
 **Levels and discounts**
 - Each level, lapse and year of the workings is the one that the rules in src/levels.stet describe.
 - The discount is that level's own, and a higher level never has a smaller one.
 - No window, wherever it starts, holds more of an entitlement's forgiven claims than the insurer
   allows.
-- Adding a fully recovered claim to a history changes no level, discount or year of the workings.
-  Adding any claim never raises a level or a discount.
-- However the open claims are settled, each level and discount is between the worst and the best.
-  If a car lists no open claim, its best and worst are the same.
+- Adding a fully recovered claim to a history changes no level, discount or year of the workings,
+  whatever its kind and term. Adding any claim never raises a level or a discount.
+- Adding a claim that an insurer ignores changes nothing with that insurer but the brackets in its
+  workings.
+- Adding a claim that pauses leaves its year's opening level as it was. That year ends where it would
+  have, or holds its level if it's paused. Each year counts as many claims as before and forgives the
+  same ones, unless the level that wasn't earned leaves it below `min_level`.
+- However the open claims are decided or recovered, each level and discount is between the worst and
+  the best, so long as no kind or decided fault changes. If a car lists no open claim, its best and
+  worst are the same.
 - A claim-free year of 365 days or more earns a level, up to the top of the ladder, and a shorter
   one leaves the level where it was.
-- A level is never more than the entitlement's full, claim-free years. With no claims that count and
-  no gap that reaches the insurer's limit, it's exactly that many, up to the top of the ladder.
+- A level is never more than the entitlement's full, claim-free years. With no claims that count or
+  pause, and no gap that reaches the insurer's limit, it's exactly that many, up to the top of the
+  ladder.
 
 **Refusals**
 - `Ladder.new` refuses just the ladders that reward a claim or punish a higher level.
@@ -162,13 +170,15 @@ and with 3 just when writing it failed. That includes `--help`.
   turns could still refuse a sound transfer. It could also hand the wrong entitlement to a policy
   without `bonus_from_policy`, or restart it at level 0.
 - That new cover for a car would begin at the level that it's shown without cover.
+- Looking up a kind's term in `claim_terms`, and copying a claim's id, date and kind into `noted`.
 - The order of the cars in the answer, and which reason a refusal gives.
 - Reading the files, the check of `min_level`, today's date, and all that the command prints.
 
 The proofs take the rules in src/levels.stet, and the meaning of `Policy.insures`, as given. To
 check those too, generated histories are compared with two separate models. One goes month by month.
 The other goes day by day, with changes of vehicle, policies that begin on the same day, month ends,
-leap days and dates in the middle of a policy, and the printed table is compared with it as well.
+leap days and dates in the middle of a policy, and the printed table and each year's reason are
+compared with it as well.
 
 Indexes and arithmetic that aren't proved safe are checked at run time. The time taken grows with
 the square of a history's size: 5,000 policies with a claim each take under a second, and 50,000
