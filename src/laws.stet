@@ -53,9 +53,6 @@ pub proof fn recovered_claim_changes_nothing(
 
   split_at(longer.claims, at, outlook, insurer.claim_terms, :counts)
   split_at(longer.claims, at, outlook, insurer.claim_terms, :pauses)
-  spec without = held_from(shorter.claims, outlook, insurer.claim_terms)
-  spec held = held_from(longer.claims, outlook, insurer.claim_terms)
-  prove held == without
 }
 
 pub proof fn claim_never_helps(

@@ -74,9 +74,7 @@ proof fn outcome_is_accounted_for(
 
   spec own = held_from(claims_on(cover, all), outlook, terms)
   prove is_permutation(held.counted, own.counted)
-  prove is_permutation(held.paused, own.paused)
   claims_have_cover(cover, all, outlook, terms)
-  prove every day in held.counted { entitlements.is_covered(cover, day) }
   years_share_out(years, held.counted, renewal)
   prove every year in years { in_year(year, held.counted) == in_year(year, own.counted) }
   prove every year in years { in_year(year, held.paused) == in_year(year, own.paused) }

@@ -21,10 +21,8 @@ proof fn pair_differs_by(
 
   claim differ_by(a, b, item)
 
-  permutation_distinct(shorter.claims + [item], longer.claims, each => each.id)
   prove not shorter.claims.has(item)
   prove every each in b.claims { shorter.claims.has(each) }
-  prove others(b.claims, item) == b.claims
   prove is_permutation(others(a.claims, item), others(b.claims, item))
 
   has_one_order(others(a.claims, item), b.claims, shorter.claims)
@@ -97,7 +95,6 @@ proof fn recovered_keeps_outcome(
   claim found == without
 
   others_are_held_alike(a, item, outlook, insurer.claim_terms)
-  alike_years_give_one_outcome(found, without, insurer, years, held, held, date)
 }
 
 proof fn recovered_keeps_standings(
@@ -212,7 +209,6 @@ proof fn car_keeps_to_term(
   spec years = a.years_begun_by(date)
   spec more = held_from(a.claims, outlook, terms)
   spec fewer = held_from(b.claims, outlook, terms)
-  prove years == b.years_begun_by(date)
   prove is_outcome(now, insurer, years, more, date)
   prove is_outcome(was, insurer, years, fewer, date)
   others_are_held_alike(a.claims, item, outlook, terms)
@@ -232,16 +228,6 @@ proof fn car_keeps_to_term(
   }
 }
 
-proof fn notes_change_no_level(insurer: Insurer, years: [PolicyYear], a: Held, b: Held) {
-  require a.counted == b.counted, a.paused == b.paused
-
-  claim after_years(insurer, years, a) == after_years(insurer, years, b)
-
-  if years.size > 0 {
-    notes_change_no_level(insurer, years[..years.size - 1], a, b)
-  }
-}
-
 proof fn notes_change_nothing(
   found: Outcome,
   without: Outcome,
@@ -255,13 +241,6 @@ proof fn notes_change_nothing(
   require a.counted == b.counted, a.paused == b.paused
 
   claim is_unchanged(found, without)
-
-  notes_change_no_level(insurer, years, a, b)
-  prove every at, step in found.steps {
-    step == Step { ..without.steps[at], noted: step.noted }
-  } by {
-    notes_change_no_level(insurer, years[..at], a, b)
-  }
 }
 
 // Whether the same claims count, and any extra pause is on `day`.
@@ -302,7 +281,6 @@ proof fn pause_only_lowers_later_levels(
   if years.last() is some(year) {
     spec earlier = years[..years.size - 1]
     pause_only_lowers_later_levels(insurer, earlier, more, fewer, day)
-    is_among_itself(more.counted)
     laws.one_year_keeps_order(
       insurer,
       year,
@@ -312,12 +290,6 @@ proof fn pause_only_lowers_later_levels(
       after_years(insurer, earlier, more),
     )
   }
-}
-
-proof fn is_among_itself(dates: [Date]) {
-  claim is_among(dates, dates)
-
-  if dates.size > 0 { is_among_itself(dates[..dates.size - 1]) }
 }
 
 proof fn step_is_only_paused(
