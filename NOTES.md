@@ -33,8 +33,8 @@ None.
   `--on` date uses all that's known now, including claims later in that policy year.
 - The recorded fault is trusted, so under `by_fault` a `not_at_fault` claim doesn't count even if it
   wasn't recovered. Settling a claim changes neither its kind nor a fault that was already decided.
-- An undecided claim is fully recovered at best, even without `recovery_pending`. With it, it's still
-  listed as open, and not as awaiting recovery.
+- An undecided claim is fully recovered at best, even without `recovery_pending`. With it, it's
+  still listed as open, and not as awaiting recovery.
 - A part recovery changes nothing. A cost of 0 is refused, and so are recoveries with no cost.
 - Every claim that counts uses up protection, even one that wasn't forgiven or was made before
   protection was bought.

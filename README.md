@@ -140,9 +140,9 @@ call returns. Those that a client would ask about are in src/guarantees.stet and
   whatever its kind and term. Adding any claim never raises a level or a discount.
 - Adding a claim that an insurer ignores changes nothing with that insurer but the brackets in its
   workings.
-- Adding a claim that pauses leaves its year's opening level as it was. That year ends where it would
-  have, or holds its level if it's paused. Each year counts as many claims as before and forgives the
-  same ones, unless the level that wasn't earned leaves it below `min_level`.
+- Adding a claim that pauses leaves its year's opening level as it was. That year ends where it
+  would have, or holds its level if it's paused. Each year counts as many claims as before and
+  forgives the same ones, unless the level that wasn't earned leaves it below `min_level`.
 - However the open claims are decided or recovered, each level and discount is between the worst and
   the best, so long as no kind or decided fault changes. If a car lists no open claim, its best and
   worst are the same.
