@@ -1,7 +1,11 @@
 # Notes
 
 ## Open questions about the spec
-None.
+- Should `keeps_earning` earn a level in a year of under 365 days, or in one that also has a claim
+  that pauses? Its ticket says that a policy year goes up if every claim that counts is forgiven,
+  and makes no exception. But those two years earn nothing without the forgiven claim, so making it
+  would leave the client better off, and an open one could put the worst above the best. Rules 4
+  and 5 forbid that, so both years hold their level.
 
 ## Rules that must always hold
 1. One earned entitlement never supports two vehicles at the same time, however a policy names it.
@@ -24,6 +28,8 @@ None.
     and a shorter one never does. A year with a claim that counts or pauses isn't claim-free.
 13. A claim that an insurer ignores never changes my level or protection with that insurer, and one
     that pauses never steps me back in its year or uses my protection.
+14. A forgiven claim uses up my protection just the same, whether or not its year earns a level.
+15. `keeps_earning` never gives me a lower level than the same insurer would give me without it.
 
 ## Other rules
 - Every insurer replays the whole history from level 0, as if it had written every policy.
@@ -38,7 +44,10 @@ None.
 - A part recovery changes nothing. A cost of 0 is refused, and so are recoveries with no cost.
 - Every claim that counts uses up protection, even one that wasn't forgiven or was made before
   protection was bought.
-- A year whose claims were all forgiven holds the level where it was.
+- A year in which every claim that counts is forgiven holds the level where it was. With
+  `keeps_earning`, it ends where it would have without those claims.
+- A level earned under `keeps_earning` can leave a client at `min_level` after a later step back, so
+  that a claim is forgiven that otherwise wouldn't be. Its window still has to have room.
 - If only some of a year's claims are forgiven, the rest step back as if they were the only ones.
 - A pause uses no protection, but it can keep the level below `min_level`, so that a later year's
   claim isn't forgiven.
