@@ -12,6 +12,12 @@ test "an insurer's terms are read" {
   expect acme.claim_terms == ClaimTerms {}
 }
 
+test "its protection keeps earning only if it says so" {
+  (given, expected) =
+    each(("", false), (`, "keeps_earning": false`, false), (`, "keeps_earning": true`, true))
+  expect parse(two_rungs.replace("60", "60{given}"))[0].protection?.keeps_earning == expected
+}
+
 test "its terms for kinds of claim are read" {
   given = `"claim_terms": {"glass": "ignored", "theft": "pauses"}, "ladder"`
   expect parse(two_rungs.replace(`"ladder"`, given))[0].claim_terms

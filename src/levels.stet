@@ -33,13 +33,18 @@ pub spec fn after_years(insurer: Insurer, years: [PolicyYear], held: Held) -> In
 pub spec fn after_year(insurer: Insurer, year: PolicyYear, held: Held, level: Int) -> Int {
   rungs = insurer.ladder.rungs
   if level < 0 or level >= rungs.size { return 0 }
-  if in_year(year, held.counted) == 0 {
-    earns = year.is_full and in_year(year, held.paused) == 0
-    return if earns { min(level + 1, rungs.size - 1) } else { level }
-  }
+
+  can_earn = year.is_full and in_year(year, held.paused) == 0
+  if_none_counted = if can_earn { min(level + 1, rungs.size - 1) } else { level }
+  if in_year(year, held.counted) == 0 { return if_none_counted }
 
   charged = unforgiven(insurer, year, held.counted, level)
-  if charged > 0 { landing(rungs[level], charged) } else { level }
+  if charged > 0 { return landing(rungs[level], charged) }
+  if keeps_earning(insurer) { if_none_counted } else { level }
+}
+
+pub spec fn keeps_earning(insurer: Insurer) -> Bool {
+  insurer.protection is some(terms) and terms.keeps_earning
 }
 
 pub spec fn unforgiven(insurer: Insurer, year: PolicyYear, claims: [Date], level: Int) -> Int {

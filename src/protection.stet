@@ -8,7 +8,12 @@ pub type Allowance = Int where it >= 1
 
 // Forgives up to `claims` claims in any `window_months` months, in a protected year that begins at
 // `min_level` or above.
-pub data Protection is Json { min_level: Level, claims: Allowance, window_months: Months }
+pub data Protection is Json {
+  min_level: Level,
+  claims: Allowance,
+  window_months: Months,
+  keeps_earning: Bool = false,  // whether a year can earn a level despite its forgiven claims
+}
 
 // Whether `date` is in the window that opens on `start`.
 pub spec fn in_window(terms: Protection, start: Date, date: Date) -> Bool {

@@ -7,7 +7,7 @@ import ./claims { Claim, Held, NotedClaim, Outlook, held_dates, held_from, noted
 import ./entitlements { Entitlement }
 import ./insurers { Insurer }
 import ./kinds { ClaimTerms }
-import ./ladder { Ladder, Level, Percent }
+import ./ladder { Level, Percent }
 import ./levels
 import ./policies { PolicyYear, are_consecutive }
 import ./protection { Protection, in_window, within_allowance }
@@ -152,13 +152,9 @@ fn walk(insurer: Insurer, years: [PolicyYear], items: [Claim], outlook: Outlook)
       []
     }
 
-    is_paused = claims == 0 and pause_dates.any(date => year.includes(date))
-    closing = if is_paused {
-      opening
-    } else {
-      closing_level(insurer.ladder, year, opening, claims, forgiven.size)
-    }
-
+    has_pause = pause_dates.any(date => year.includes(date))
+    is_paused = claims == 0 and has_pause
+    closing = closing_level(insurer, year, opening, claims, forgiven.size, has_pause)
     noted = all_noted.filter(item => year.includes(item.date))
     step = Step { year, had_lapsed, opening, claims, forgiven, is_paused, closing, noted }
     prove opening == levels.on_date(insurer, years[..at], held, year.start)
@@ -178,16 +174,21 @@ fn is_protected(insurer: Insurer, year: PolicyYear, opening: Level) -> Bool {
   year.is_protected and insurer.protection is some(terms) and opening >= terms.min_level
 }
 
-// A year whose claims were all forgiven holds the level, since it wasn't claim-free.
 fn closing_level(
-  ladder: Ladder,
+  insurer: Insurer,
   year: PolicyYear,
   opening: Level,
   claims: Int,
   forgiven: Int,
+  has_pause: Bool,
 ) -> Level {
-  if claims > forgiven { return ladder.step_back(opening, claims - forgiven) }
-  if claims == 0 and year.is_full { ladder.climb(opening) } else { opening }
+  if claims > forgiven { return insurer.ladder.step_back(opening, claims - forgiven) }
+
+  // This goes for `keeps_earning` too, or a forgiven claim would leave the driver better off.
+  if has_pause or not year.is_full { return opening }
+
+  keeps_earning = insurer.protection is some(terms) and terms.keeps_earning
+  if claims == 0 or keeps_earning { insurer.ladder.climb(opening) } else { opening }
 }
 
 // The level that's left on `date` after these steps, and whether a gap has lost it.

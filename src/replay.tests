@@ -1,6 +1,7 @@
 import ./claims { Fault }
 import ./kinds { Term }
 import ./policies { Policy }
+import ./protection { Allowance }
 import ./samples { acme, client, crash, day, policy }
 
 fn replayed(
@@ -143,4 +144,55 @@ test "under any term, a recovered claim leaves no trace, and nor does an open on
   )
   expect replayed([since_2018()], [item], "2021-06-01", outlook, insurer)
     == replayed([since_2018()], [], "2021-06-01")
+}
+
+// Forgives this many claims in 3 years, from level 2, and keeps earning. A theft pauses.
+fn generous(claims: Allowance = 1) -> Insurer {
+  terms = Protection { min_level: 2, claims, window_months: 36, keeps_earning: true }
+  Insurer { ..where_theft(:pauses), protection: terms }
+}
+
+test "with keeps_earning, a year of forgiven claims earns one level, up to the top" {
+  expect protected_levels("2020-05-05", generous()) == [1, 2, 3, 4, 5, 5, 5]
+  expect protected_levels("2020-05-05 2020-06-06", generous(2)) == [1, 2, 3, 4, 5, 5, 5]
+  expect protected_levels("2023-05-05", generous()) == [1, 2, 3, 4, 5, 5, 5]
+}
+
+test "with keeps_earning, a claim that isn't forgiven still steps back" {
+  expect protected_levels("2022-05-05 2022-06-06", generous()) == [1, 2, 3, 4, 2, 3, 4]
+  expect protected_levels("2019-05-05", generous()) == [1, 0, 1, 2, 3, 4, 5]
+  unprotected =
+    replayed([since_2018()], [crash("Golf", "2022-05-05")], "2024-06-01", :worst, generous())
+  expect unprotected.levels() == [1, 2, 3, 4, 2, 3, 4]
+}
+
+test "a forgiven claim whose year earns a level still uses up its whole window" {
+  expect protected_levels("2020-05-05 2023-05-04", generous()) == [1, 2, 3, 4, 5, 3, 4]
+  expect protected_levels("2020-05-05 2023-05-05", generous()) == [1, 2, 3, 4, 5, 5, 5]
+}
+
+test "a forgiven claim doesn't earn a level for a short year" {
+  (last_day, level) = each(("2021-12-30", 3), ("2021-12-31", 4))
+  cover = Policy { ..policy("Golf", "2018-01-01", last_day), protected: true }
+  open = crash("Golf", "2021-05-05", :undecided)
+  expect replayed([cover], [open], "2021-06-01", each(Outlook.all), generous()).level == level
+}
+
+test "a forgiven claim doesn't undo a pause" {
+  cover = Policy { ..since_2018(), protected: true }
+  claims: List<Claim> = [
+    theft("2021-02-02", :not_at_fault),
+    crash("Golf", "2021-05-05", :undecided),
+  ]
+  expect replayed([cover], claims, "2022-06-01", each(Outlook.all), generous()).levels()
+    == [1, 2, 3, 3, 4]
+}
+
+test "a level that a forgiven year earned can keep a later year protected" {
+  terms = Protection { min_level: 2, claims: 1, window_months: 12 }
+  holding = Insurer { ..acme(), protection: terms }
+  earning = Insurer { ..acme(), protection: Protection { ..terms, keeps_earning: true } }
+  dates = "2021-05-05 2022-02-02 2023-05-05"
+  expect protected_levels(dates, holding) == [1, 2, 3, 3, 1, 0, 1]
+  expect protected_levels(dates, earning) == [1, 2, 3, 4, 2, 3, 4]
 }
