@@ -1,8 +1,8 @@
 // These tests run the real main on a simulated machine.
 import server/scenarios { CommandResult, run_command, write_file }
-import ./claims { Name }
+import ./claims { Claim, Name }
 import ./policies { Policy }
-import ./samples { day }
+import ./samples { crash, day }
 
 const example_insurers: [u8] = embed "../examples/insurers.json"
 const example_client: [u8] = embed "../examples/client.json"
@@ -638,4 +638,252 @@ test "a short year is paused too, and an ignored claim leaves its year's reason 
     cover("G3", "Golf", "2026-03-01", "2027-02-28"),
   ]
   expect_for_golf(1, policies, claims, stdout)
+}
+
+// Kestrel's entry under another name, with this value for keeps_earning.
+fn like_kestrel(name: Str, keeps_earning: Str) -> Text {
+  kestrel.replace("Kestrel Direct", name).replace("36}", "36, \"keeps_earning\": {keeps_earning}}")
+}
+
+const osprey = like_kestrel("Osprey", "true")
+const heron = like_kestrel("Heron", "true")
+const wren = like_kestrel("Wren", "false")
+
+fn protected_from(first_day: Str, vehicle: Str = "Golf") -> Policy {
+  Policy { ..samples.policy(vehicle, first_day, "2027-02-28"), protected: true }
+}
+
+// Each of the entries is a JSON list of one insurer.
+fn expect_with_insurers(entries: List<Text>, history: History, options: Str, stdout: Str) {
+  terms = entries.flat_map(entry => json.decode<List<json.RawJson>>(entry))
+  scenarios.run(main, autostart: false, () => {
+    write_file("insurers", json.encode(terms))
+    write_file("client", json.encode(history))
+    expect run_command("insurers client {options}") == CommandResult { stdout }
+  })
+}
+
+test "a forgiven year earns a level only where keeps_earning is true" with scenarios {
+  stdout = """
+    Golf (entitlement since 2021-03-01), at renewal on 2026-03-01
+    Insurer         Standing
+    Kestrel Direct  level 4, 55% off
+    Osprey          level 5, 62.5% off
+    Wren            level 4, 55% off
+
+      Kestrel Direct
+        2021-03-01 to 2022-03-01  0 -> 1  claim-free
+        2022-03-01 to 2023-03-01  1 -> 2  claim-free
+        2023-03-01 to 2024-03-01  2 -> 3  claim-free
+        2024-03-01 to 2025-03-01  3 -> 4  claim-free
+        2025-03-01 to 2026-03-01  4 -> 4  1 claim, 1 forgiven
+
+      Osprey
+        2021-03-01 to 2022-03-01  0 -> 1  claim-free
+        2022-03-01 to 2023-03-01  1 -> 2  claim-free
+        2023-03-01 to 2024-03-01  2 -> 3  claim-free
+        2024-03-01 to 2025-03-01  3 -> 4  claim-free
+        2025-03-01 to 2026-03-01  4 -> 5  1 claim, 1 forgiven
+
+      Wren
+        2021-03-01 to 2022-03-01  0 -> 1  claim-free
+        2022-03-01 to 2023-03-01  1 -> 2  claim-free
+        2023-03-01 to 2024-03-01  2 -> 3  claim-free
+        2024-03-01 to 2025-03-01  3 -> 4  claim-free
+        2025-03-01 to 2026-03-01  4 -> 4  1 claim, 1 forgiven
+
+    """
+  policy = Policy { ..protected_from("2021-03-01"), last_day: day("2026-02-28") }
+  history = samples.client([policy], [crash("Golf", "2025-06-10")])
+  expect_with_insurers([kestrel, osprey, wren], history, "--on 2026-01-07 --explain", stdout)
+}
+
+test "keeps_earning reaches the top of the ladder, and stops there" with scenarios {
+  stdout = """
+    Golf (entitlement since 2019-03-01), at renewal on 2027-03-01
+    Insurer         Standing
+    Kestrel Direct  level 7, 70% off
+    Osprey          level 7, 70% off
+
+    Mini (entitlement since 2020-03-01), at renewal on 2027-03-01
+    Insurer         Standing
+    Kestrel Direct  level 6, 67.5% off
+    Osprey          level 7, 70% off
+
+    """
+  history = samples.client(
+    [protected_from("2019-03-01"), protected_from("2020-03-01", "Mini")],
+    [crash("Golf", "2026-06-10"), crash("Mini", "2026-07-01")],
+  )
+  expect_with_insurers([kestrel, osprey], history, "--on 2027-01-07", stdout)
+}
+
+test "two forgiven claims earn one level, and one of two still steps back" with scenarios {
+  stdout = """
+    Golf (entitlement since 2022-03-01), at renewal on 2027-03-01
+    Insurer  Standing
+    Osprey   level 2, 35% off
+    Heron    level 5, 62.5% off
+
+      Osprey
+        2022-03-01 to 2023-03-01  0 -> 1  claim-free
+        2023-03-01 to 2024-03-01  1 -> 2  claim-free
+        2024-03-01 to 2025-03-01  2 -> 3  claim-free
+        2025-03-01 to 2026-03-01  3 -> 4  claim-free
+        2026-03-01 to 2027-03-01  4 -> 2  2 claims, 1 forgiven
+
+      Heron
+        2022-03-01 to 2023-03-01  0 -> 1  claim-free
+        2023-03-01 to 2024-03-01  1 -> 2  claim-free
+        2024-03-01 to 2025-03-01  2 -> 3  claim-free
+        2025-03-01 to 2026-03-01  3 -> 4  claim-free
+        2026-03-01 to 2027-03-01  4 -> 5  2 claims, 2 forgiven
+
+    """
+  history = samples.client(
+    [protected_from("2022-03-01")],
+    [crash("Golf", "2026-04-02"), crash("Golf", "2026-11-20")],
+  )
+  forgives_two = heron.replace(`"claims": 1`, `"claims": 2`)
+  expect_with_insurers([osprey, forgives_two], history, "--on 2027-01-07 --explain", stdout)
+}
+
+test "a forgiven claim uses up protection though its year earned a level" with scenarios {
+  stdout = """
+    Golf (entitlement since 2022-03-01), at renewal on 2027-03-01
+    Insurer  Standing
+    Osprey   level 2, 35% off
+    Heron    level 5, 62.5% off
+
+      Osprey
+        2022-03-01 to 2023-03-01  0 -> 1  claim-free
+        2023-03-01 to 2024-03-01  1 -> 2  claim-free
+        2024-03-01 to 2025-03-01  2 -> 3  claim-free
+        2025-03-01 to 2026-03-01  3 -> 4  1 claim, 1 forgiven
+        2026-03-01 to 2027-03-01  4 -> 2  1 claim
+
+      Heron
+        2022-03-01 to 2023-03-01  0 -> 1  claim-free
+        2023-03-01 to 2024-03-01  1 -> 2  claim-free
+        2024-03-01 to 2025-03-01  2 -> 3  claim-free
+        2025-03-01 to 2026-03-01  3 -> 4  1 claim, 1 forgiven
+        2026-03-01 to 2027-03-01  4 -> 5  1 claim, 1 forgiven
+
+    """
+  history = samples.client(
+    [protected_from("2022-03-01")],
+    [crash("Golf", "2025-06-10"), crash("Golf", "2026-06-10")],
+  )
+  forgives_yearly = heron.replace(`"window_months": 36`, `"window_months": 12`)
+  expect_with_insurers([osprey, forgives_yearly], history, "--on 2027-01-07 --explain", stdout)
+}
+
+test "keeps_earning does nothing without protection, or below min_level" with scenarios {
+  stdout = """
+    Mini (entitlement since 2022-03-01), at renewal on 2027-03-01
+    Insurer  Standing
+    Osprey   level 2, 35% off
+
+      Osprey
+        2022-03-01 to 2023-03-01  0 -> 1  claim-free
+        2023-03-01 to 2024-03-01  1 -> 2  claim-free
+        2024-03-01 to 2025-03-01  2 -> 3  claim-free
+        2025-03-01 to 2026-03-01  3 -> 4  claim-free
+        2026-03-01 to 2027-03-01  4 -> 2  1 claim
+
+    Golf (entitlement since 2024-03-01), at renewal on 2027-03-01
+    Insurer  Standing
+    Osprey   level 0, 0% off
+
+      Osprey
+        2024-03-01 to 2025-03-01  0 -> 1  claim-free
+        2025-03-01 to 2026-03-01  1 -> 2  claim-free
+        2026-03-01 to 2027-03-01  2 -> 0  1 claim
+
+    """
+  history = samples.client(
+    [samples.policy("Mini", "2022-03-01", "2027-02-28"), protected_from("2024-03-01")],
+    [crash("Golf", "2026-06-10"), crash("Mini", "2026-07-01")],
+  )
+  expect_with_insurers([osprey], history, "--on 2027-01-07 --explain", stdout)
+}
+
+test "an open claim that's forgiven earns at worst too, and is still listed" with scenarios {
+  stdout = """
+    Golf (entitlement since 2023-03-01), at renewal on 2027-03-01
+    Claim C1 of 2026-10-02 is open.
+    Insurer         Best              Worst
+    Kestrel Direct  level 4, 55% off  level 3, 45% off
+    Osprey          level 4, 55% off  level 4, 55% off
+
+      Kestrel Direct, at best
+        2023-03-01 to 2024-03-01  0 -> 1  claim-free
+        2024-03-01 to 2025-03-01  1 -> 2  claim-free
+        2025-03-01 to 2026-03-01  2 -> 3  claim-free
+        2026-03-01 to 2027-03-01  3 -> 4  claim-free
+
+      Kestrel Direct, at worst
+        2023-03-01 to 2024-03-01  0 -> 1  claim-free
+        2024-03-01 to 2025-03-01  1 -> 2  claim-free
+        2025-03-01 to 2026-03-01  2 -> 3  claim-free
+        2026-03-01 to 2027-03-01  3 -> 3  1 claim, 1 forgiven
+
+      Osprey, at best
+        2023-03-01 to 2024-03-01  0 -> 1  claim-free
+        2024-03-01 to 2025-03-01  1 -> 2  claim-free
+        2025-03-01 to 2026-03-01  2 -> 3  claim-free
+        2026-03-01 to 2027-03-01  3 -> 4  claim-free
+
+      Osprey, at worst
+        2023-03-01 to 2024-03-01  0 -> 1  claim-free
+        2024-03-01 to 2025-03-01  1 -> 2  claim-free
+        2025-03-01 to 2026-03-01  2 -> 3  claim-free
+        2026-03-01 to 2027-03-01  3 -> 4  1 claim, 1 forgiven
+
+    """
+  open = Claim { ..crash("Golf", "2026-10-02", :undecided), id: "C1" }
+  history = samples.client([protected_from("2023-03-01")], [open])
+  expect_with_insurers([kestrel, osprey], history, "--on 2027-01-07 --explain", stdout)
+}
+
+test "a forgiven theft earns a level, and later years build on it" with scenarios {
+  stdout = """
+    Golf (entitlement since 2021-03-01), at renewal on 2027-03-01
+    Insurer  Standing
+    Osprey   level 6, 67.5% off
+    Wren     level 5, 62.5% off
+
+      Osprey
+        2021-03-01 to 2022-03-01  0 -> 1  claim-free
+        2022-03-01 to 2023-03-01  1 -> 2  claim-free
+        2023-03-01 to 2024-03-01  2 -> 3  claim-free
+        2024-03-01 to 2025-03-01  3 -> 4  1 claim, 1 forgiven (C1 theft: counts)
+        2025-03-01 to 2026-03-01  4 -> 5  claim-free
+        2026-03-01 to 2027-03-01  5 -> 6  claim-free
+
+      Wren
+        2021-03-01 to 2022-03-01  0 -> 1  claim-free
+        2022-03-01 to 2023-03-01  1 -> 2  claim-free
+        2023-03-01 to 2024-03-01  2 -> 3  claim-free
+        2024-03-01 to 2025-03-01  3 -> 3  1 claim, 1 forgiven (C1 theft: counts)
+        2025-03-01 to 2026-03-01  3 -> 4  claim-free
+        2026-03-01 to 2027-03-01  4 -> 5  claim-free
+
+    """
+  stolen = Claim { ..crash("Golf", "2024-08-15", :not_at_fault), id: "C1", kind: :theft }
+  history = samples.client([protected_from("2021-03-01")], [stolen])
+  terms = `"claim_terms": {"theft": "counts"}, "ladder"`
+  entries = [osprey, wren].map(entry => entry.replace(`"ladder"`, terms))
+  expect_with_insurers(entries, history, "--on 2027-01-07 --explain", stdout)
+}
+
+test "any other value for keeps_earning exits with 1, and gives the line and the field"
+    with scenarios {
+  value = each(`"yes"`, `"true"`, "1", "0", "null", "[]", `{}`)
+  reason = if value == "null" { "is null" } else { "must be true or false" }
+  stderr = "ncd: insurers: line 2: \"[0].protection.keeps_earning\": {reason}\n"
+  with_examples(() => {
+    write_file("insurers", like_kestrel("Osprey", value))
+    expect run_command("insurers client --on 2027-01-07") == CommandResult { exit_code: 1, stderr }
+  })
 }
