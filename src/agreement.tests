@@ -10,7 +10,7 @@ import ./kinds { ClaimTerms, Kind, Term }
 import ./ladder { Ladder, Rung }
 import ./policies { Policy, VehicleChange }
 import ./protection { Protection }
-import ./replay { Outcome }
+import ./replay { Outcome, Step }
 import ./report
 import ./samples { client, day }
 import ./standings { Comparison, Standing, compare }
@@ -54,6 +54,7 @@ fn draw_insurer(edit rng: Rng) -> Insurer {
     min_level: rng.below(3),
     claims: 1 + rng.below(2),
     window_months: pick(edit rng, spans),
+    keeps_earning: rng.below(2) == 0,
   }
 
   Insurer {
@@ -175,9 +176,7 @@ fn view_of(comparison: Comparison, outcome: Outcome) -> View {
   }
 }
 
-test "the library agrees with the day-by-day model" (seed: u64) {
-  set_time_limit(120s)
-  var draw = drawn(seed)
+fn expect_agreement(take draw: Draw) {
   for _ in 0..4 {
     asked = draw.date()
     found = compare([draw.insurer], draw.history, asked)
@@ -186,6 +185,11 @@ test "the library agrees with the day-by-day model" (seed: u64) {
     expect daily.views(draw.insurer, draw.history, asked, true)
       == found.map(each => view_of(each, each.standings[0].worst))
   }
+}
+
+test "the library agrees with the day-by-day model" (seed: u64) {
+  set_time_limit(120s)
+  expect_agreement(drawn(seed))
 }
 
 // A drawn ladder gives 7.5% for each level.
@@ -315,4 +319,40 @@ test "policies that compete for a bonus get what the model gives them" (seed: u6
     expect daily.views(draw.insurer, draw.history, last_day, false)
       == found.map(each => view_of(each, each.standings[0].best))
   }
+}
+
+// A forgiven claim seldom shares its year with a pause, unless the insurer is chosen for that.
+fn drawn_generous(seed: u64) -> Draw {
+  var draw = drawn(seed)
+  draw.insurer.claim_terms = ClaimTerms { glass: :pauses, theft: :pauses, fire: :counts }
+  draw.insurer.protection = Protection {
+    min_level: pick(edit draw.rng, [0, 0, 1]),
+    claims: 1 + draw.rng.below(3),
+    window_months: pick(edit draw.rng, spans),
+    keeps_earning: true,
+  }
+
+  draw
+}
+
+test "the two agree on an insurer that forgives, pauses and keeps earning" (seed: u64) {
+  set_time_limit(120s)
+  expect_agreement(drawn_generous(seed))
+}
+
+test "that insurer's forgiven years often earn, are often short, and often have a pause" {
+  set_time_limit(120s)
+  var steps = List<Step>()
+  for seed in 0..100 {
+    var draw = drawn_generous(u64(seed))
+    asked = draw.date()
+    found = compare([draw.insurer], draw.history, asked)
+    steps.append(found.flat_map(each => each.standings[0].worst.steps))
+  }
+
+  steps.retain(step => step.claims > 0 and step.forgiven.size == step.claims)
+  expect steps.count(step => step.closing > step.opening) >= 5
+  expect steps.count(step => not step.year.is_full) >= 5
+  expect steps.count(step => step.year.is_full and step.noted.any(item => item.term == :pauses))
+    >= 5
 }

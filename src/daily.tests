@@ -161,10 +161,11 @@ fn Bonus.wake(edit self, insurer: Insurer, day: Date, asked: Date) {
   began = months_after(policy.first_day, 12 * @years)
   is_full = day >= days_after(began, 365)
   rungs = insurer.ladder.rungs
+  may_earn = @claimed == 0 or insurer.protection?.keeps_earning == true
   if @charged > 0 {
     row = rungs[@level].step_back
     @level = row.get(@charged - 1) else row[row.size - 1]
-  } else if @claimed == 0 and not @is_paused and is_full and @level + 1 < rungs.size {
+  } else if may_earn and not @is_paused and is_full and @level + 1 < rungs.size {
     @level += 1
   }
 

@@ -24,6 +24,7 @@ data Terms {
   min_level: Few,
   allowed: Few,
   window: Few,
+  keeps_earning: Bool,
   theft: Term,
 }
 
@@ -95,9 +96,8 @@ fn Bonus.live_through(edit self, terms: Terms, cover: Cover, is_worst: Bool) {
     ends_year = (month + 1 - cover.start) % 12 == 0
     if ends_year or month + 1 == cover.end {
       @level = terms.after(@level, charged)
-      if ends_year and claimed == 0 and not is_paused {
-        @level = min(@level + 1, terms.top_level())
-      }
+      may_earn = claimed == 0 or (charged == 0 and terms.keeps_earning)
+      if ends_year and may_earn and not is_paused { @level = min(@level + 1, terms.top_level()) }
 
       claimed = 0
       charged = 0
@@ -170,6 +170,7 @@ fn insurer_of(terms: Terms) -> Insurer {
       min_level: terms.min_level,
       claims: terms.allowed,
       window_months: terms.window_months(),
+      keeps_earning: terms.keeps_earning,
     }
   }
 
