@@ -49,7 +49,7 @@ The first file is a list of insurers:
 | `name` | The insurer. |
 | `ladder` | One entry for each level, from 0 up. `discount` is a percentage. `step_back` lists the level after 1 claim in a year, after 2, and so on, and its last entry stands for any more. |
 | `lapse_months` | A gap in cover of this many whole months returns the level to 0. |
-| `protection`? | Forgives up to `claims` claims in any `window_months` months, in a protected year that begins at `min_level` or above. |
+| `protection`? | Forgives up to `claims` claims in any `window_months` months, in a protected year that begins at `min_level` or above. A year in which every claim that counts is forgiven holds its level, unless `keeps_earning`? is `true`. |
 | `claim_terms`? | A term for each kind of claim, as in `{"glass": "ignored", "theft": "pauses"}`. A kind that's left out is `by_fault`. |
 
 | Term | What a claim of that kind does |
@@ -59,8 +59,18 @@ The first file is a list of insurers:
 | `pauses` | Whatever its fault, its policy year earns no level. It doesn't step back or use protection. |
 | `ignored` | Nothing, whatever its fault. |
 
-The second is one client, with a list of the names of their `vehicles`, and their `policies` and
-`claims`?, in any order:
+`keeps_earning` goes inside `protection`, and is `true` or `false` (the default):
+
+    "protection": {"min_level": 3, "claims": 1, "window_months": 36, "keeps_earning": true}
+
+With it, a year in which every claim that counts is forgiven goes up one level, however many there
+were, to the top of the ladder at most. They still use up protection. Like any other year, it earns
+nothing if it has under 365 days or a claim that pauses.
+
+    2025-03-01 to 2026-03-01  4 -> 5  1 claim, 1 forgiven
+
+The second file is one client, with a list of the names of their `vehicles`, and their `policies`
+and `claims`?, in any order:
 
 | A policy's field | Meaning |
 |-|-|
@@ -108,7 +118,8 @@ pub fn print_levels(insurers_json: [u8], client_json: [u8], date: Date) {
 ```
 
 Give terms as `ClaimTerms { theft: :pauses }`. Each `Step` of an outcome says whether its year
-`is_paused`, and its `noted` lists the claims that the workings put in brackets.
+`is_paused`, and its `noted` lists the claims that the workings put in brackets. Give protection as
+`Protection { min_level: 3, claims: 1, window_months: 36, keeps_earning: true }`.
 
 ## What's proved
 

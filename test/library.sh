@@ -11,7 +11,7 @@ cp "$project/examples/insurers.json" "$project/examples/client.json" src/
 cat > src/main.stet <<'END'
 import json
 import time { Date }
-import broker/ncd { Claim, ClaimTerms, History, Insurer, Kind, NotedClaim, Term }
+import broker/ncd { Claim, ClaimTerms, History, Insurer, Kind, NotedClaim, Protection, Term }
 
 const insurers_json: [u8] = embed "insurers.json"
 const client_json: [u8] = embed "client.json"
@@ -37,6 +37,16 @@ fn main() {
     cause: NotedClaim = step.noted[0]
     Console.print("{step.year.start}: {cause.id}, {cause.kind}, {cause.term}")
   }
+
+  // Protection holds the level unless the caller sets keeps_earning.
+  holding = Protection { min_level: 3, claims: 1, window_months: 36 }
+  for protection in [holding, Protection { ..holding, keeps_earning: true }] {
+    kestrel = Insurer { ..ncd.parse_insurers(insurers_json)[1], protection }
+    golf = ncd.compare([kestrel], client, date)[0]
+    for step in golf.standings[0].worst.steps.filter(step => not step.forgiven.is_empty()) {
+      Console.print("{step.year.start}: {step.opening} -> {step.closing}")
+    }
+  }
 }
 END
 
@@ -49,4 +59,6 @@ Mini, Harbour Mutual: 1 to 2
 Mini, Kestrel Direct: 1 to 4
 Mini, Plain Cover: 2 to 2
 2026-09-01: C5, weather, pauses
+2024-03-01: 6 -> 6
+2024-03-01: 6 -> 7
 END

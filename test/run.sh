@@ -46,6 +46,12 @@ sed 's/"undecided"/"not_at_fault", "kind": "theft", "recovery_pending": true/' f
 test "$(grep -c ' is awaiting recovery\.$' out)" = 5000
 test "$(grep -c '  0 -> 0  paused (C[0-9]* theft: pauses)$' out)" = 5000
 
+# If each claim is forgiven and the bonus keeps earning, every car reaches the top even at worst.
+sed 's/"min_level": 1/"min_level": 0/; s/36}/12, "keeps_earning": true}/' insurers.json > earning.json
+"$PROGRAM" earning.json fleet.json --on 2019-07-01 --explain > out
+test "$(grep -c '^Acme  *level 2, 45% off  level 2, 45% off$' out)" = 100
+test "$(grep -c '  1 claim, 1 forgiven$' out)" = 5000
+
 # With no --on, it uses today's local date. These zones are a day apart, so UTC can't pass for both.
 fleet 1 > one.json
 for zone in EAST-12 WEST12; do
