@@ -152,16 +152,17 @@ call returns. Those that a client would ask about are in src/guarantees.stet and
 - Adding a claim that an insurer ignores changes nothing with that insurer but the brackets in its
   workings.
 - Adding a claim that pauses leaves its year's opening level as it was. That year ends where it
-  would have, or holds its level if it's paused. Each year counts as many claims as before and
-  forgives the same ones, unless the level that wasn't earned leaves it below `min_level`.
+  would have, or holds its level if it has a pause and no unforgiven claim that counts. Each year
+  counts as many claims as before and forgives the same ones, unless the level that wasn't earned
+  leaves it below `min_level`.
 - However the open claims are decided or recovered, each level and discount is between the worst and
   the best, so long as no kind or decided fault changes. If a car lists no open claim, its best and
   worst are the same.
 - A claim-free year of 365 days or more earns a level, up to the top of the ladder, and a shorter
   one leaves the level where it was.
-- A level is never more than the entitlement's full, claim-free years. With no claims that count or
-  pause, and no gap that reaches the insurer's limit, it's exactly that many, up to the top of the
-  ladder.
+- A level is never more than the entitlement's full years that are claim-free or, with
+  `keeps_earning`, would be but for forgiven claims. With no claims that count or pause, and no gap
+  that reaches the insurer's limit, it's exactly that many, up to the top of the ladder.
 
 **Refusals**
 - `Ladder.new` refuses just the ladders that reward a claim or punish a higher level.

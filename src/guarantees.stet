@@ -12,8 +12,8 @@ import ./entitlements {
 import ./history { History, is_sound, times_insured }
 import ./insurers { Insurer }
 import ./kinds { ClaimTerms }
-import ./laws { can_become, is_among, is_full_and_clean, is_no_heavier }
-import ./levels { after_years, in_year }
+import ./laws { can_become, is_among, is_no_heavier }
+import ./levels { after_years, in_year, keeps_earning }
 import ./policies {
   Policy, PolicyYear, are_consecutive, has_fair_length, is_year_of, times_included,
 }
@@ -202,8 +202,15 @@ pub spec fn keeps_protection(step: Step, was: Step, insurer: Insurer) -> Bool {
 
 pub spec fn is_not_set_back(step: Step, was: Step) -> Bool {
   step.opening == was.opening
-    and step.closing == (if step.is_paused { step.opening } else { was.closing })
+    and step.closing
+      == (if has_pause(step) and is_uncharged(step) { step.opening } else { was.closing })
 }
+
+// Unlike `is_paused`, this can be true of a year that has a claim that counts.
+pub spec fn has_pause(step: Step) -> Bool { step.noted.any(item => item.term == :pauses) }
+
+// Whether no claim counts in the year, or all that do are forgiven.
+pub spec fn is_uncharged(step: Step) -> Bool { step.forgiven.size == step.claims }
 
 pub proof fn pausing_claim_only_pauses(
   insurers: [Insurer],
@@ -261,23 +268,29 @@ pub proof fn settled_history_is_between_worst_and_best(
   more_claims_never_help(insurers, later, outlook, now, :worst, date)
 }
 
+pub spec fn may_earn(step: Step, insurer: Insurer) -> Bool {
+  step.year.is_full
+    and not has_pause(step)
+    and (step.claims == 0 or (keeps_earning(insurer) and is_uncharged(step)))
+}
+
 // Whether the outcome counts each claim made on this cover before the renewal once, and has no
-// level that wasn't earned by a full year of this cover without one that counts or pauses.
+// level that wasn't earned by a year of this cover.
 pub spec fn is_accounted_for(
   found: Outcome,
-  terms: ClaimTerms,
+  insurer: Insurer,
   cover: [Policy],
   all: [Claim],
   outlook: Outlook,
   renewal: Date,
 ) -> Bool {
-  held = held_from(claims_on(cover, all), outlook, terms)
+  held = held_from(claims_on(cover, all), outlook, insurer.claim_terms)
   found.steps.sum(step => step.claims) == held.counted.count(day => day < renewal)
-    and found.level
-      <= found.steps.count(step => step.year.is_full and step.claims == 0 and not step.is_paused)
+    and found.level <= found.steps.count(step => may_earn(step, insurer))
     and every step in found.steps {
       step.claims == in_year(step.year, held.counted)
         and step.is_paused == (step.claims == 0 and in_year(step.year, held.paused) > 0)
+        and has_pause(step) == (in_year(step.year, held.paused) > 0)
         and has_fair_length(step.year)
         and any policy in cover { is_year_of(policy, step.year) }
     }
@@ -294,7 +307,7 @@ pub proof fn every_claim_and_level_is_accounted_for(
       every at, each in found[car].standings {
         is_accounted_for(
           at_outlook(each, outlook),
-          insurers[at].claim_terms,
+          insurers[at],
           entitlement.policies,
           history.claims,
           outlook,
@@ -309,7 +322,7 @@ pub proof fn every_claim_and_level_is_accounted_for(
       every at, each in found[car].standings {
         is_accounted_for(
           at_outlook(each, outlook),
-          insurers[at].claim_terms,
+          insurers[at],
           entitlement.policies,
           history.claims,
           outlook,

@@ -48,8 +48,9 @@ pub proof fn recovered_claim_changes_nothing(
 ) {
   require adds_a_claim(shorter, longer, at), is_made_good(longer.claims[at])
 
-  claim outcome(insurer, longer, date, outlook).level
-    == outcome(insurer, shorter, date, outlook).level
+  claim if outcome(insurer, shorter, date, outlook) returns without {
+    if outcome(insurer, longer, date, outlook) returns found { found.level == without.level }
+  }
 
   split_at(longer.claims, at, outlook, insurer.claim_terms, :counts)
   split_at(longer.claims, at, outlook, insurer.claim_terms, :pauses)
@@ -65,8 +66,9 @@ pub proof fn claim_never_helps(
 ) {
   require adds_a_claim(shorter, longer, at)
 
-  claim outcome(insurer, longer, date, outlook).level
-    <= outcome(insurer, shorter, date, outlook).level
+  claim if outcome(insurer, shorter, date, outlook) returns without {
+    if outcome(insurer, longer, date, outlook) returns found { found.level <= without.level }
+  }
 
   spec terms = insurer.claim_terms
   removal_is_among(longer.claims, at, outlook, terms, :counts)
@@ -87,9 +89,11 @@ pub proof fn settlement_is_between_worst_and_best(
 ) {
   require settles(later, now)
 
-  claim standing(insurer, now, date).worst.level
-    <= outcome(insurer, later, date, outlook).level
-    <= standing(insurer, now, date).best.level
+  claim if standing(insurer, now, date) returns shown {
+    if outcome(insurer, later, date, outlook) returns found {
+      shown.worst.level <= found.level <= shown.best.level
+    }
+  }
 
   spec terms = insurer.claim_terms
   spec settled = held_from(later.claims, outlook, terms)
@@ -116,18 +120,26 @@ pub proof fn discount_follows_level(
   a_outlook: Outlook,
   b_outlook: Outlook,
 ) {
-  spec lower = outcome(insurer, a, date, a_outlook)
-  spec higher = outcome(insurer, b, date, b_outlook)
-  claim if lower.level <= higher.level { lower.discount <= higher.discount }
+  claim if outcome(insurer, a, date, a_outlook) returns lower {
+    if outcome(insurer, b, date, b_outlook) returns higher {
+      if lower.level <= higher.level { lower.discount <= higher.discount }
+    }
+  }
 }
 
-pub spec fn is_full_and_clean(year: PolicyYear, held: Held) -> Bool {
-  year.is_full and in_year(year, held.counted) == 0 and in_year(year, held.paused) == 0
+pub spec fn could_earn(insurer: Insurer, year: PolicyYear, held: Held) -> Bool {
+  is_excused = insurer.protection is some(terms)
+    and terms.keeps_earning
+    and year.is_protected
+    and excess(terms, year, held.counted) == 0
+  year.is_full
+    and in_year(year, held.paused) == 0
+    and (in_year(year, held.counted) == 0 or is_excused)
 }
 
 // These two are about `on_date`, which `outcome` is proved to give.
 pub proof fn every_level_is_earned(insurer: Insurer, years: [PolicyYear], held: Held, date: Date) {
-  claim on_date(insurer, years, held, date) <= years.count(year => is_full_and_clean(year, held))
+  claim on_date(insurer, years, held, date) <= years.count(year => could_earn(insurer, year, held))
 
   earned(insurer, years, held)
 }

@@ -14,7 +14,7 @@ proof fn car_is_accounted_for(
   claim every at, each in found.standings {
     is_accounted_for(
       at_outlook(each, outlook),
-      insurers[at].claim_terms,
+      insurers[at],
       entitlement.policies,
       all,
       outlook,
@@ -27,7 +27,7 @@ proof fn car_is_accounted_for(
   prove every at, each in found.standings {
     is_accounted_for(
       at_outlook(each, outlook),
-      insurers[at].claim_terms,
+      insurers[at],
       entitlement.policies,
       all,
       outlook,
@@ -70,7 +70,7 @@ proof fn outcome_is_accounted_for(
     if entitlements.is_covered(cover, day) { times_included(years, day) == Int(day < renewal) }
   }
 
-  claim is_accounted_for(found, terms, cover, all, outlook, renewal)
+  claim is_accounted_for(found, insurer, cover, all, outlook, renewal)
 
   spec own = held_from(claims_on(cover, all), outlook, terms)
   prove is_permutation(held.counted, own.counted)
@@ -79,8 +79,23 @@ proof fn outcome_is_accounted_for(
   prove every year in years { in_year(year, held.counted) == in_year(year, own.counted) }
   prove every year in years { in_year(year, held.paused) == in_year(year, own.paused) }
   prove held.counted.count(day => day < renewal) == own.counted.count(day => day < renewal)
+  pauses_are_noted(entitlement.claims, outlook, terms)
   steps_add_up(found.steps, insurer, years, held)
-  laws.every_level_is_earned(insurer, years, held, date)
+  steps_earn_the_level(found.steps, insurer, years, held)
+}
+
+// Whether a year's brackets list a claim that pauses just when it has one.
+spec fn notes_its_pauses(held: Held) -> Bool {
+  every year: PolicyYear {
+    noted = held.noted.filter(item => year.start <= item.date < year.renewal)
+    noted.any(item => item.term == :pauses) == (in_year(year, held.paused) > 0)
+  }
+}
+
+proof fn pauses_are_noted(items: [Claim], outlook: Outlook, terms: ClaimTerms) {
+  claim notes_its_pauses(held_from(items, outlook, terms))
+
+  if items.size > 0 { pauses_are_noted(items[..items.size - 1], outlook, terms) }
 }
 
 proof fn claims_have_cover(cover: [Policy], all: [Claim], outlook: Outlook, terms: ClaimTerms) {
@@ -90,21 +105,65 @@ proof fn claims_have_cover(cover: [Policy], all: [Claim], outlook: Outlook, term
 }
 
 proof fn steps_add_up(steps: [Step], insurer: Insurer, years: [PolicyYear], held: Held) {
-  require has_walked(steps, insurer, years, held)
+  require has_walked(steps, insurer, years, held), notes_its_pauses(held)
 
   claim every step in steps {
     years.has(step.year)
       and step.claims == in_year(step.year, held.counted)
       and step.is_paused == (step.claims == 0 and in_year(step.year, held.paused) > 0)
+      and has_pause(step) == (in_year(step.year, held.paused) > 0)
   }
 
   claim steps.sum(step => step.claims) == years.sum(year => in_year(year, held.counted))
-  claim steps.count(step => step.year.is_full and step.claims == 0 and not step.is_paused)
-    == years.count(year => is_full_and_clean(year, held))
 
   if steps.size > 0 {
     steps_add_up(steps[..steps.size - 1], insurer, years[..years.size - 1], held)
   }
+}
+
+proof fn steps_earn_the_level(steps: [Step], insurer: Insurer, years: [PolicyYear], held: Held) {
+  require has_walked(steps, insurer, years, held), notes_its_pauses(held)
+
+  claim after_years(insurer, years, held) <= steps.count(step => may_earn(step, insurer))
+
+  if steps.last() is some(last) {
+    spec at = steps.size - 1
+    steps_earn_the_level(steps[..at], insurer, years[..at], held)
+    step_earns_at_most_one(last, insurer, years[..at], years[at], held)
+    prove last.opening <= after_years(insurer, years[..at], held)
+    prove last.closing == after_years(insurer, years, held)
+  }
+}
+
+proof fn step_earns_at_most_one(
+  step: Step,
+  insurer: Insurer,
+  earlier: [PolicyYear],
+  year: PolicyYear,
+  held: Held,
+) {
+  require replay.is_step(step, insurer, earlier, year, held), notes_its_pauses(held)
+
+  claim step.closing <= step.opening + Int(may_earn(step, insurer))
+
+  step_shows_its_causes(step, insurer, earlier, year, held)
+}
+
+proof fn step_shows_its_causes(
+  step: Step,
+  insurer: Insurer,
+  earlier: [PolicyYear],
+  year: PolicyYear,
+  held: Held,
+) {
+  require replay.is_step(step, insurer, earlier, year, held), notes_its_pauses(held)
+
+  claim has_pause(step) == (in_year(year, held.paused) > 0)
+  claim 0 <= step.claims - step.forgiven.size
+  claim step.claims - step.forgiven.size
+    == levels.unforgiven(insurer, year, held.counted, step.opening)
+
+  if insurer.protection is some(terms) { laws.excess_is_bounded(terms, year, held.counted) }
 }
 
 proof fn years_share_out(years: [PolicyYear], dates: [Date], end: Date) {

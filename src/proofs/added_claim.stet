@@ -219,6 +219,7 @@ proof fn car_keeps_to_term(
       others_pause_alike(a.claims, item, outlook, terms)
     }
 
+    pauses_are_noted(a.claims, outlook, terms)
     prove every n, step in now.steps {
       keeps_protection(step, was.steps[n], insurer)
         and if step.year.includes(item.date) { is_not_set_back(step, was.steps[n]) }
@@ -303,7 +304,7 @@ proof fn step_is_only_paused(
   day: Date,
 ) {
   require adds_pause(fewer, more, day), are_consecutive(years), 0 <= at < years.size
-  require replay.is_step(step, insurer, years[..at], years[at], more)
+  require replay.is_step(step, insurer, years[..at], years[at], more), notes_its_pauses(more)
   require replay.is_step(was, insurer, years[..at], years[at], fewer)
 
   claim keeps_protection(step, was, insurer)
@@ -311,4 +312,5 @@ proof fn step_is_only_paused(
 
   last_renewal_is_latest(years[..at])
   pause_only_lowers_later_levels(insurer, years[..at], more, fewer, day)
+  step_shows_its_causes(step, insurer, years[..at], years[at], more)
 }

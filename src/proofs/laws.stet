@@ -109,7 +109,7 @@ spec fn excess(terms: Protection, year: PolicyYear, dates: [Date]) -> Int {
   in_year(year, dates) - in_year(year, within_allowance(terms, dates))
 }
 
-proof fn excess_is_bounded(terms: Protection, year: PolicyYear, dates: [Date]) {
+pub proof fn excess_is_bounded(terms: Protection, year: PolicyYear, dates: [Date]) {
   claim 0 <= excess(terms, year, dates) <= in_year(year, dates)
 
   if dates.size > 0 { excess_is_bounded(terms, year, dates[..dates.size - 1]) }
@@ -165,14 +165,11 @@ pub proof fn years_keep_order(insurer: Insurer, years: [PolicyYear], fewer: Held
     spec earlier = years[..years.size - 1]
     years_keep_order(insurer, earlier, fewer, more)
     fewer_are_in_year(year, fewer.paused, more.paused)
-    one_year_keeps_order(
-      insurer,
-      year,
-      fewer,
-      more,
-      after_years(insurer, earlier, fewer),
-      after_years(insurer, earlier, more),
-    )
+    spec high = on_date(insurer, earlier, fewer, year.start)
+    spec low = on_date(insurer, earlier, more, year.start)
+    prove after_years(insurer, years, fewer) == after_year(insurer, year, fewer, high)
+    prove after_years(insurer, years, more) == after_year(insurer, year, more, low)
+    one_year_keeps_order(insurer, year, fewer, more, high, low)
   }
 }
 
@@ -187,11 +184,12 @@ proof fn fewer_claims_never_hurt(insurer: Insurer, fewer: Held, more: Held) {
 }
 
 proof fn earned(insurer: Insurer, years: [PolicyYear], held: Held) {
-  claim after_years(insurer, years, held) <= years.count(year => is_full_and_clean(year, held))
+  claim after_years(insurer, years, held) <= years.count(year => could_earn(insurer, year, held))
 
   if years.last() is some(year) {
     spec earlier = years[..years.size - 1]
     earned(insurer, earlier, held)
+    if insurer.protection is some(terms) { excess_is_bounded(terms, year, held.counted) }
   }
 }
 
