@@ -160,6 +160,8 @@ call returns. Those that a client would ask about are in src/guarantees.stet and
   worst are the same.
 - A claim-free year of 365 days or more earns a level, up to the top of the ladder, and a shorter
   one leaves the level where it was.
+- A year in which every claim that counts is forgiven holds its level. With `keeps_earning` it earns
+  one instead, up to the top of the ladder, if it has 365 days or more and no claim that pauses.
 - A level is never more than the entitlement's full years that are claim-free or, with
   `keeps_earning`, would be but for forgiven claims. With no claims that count or pause, and no gap
   that reaches the insurer's limit, it's exactly that many, up to the top of the ladder.

@@ -1,5 +1,6 @@
 // What a client can rely on, proved of `compare` for every history and list of insurers.
 part proofs/open_claims, proofs/more_claims, proofs/added_claim, proofs/accounts, proofs/cover
+part proofs/earning
 
 import time { Date }
 import ./claims {
@@ -409,6 +410,44 @@ pub proof fn claim_free_year_earns_a_level(
       }
     } by {
       car_is_rewarded(found[car], insurers, begun[car], outlook, date)
+    }
+  }
+}
+
+pub spec fn rewards_forgiven_years(found: Outcome, insurer: Insurer) -> Bool {
+  every step in found.steps { is_rewarded_if_forgiven(step, insurer) }
+}
+
+pub spec fn is_rewarded_if_forgiven(step: Step, insurer: Insurer) -> Bool {
+  days = step.year.renewal.day_number() - step.year.start.day_number()
+  earns = keeps_earning(insurer) and days >= 365 and not has_pause(step)
+  if step.claims > 0 and is_uncharged(step) {
+    step.closing == min(step.opening + Int(earns), insurer.ladder.rungs.size - 1)
+  }
+}
+
+pub proof fn forgiven_year_earns_only_with_keeps_earning(
+  insurers: [Insurer],
+  history: History,
+  date: Date,
+  outlook: Outlook,
+) {
+  claim if compare(insurers, history, date) returns found {
+    every car in found {
+      every at, each in car.standings {
+        rewards_forgiven_years(at_outlook(each, outlook), insurers[at])
+      }
+    }
+  }
+
+  if compare(insurers, history, date) returns found {
+    spec begun = begun_by(from_history(history), date)
+    prove every car in 0..found.size {
+      every at, each in found[car].standings {
+        rewards_forgiven_years(at_outlook(each, outlook), insurers[at])
+      }
+    } by {
+      car_rewards_forgiven_years(found[car], insurers, begun[car], outlook, date)
     }
   }
 }
