@@ -451,3 +451,66 @@ pub proof fn forgiven_year_earns_only_with_keeps_earning(
     }
   }
 }
+
+// `earning` is `plain` with `keeps_earning` turned on.
+pub spec fn adds_earning(plain: Insurer, earning: Insurer) -> Bool {
+  plain.protection is some(terms)
+    and earning == Insurer { ..plain, protection: Protection { ..terms, keeps_earning: true } }
+}
+
+// Whether no year ends lower than it would without `keeps_earning`, and each uses protection alike.
+pub spec fn only_gains_levels(found: Outcome, without: Outcome, insurer: Insurer) -> Bool {
+  found.level >= without.level
+    and found.discount >= without.discount
+    and found.steps.size == without.steps.size
+    and every at, step in found.steps {
+      step.closing >= without.steps[at].closing
+        and keeps_protection(without.steps[at], step, insurer)
+    }
+}
+
+pub proof fn keeps_earning_only_adds_levels(
+  plain: [Insurer],
+  earning: [Insurer],
+  at: Int,
+  history: History,
+  date: Date,
+  outlook: Outlook,
+) {
+  require 0 <= at < min(plain.size, earning.size), adds_earning(plain[at], earning[at])
+
+  claim if compare(plain, history, date) returns without {
+    if compare(earning, history, date) returns found {
+      found.size == without.size and every car in 0..found.size {
+        only_gains_levels(
+          at_outlook(found[car].standings[at], outlook),
+          at_outlook(without[car].standings[at], outlook),
+          plain[at],
+        )
+      }
+    }
+  }
+
+  if compare(plain, history, date) returns without {
+    if compare(earning, history, date) returns found {
+      spec begun = begun_by(from_history(history), date)
+      prove every car in 0..found.size {
+        only_gains_levels(
+          at_outlook(found[car].standings[at], outlook),
+          at_outlook(without[car].standings[at], outlook),
+          plain[at],
+        )
+      } by {
+        outcome_only_gains(
+          at_outlook(found[car].standings[at], outlook),
+          at_outlook(without[car].standings[at], outlook),
+          plain[at],
+          earning[at],
+          begun[car].years_begun_by(date),
+          held_from(begun[car].claims, outlook, plain[at].claim_terms),
+          date,
+        )
+      }
+    }
+  }
+}

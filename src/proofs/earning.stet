@@ -36,3 +36,78 @@ proof fn forgiven_years_are_rewarded(
     step_shows_its_causes(step, insurer, years[..at], years[at], held)
   }
 }
+
+proof fn outcome_only_gains(
+  found: Outcome,
+  without: Outcome,
+  plain: Insurer,
+  earning: Insurer,
+  years: [PolicyYear],
+  held: Held,
+  date: Date,
+) {
+  require adds_earning(plain, earning)
+  require is_outcome(found, earning, years, held, date),
+    is_outcome(without, plain, years, held, date)
+
+  claim only_gains_levels(found, without, plain)
+
+  earning_ends_no_lower(plain, earning, years, held)
+  prove every at, step in found.steps {
+    step.closing >= without.steps[at].closing and keeps_protection(without.steps[at], step, plain)
+  } by {
+    step_only_gains(step, without.steps[at], plain, earning, years[..at], years[at], held)
+  }
+}
+
+proof fn step_only_gains(
+  step: Step,
+  was: Step,
+  plain: Insurer,
+  earning: Insurer,
+  earlier: [PolicyYear],
+  year: PolicyYear,
+  held: Held,
+) {
+  require adds_earning(plain, earning)
+  require replay.is_step(step, earning, earlier, year, held)
+  require replay.is_step(was, plain, earlier, year, held)
+
+  claim step.closing >= was.closing and keeps_protection(was, step, plain)
+
+  earning_ends_no_lower(plain, earning, earlier, held)
+  earning_year_ends_no_lower(plain, earning, year, held, step.opening, was.opening)
+}
+
+proof fn earning_ends_no_lower(plain: Insurer, earning: Insurer, years: [PolicyYear], held: Held) {
+  require adds_earning(plain, earning)
+
+  claim after_years(plain, years, held) <= after_years(earning, years, held)
+
+  if years.last() is some(year) {
+    spec earlier = years[..years.size - 1]
+    earning_ends_no_lower(plain, earning, earlier, held)
+    spec high = levels.on_date(earning, earlier, held, year.start)
+    spec low = levels.on_date(plain, earlier, held, year.start)
+    prove after_years(earning, years, held) == levels.after_year(earning, year, held, high)
+    prove after_years(plain, years, held) == levels.after_year(plain, year, held, low)
+    earning_year_ends_no_lower(plain, earning, year, held, high, low)
+  }
+}
+
+proof fn earning_year_ends_no_lower(
+  plain: Insurer,
+  earning: Insurer,
+  year: PolicyYear,
+  held: Held,
+  high: Int,
+  low: Int,
+) {
+  require adds_earning(plain, earning), 0 <= low <= high < plain.ladder.rungs.size
+
+  claim levels.after_year(plain, year, held, low) <= levels.after_year(earning, year, held, high)
+
+  laws.is_among_itself(held.counted)
+  laws.one_year_keeps_order(plain, year, held, held, high, low)
+  prove levels.after_year(plain, year, held, high) <= levels.after_year(earning, year, held, high)
+}

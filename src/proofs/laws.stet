@@ -8,6 +8,12 @@ pub spec fn is_among(fewer: [Date], more: [Date]) -> Bool {
     or (kept == last and is_among(fewer[..fewer.size - 1], more[..more.size - 1]))
 }
 
+pub proof fn is_among_itself(dates: [Date]) {
+  claim is_among(dates, dates)
+
+  if dates.size > 0 { is_among_itself(dates[..dates.size - 1]) }
+}
+
 pub spec fn is_no_heavier(fewer: Held, more: Held) -> Bool {
   is_among(fewer.counted, more.counted) and is_among(fewer.paused, more.paused)
 }
