@@ -130,8 +130,6 @@ proof fn steps_earn_the_level(steps: [Step], insurer: Insurer, years: [PolicyYea
     spec at = steps.size - 1
     steps_earn_the_level(steps[..at], insurer, years[..at], held)
     step_earns_at_most_one(last, insurer, years[..at], years[at], held)
-    prove last.opening <= after_years(insurer, years[..at], held)
-    prove last.closing == after_years(insurer, years, held)
   }
 }
 

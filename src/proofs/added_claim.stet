@@ -22,8 +22,6 @@ proof fn pair_differs_by(
   claim differ_by(a, b, item)
 
   prove not shorter.claims.has(item)
-  prove every each in b.claims { shorter.claims.has(each) }
-  prove is_permutation(others(a.claims, item), others(b.claims, item))
 
   has_one_order(others(a.claims, item), b.claims, shorter.claims)
 }

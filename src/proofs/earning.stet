@@ -52,7 +52,6 @@ proof fn outcome_only_gains(
 
   claim only_gains_levels(found, without, plain)
 
-  earning_ends_no_lower(plain, earning, years, held)
   prove every at, step in found.steps {
     step.closing >= without.steps[at].closing and keeps_protection(without.steps[at], step, plain)
   } by {
@@ -89,8 +88,6 @@ proof fn earning_ends_no_lower(plain: Insurer, earning: Insurer, years: [PolicyY
     earning_ends_no_lower(plain, earning, earlier, held)
     spec high = levels.on_date(earning, earlier, held, year.start)
     spec low = levels.on_date(plain, earlier, held, year.start)
-    prove after_years(earning, years, held) == levels.after_year(earning, year, held, high)
-    prove after_years(plain, years, held) == levels.after_year(plain, year, held, low)
     earning_year_ends_no_lower(plain, earning, year, held, high, low)
   }
 }
@@ -107,7 +104,8 @@ proof fn earning_year_ends_no_lower(
 
   claim levels.after_year(plain, year, held, low) <= levels.after_year(earning, year, held, high)
 
-  laws.is_among_itself(held.counted)
   laws.one_year_keeps_order(plain, year, held, held, high, low)
+
+  // So opening higher never hurts. From the same opening, `keeps_earning` can only add a level.
   prove levels.after_year(plain, year, held, high) <= levels.after_year(earning, year, held, high)
 }

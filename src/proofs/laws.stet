@@ -8,12 +8,6 @@ pub spec fn is_among(fewer: [Date], more: [Date]) -> Bool {
     or (kept == last and is_among(fewer[..fewer.size - 1], more[..more.size - 1]))
 }
 
-pub proof fn is_among_itself(dates: [Date]) {
-  claim is_among(dates, dates)
-
-  if dates.size > 0 { is_among_itself(dates[..dates.size - 1]) }
-}
-
 pub spec fn is_no_heavier(fewer: Held, more: Held) -> Bool {
   is_among(fewer.counted, more.counted) and is_among(fewer.paused, more.paused)
 }
@@ -173,8 +167,6 @@ pub proof fn years_keep_order(insurer: Insurer, years: [PolicyYear], fewer: Held
     fewer_are_in_year(year, fewer.paused, more.paused)
     spec high = on_date(insurer, earlier, fewer, year.start)
     spec low = on_date(insurer, earlier, more, year.start)
-    prove after_years(insurer, years, fewer) == after_year(insurer, year, fewer, high)
-    prove after_years(insurer, years, more) == after_year(insurer, year, more, low)
     one_year_keeps_order(insurer, year, fewer, more, high, low)
   }
 }
