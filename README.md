@@ -165,7 +165,7 @@ call returns. Those that a client would ask about are in src/guarantees.stet and
 - Turning `keeps_earning` on never lowers a level or a discount, at renewal or in any year. Each
   year counts as many claims as before and forgives the same ones, unless the extra levels lift it
   to `min_level`.
- than the entitlement's full years that are claim-free or, with
+- A level is never more than the entitlement's full years that are claim-free or, with
   `keeps_earning`, would be but for forgiven claims. With no claims that count or pause, and no gap
   that reaches the insurer's limit, it's exactly that many, up to the top of the ladder.
 
