@@ -74,4 +74,5 @@
 - An unknown field in either file is refused, and so is a `min_level` above the ladder's top.
 - A message about a file's syntax, or one of its fields, begins with the line and gives it once.
   One about a ladder or a history that doesn't hold together gives names or ids instead.
+- A value that isn't JSON, as in `"keeps_earning": yes`, is a syntax error, which names no field.
 - Two insurers may have the same name, and each gets its own row.
