@@ -123,80 +123,97 @@ Give terms as `ClaimTerms { theft: :pauses }`. Each `Step` of an outcome says wh
 
 ## What's proved
 
-These hold of `compare`, for every history and ladder that's accepted and every date, whenever the
-call returns. Those that a client would ask about are in src/guarantees.stet and src/laws.stet.
+These hold of every answer that `compare` gives, on any date. It isn't proved that it always
+answers: some indexes and arithmetic are checked at run time, and could panic. The main claims are
+in src/guarantees.stet and src/laws.stet.
+
+Below, a year is a policy year. It's *full* if it has 365 days or more, and *claim-free* if none of
+its claims counts or pauses.
 
 **Entitlements**
 - An entitlement never supports two vehicles on the same day, and each policy earns for exactly one
   entitlement.
-- A policy with `bonus_from_policy` comes straight after the one that it names, in that one's
-  entitlement, and only once it has ended. Any other policy only takes an entitlement over from the
-  vehicle that it renews or names in `bonus_from`.
+- A policy with `bonus_from_policy` is the next to use the named policy's entitlement, and begins
+  after that one has ended. Any other policy only takes an entitlement over from the vehicle that
+  it renews or names in `bonus_from`.
 - Each claim reaches exactly one entitlement: the one that insured its vehicle on its date.
 - A car that's insured on the date is listed with a renewal after it. An entitlement is a spare just
   when another is listed for the same car with a later renewal.
 
 **Years**
-- Each day of a policy is in exactly one of its years, and no other day is. A year is full just when
-  it has at least 365 days, and none has more than 366.
+- Each day of a policy is in exactly one of its years, and no other day is. No year has more than
+  366 days.
 - Each claim that counts with an insurer, and is dated before the renewal, is counted in exactly one
   year. A year is paused just when it has none of those, but has a claim that pauses.
 
 **Levels and discounts**
-- Each level, lapse and year of the workings is the one that the rules in src/levels.stet describe.
-- The discount is that level's own, and a higher level never has a smaller one.
+- Each level, step back and lapse follows the rules as src/levels.stet states them.
+- The discount is the ladder's for that level, and a higher level never has a smaller one.
+- A full, claim-free year earns a level, up to the top of the ladder. A shorter claim-free year
+  leaves the level where it was.
+- The level is never more than the number of full, claim-free years. With `keeps_earning`, that
+  includes the years that would be claim-free but for forgiven claims.
+- If no claim counts or pauses, and no gap reaches the insurer's limit, the level is exactly the
+  number of full years, up to the top of the ladder.
+
+**Claims**
+- Adding a claim to a history never raises a level or a discount.
+- Adding a fully recovered claim changes no level, discount or year of the workings, whatever its
+  kind and term.
+- Adding a claim that an insurer ignores changes no level, discount or protection with that insurer.
+- Adding a claim that pauses costs its year no more than the level that it would have earned, and
+  uses no protection. But without that level, a later year may begin below `min_level`, so that its
+  claims aren't forgiven.
+- However the open claims are decided or recovered, each level and discount is between the worst and
+  the best. That doesn't cover any other change, such as to a kind or a decided fault, or a rise in
+  the cost of a claim that was fully recovered.
+- If a car lists no open claim, its best and worst are the same.
+
+**Protection**
 - No window, wherever it starts, holds more of an entitlement's forgiven claims than the insurer
   allows.
-- Adding a fully recovered claim to a history changes no level, discount or year of the workings,
-  whatever its kind and term. Adding any claim never raises a level or a discount.
-- Adding a claim that an insurer ignores changes nothing with that insurer but the brackets in its
-  workings.
-- Adding a claim that pauses leaves its year's opening level as it was. That year ends where it
-  would have, or holds its level if it has a pause and no unforgiven claim that counts. Each year
-  counts as many claims as before and forgives the same ones, unless the level that wasn't earned
-  leaves it below `min_level`.
-- However the open claims are decided or recovered, each level and discount is between the worst and
-  the best, so long as no kind or decided fault changes. If a car lists no open claim, its best and
-  worst are the same.
-- A claim-free year of 365 days or more earns a level, up to the top of the ladder, and a shorter
-  one leaves the level where it was.
-- A year in which every claim that counts is forgiven holds its level. With `keeps_earning` it earns
-  one instead, up to the top of the ladder, if it has 365 days or more and no claim that pauses.
+- If a year has claims that count, and all are forgiven, it holds its level. With `keeps_earning` it
+  earns one instead, up to the top of the ladder, if it's full and has no claim that pauses.
 - Turning `keeps_earning` on never lowers a level or a discount, at renewal or in any year. Each
-  year counts as many claims as before and forgives the same ones, unless the extra levels lift it
-  to `min_level`.
-- A level is never more than the entitlement's full years that are claim-free or, with
-  `keeps_earning`, would be but for forgiven claims. With no claims that count or pause, and no gap
-  that reaches the insurer's limit, it's exactly that many, up to the top of the ladder.
+  year counts as many claims as before. It forgives the same ones too, unless the extra levels lift
+  it to `min_level`.
 
 **Refusals**
-- `Ladder.new` refuses just the ladders that reward a claim or punish a higher level.
+- `Ladder.new` refuses a ladder just when a claim raises the level, more claims land higher than
+  fewer, or a higher level lands lower or has a smaller discount.
 - A history is refused if it repeats a vehicle or an id, names an unlisted vehicle, has a vehicle on
   two policies on any day, has a policy with both `bonus_from` and `bonus_from_policy`, or has a
-  claim without cover. Any other is accepted if it has no transfer, by either field. If it has one,
-  only its policies decide. So adding a covered claim with a new id never gets one refused.
+  claim without cover.
+- Otherwise, `compare` can only refuse a history that has a transfer, by either of those fields.
+- Adding a covered claim with a new id never gets a history refused.
 
-Of the command, it's proved that unless it panics, it exits with 0 just when its output was written,
-and with 3 just when writing it failed. That includes `--help`.
+**The command**
+- Unless it panics, it exits with 0 just when its output was written, and with 3 just when writing
+  it failed. That includes `--help`.
 
 ## What's only tested
 
-- That every policy is given its turn, in the order that NOTES.md gives. It's proved that on its
-  turn a policy without `bonus_from_policy` takes the most recently used free entitlement, and that
-  a policy is refused just if it's a transfer with nothing to take. But a slip in giving out the
-  turns could still refuse a sound transfer. It could also hand the wrong entitlement to a policy
-  without `bonus_from_policy`, or restart it at level 0.
+- That the rules which the proofs start from are the right ones. They say which claims count, pause,
+  are open or are fully recovered (src/claims.stet), which fit a protection window
+  (src/protection.stet), what a year or a gap does to the level (src/levels.stet and
+  src/ladder.stet), and when a policy covers a car (`Policy.insures`).
+- That each kind of claim gets the term that `claim_terms` gives it. What's proved about claims that
+  count, pause or are ignored relies on that.
+- That policies choose their entitlements in the order that NOTES.md gives. A slip there could
+  refuse a sound transfer. It could also hand the wrong entitlement to a policy without
+  `bonus_from_policy`, or restart it at level 0. Each choice by itself is proved: such a policy
+  takes the most recently used free entitlement, and only a transfer with none to take is refused.
 - That new cover for a car would begin at the level that it's shown without cover.
-- Looking up a kind's term in `claim_terms`, and copying a claim's id, date and kind into `noted`.
+- The id, date and kind of each claim in the workings' brackets (`noted`).
 - The order of the cars in the answer, and which reason a refusal gives.
-- Reading the files, the check of `min_level`, today's date, and all that the command prints.
+- Reading the files, today's date, and all that the command prints.
+- That a file is refused if its `min_level` is above the ladder's top. An `Insurer` that's built
+  from values isn't checked for that at all.
 
-The proofs take the rules in src/levels.stet, and the meaning of `Policy.insures`, as given. To
-check those too, generated histories are compared with two separate models. One goes month by month.
-The other goes day by day, with changes of vehicle, policies that begin on the same day, month ends,
-leap days and dates in the middle of a policy, and the printed table and each year's reason are
-compared with it as well.
+The tests compare generated histories with two separate models. One goes month by month. The other
+goes day by day, with changes of vehicle, policies that begin on the same day, month ends, leap days
+and dates in the middle of a policy. The printed table and each year's reason are compared with that
+one too.
 
-Indexes and arithmetic that aren't proved safe are checked at run time. The time taken grows with
-the square of a history's size: 5,000 policies with a claim each take under a second, and 50,000
-take half a minute.
+The time taken grows with the square of a history's size: 5,000 policies with a claim each take
+under a second, and 50,000 take up to half a minute.
