@@ -44,3 +44,59 @@ examples/, with `"keeps_earning": true`. In 1 to 5, the date is 2026-01-07.
    keeps level 7 through five years without any other, though the limit is 36 months.
 6. **A library caller's `min_level` isn't checked.** A file with one above the ladder's top is
    refused. But `Protection { min_level: 30, … }` is accepted as a value, and forgives nothing.
+
+## 2027-01-08, at commit ea80e81
+
+**One small bug: a heading can give the wrong date for the end of a car's cover.** I found no wrong
+level or discount.
+
+### The bug: a car is shown "without cover" for years in which it was insured
+A client moves her Golf's bonus to her Mini, whose own year becomes a spare. Four years later she
+changes the Mini for a Polo. Run this with examples/insurers.json and `--on 2026-01-07`:
+
+    {"vehicles": ["Golf", "Mini", "Polo"], "policies": [
+     {"id": "G1", "vehicle": "Golf", "first_day": "2015-01-01", "last_day": "2021-12-31"},
+     {"id": "M1", "vehicle": "Mini", "first_day": "2021-01-01", "last_day": "2021-12-31"},
+     {"id": "M2", "vehicle": "Mini", "first_day": "2022-01-01", "last_day": "2026-12-31",
+      "bonus_from": "Golf", "vehicle_changes": [{"date": "2026-01-07", "vehicle": "Polo"}]}]}
+
+**The right answer:** the Mini is without cover from 2026-01-07. It was insured on every day from
+2021-01-01 to 2026-01-06, and `--on 2026-01-06` shows it so. Only its old entitlement has been
+unused since 2022-01-01. NOTES.md's rule 10 says that an insured car is never shown as without
+cover, and a broker who copied this line would declare four uninsured years that never happened.
+
+**What the program did:** it exited with 0, and printed this above the right levels:
+
+    Mini (entitlement since 2021-01-01), without cover from 2022-01-01, if insured again on 2026-01-07
+
+The same happens when the bonus leaves by a new policy's `bonus_from`. In generated histories, 62 of
+3,312 such headings gave a date on or after which the car had cover.
+
+### What I tried
+The last review compared answers with a model. I checked what's printed against the history itself,
+and tried the errors about fields, where it had tried those about syntax.
+- 2,458 generated histories with transfers, changes of car and open claims. For each of 3,312 cars
+  without cover and 431 spares, I added the cover that its heading offers, and it began at the levels
+  shown. Shuffling the lists never changed the output.
+- 26 kinds of value in every place of both files, with LF and with CRLF (9,204 runs). None panicked,
+  no value of the wrong type was accepted but a quoted amount or percentage, and each error about a
+  field gave the right line and field.
+- About 90 more by hand: amounts with exponents, commas or 400 digits, other ways to write a date,
+  escaped or misplaced field names, wide and right-to-left names, odd options, a folder, and the
+  program piped into itself.
+- The library from another project: saving a history as JSON and reading it back, insurers in
+  reverse, empty lists, the calendar's first and last days, and printing its refusals.
+- Other shapes of large input, with `--explain`. 5,000 cars, 5,000 one-day policies, 5,000 changes
+  of car and a ladder of 1,000 levels each took under 0.4 s. 50,000 cars took 39 s, and 50,000
+  one-day policies 32 s, which is a little over README.md's half a minute.
+
+### For the owner to decide
+The six cases above are still open. Two more:
+
+7. **Recoveries far above the cost are accepted, and wipe the claim out.** With Kestrel Direct, cover
+   runs from 2021-03-01 to 2026-02-28, with an at-fault claim on 2025-06-10 that cost 2000. On
+   2026-01-07, a recovery of 500 gives level 2. Typed in pence, as 50000, it gives level 5, with no
+   warning. Should recoveries above the cost be refused?
+8. **An unknown field isn't always named.** `keeps_earning` beside `protection`, and not inside it,
+   is refused with `line 19: "[1]": the name at column 25 isn't allowed here`. The place is right,
+   but it's a likely slip, and the message doesn't say what's wrong. Is that enough?
