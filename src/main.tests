@@ -887,3 +887,27 @@ test "any other value for keeps_earning exits with 1, and gives the line and the
     expect run_command("insurers client --on 2027-01-07") == CommandResult { exit_code: 1, stderr }
   })
 }
+
+// A Golf with five years of cover, and a claim on line 3 that has these fields too.
+fn golf_with_claim(fields: Str) -> Text {
+  client = `
+    {"vehicles": ["Golf"], "policies": [
+     {"id": "G1", "vehicle": "Golf", "first_day": "2021-03-01", "last_day": "2026-02-28"}],
+     "claims": [{"id": "C1", "vehicle": "Golf", "date": "2025-06-10", FIELDS}]}
+    `
+  client.replace("FIELDS", fields)
+}
+
+test "recoveries above the cost exit with 1, even by a penny or after the date" with scenarios {
+  fields = each(
+    `"fault": "at_fault", "cost": 2000, "recoveries": [50000]`,
+    `"fault": "not_at_fault", "cost": 2000, "recoveries": [1500, 500, 0.01]`,
+  )
+  date = each("2026-01-07", "2020-01-01")
+  stderr = "ncd: client: line 3: \"claims[0]\": has recoveries of more than its cost\n"
+  with_examples(() => {
+    write_file("insurers", kestrel)
+    write_file("client", golf_with_claim(fields))
+    expect run_command("insurers client --on {date}") == CommandResult { exit_code: 1, stderr }
+  })
+}
