@@ -52,3 +52,22 @@ test "a claim is refused if it can't be told whether it was recovered" {
   expect json.decode<Claim>(start + `"recoveries":[10]}`) fails json.Error { .. }
   expect json.decode<Claim>(start + `"cost":10,"recoveries":[10]}`).effect() == :cleared
 }
+
+test "a claim is read just when its recoveries are within its cost" (
+  item: Claim,
+  pennies: List<u32>,
+  margin: i8,
+) {
+  recoveries = pennies.map(each => Money.units(Int(each) + 1))
+  total = recoveries.sum()
+  cost = Money.units(max(total.units + margin, 1))
+  others = json.encode(Claim { ..item, cost: none, recoveries: [] })
+  source =
+    others.replace(`"recoveries":[]`, "\"cost\":{cost},\"recoveries\":{json.encode(recoveries)}")
+  if total > cost {
+    expect json.decode<Claim>(source) fails error
+      and "{error}" == "has recoveries of more than its cost"
+  } else {
+    expect json.decode<Claim>(source).is_fully_recovered() == (total == cost)
+  }
+}

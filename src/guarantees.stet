@@ -45,6 +45,14 @@ pub spec fn hides_nothing(comparison: Comparison) -> Bool {
     or every each in comparison.standings { each.best == each.worst }
 }
 
+pub proof fn surplus_recovery_gets_no_answer(insurers: [Insurer], history: History, date: Date) {
+  claim if compare(insurers, history, date) returns _ {
+    every item in history.claims {
+      item.recoveries.sum(amount => amount.units) <= (item.cost?.units else 0)
+    }
+  }
+}
+
 // `longer` is `shorter` with one more claim. The claims may be listed in any order.
 pub spec fn adds_claim(shorter: History, longer: History, item: Claim) -> Bool {
   longer.vehicles == shorter.vehicles
