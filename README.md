@@ -86,7 +86,7 @@ and `claims`?, in any order:
 | `id`, `vehicle`, `date` | Your reference, and the vehicle and date of the incident. |
 | `fault` | `at_fault`, `not_at_fault` or `undecided`. |
 | `kind`? | `accident` (the default), `glass`, `theft`, `fire`, `vandalism`, `weather` or `uninsured_driver`. |
-| `cost`?, `recoveries`? | What the insurer paid, and a list of the amounts that it got back from other parties. If they reach the cost, the claim leaves no trace, whatever its fault or term. |
+| `cost`?, `recoveries`? | What the insurer paid, and a list of the amounts that it got back from other parties. If they add up to the cost, the claim leaves no trace, whatever its fault or term. A claim whose recoveries add up to more is refused, so leave out any surplus, such as interest. |
 | `recovery_pending`? | `true` if the cost is still being sought from another party. It doesn't need a `cost`. |
 
 Until it's fully recovered, a claim is open if it's `undecided` or has `recovery_pending`. At best,
@@ -120,6 +120,9 @@ pub fn print_levels(insurers_json: [u8], client_json: [u8], date: Date) {
 Give terms as `ClaimTerms { theft: :pauses }`. Each `Step` of an outcome says whether its year
 `is_paused`, and its `noted` lists the claims that the workings put in brackets. Give protection as
 `Protection { min_level: 3, claims: 1, window_months: 36, keeps_earning: true }`.
+
+A `Claim` can't hold recoveries of more than its cost. Reading such a claim from JSON fails, and
+building one from values panics.
 
 ## What's proved
 
@@ -185,7 +188,9 @@ its claims counts or pauses.
   two policies on any day, has a policy with both `bonus_from` and `bonus_from_policy`, or has a
   claim without cover.
 - Otherwise, `compare` can only refuse a history that has a transfer, by either of those fields.
-- Adding a covered claim with a new id never gets a history refused.
+- No answer is given for a claim whose recoveries add up to more than its cost. That's checked
+  whenever a `Claim` is read, built or changed.
+- Adding any other covered claim with a new id never gets a history refused.
 
 **The command**
 - Unless it panics, it exits with 0 just when its output was written, and with 3 just when writing

@@ -20,9 +20,24 @@ pub data Claim {
   cost: Amount? = none,            // what the insurer paid out, if that's known
   recoveries: List<Amount> = [],   // what it got back from other parties
   recovery_pending: Bool = false,  // whether the cost is still being sought from another party
-} where cost is not none or recoveries.is_empty(), "has recoveries, so it needs a cost"
+}
+  where cost is not none or recoveries.is_empty(), "has recoveries, so it needs a cost",
+    are_within(recoveries, cost else 0), "has recoveries of more than its cost"
 
 pub Claim is Json
+
+fn are_within(recoveries: [Amount], cost: Money) -> Bool {
+  claim result == (recoveries.sum(amount => amount.units) <= cost.units)
+
+  // Counting down from the cost can't overflow, as adding up the recoveries could.
+  var outstanding = cost.units
+  for recovery in recoveries {
+    if recovery.units > outstanding { return false }
+    outstanding -= recovery.units
+  }
+
+  outstanding >= 0
+}
 
 // What a claim does where the term is `by_fault`. One that's open is open under any term.
 pub type Effect = counts | cleared | open
@@ -91,15 +106,7 @@ pub spec fn held_from(claims: [Claim], outlook: Outlook, terms: ClaimTerms) -> H
 pub fn Claim.is_fully_recovered(self) -> Bool {
   claim result == is_made_good(self)
 
-  // Counting down from the cost can't overflow, as adding up the recoveries could.
-  cost = @cost else return false
-  var outstanding = cost.units
-  for recovery in @recoveries {
-    if recovery.units >= outstanding { return true }
-    outstanding -= recovery.units
-  }
-
-  false
+  @cost is some(cost) and @recoveries.sum(amount => amount.units) == cost.units
 }
 
 pub fn Claim.effect(self) -> Effect {

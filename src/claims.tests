@@ -14,7 +14,6 @@ test "a full recovery clears a claim, whoever was at fault" {
   fault = each(Fault.all)
   expect crash(fault, 900, [900]).effect() == :cleared
   expect crash(fault, 900, [600.50, 299.50]).effect() == :cleared
-  expect crash(fault, 900, [950]).effect() == :cleared
 }
 
 test "a recovery that's a penny short changes nothing" {
@@ -24,7 +23,8 @@ test "a recovery that's a penny short changes nothing" {
 
 test "huge recoveries don't overflow" {
   huge = Money.units(Int.max_value())
-  expect crash(:at_fault, huge, [1, huge]).effect() == :cleared
+  expect crash(:at_fault, huge, [1, huge - 1]).effect() == :cleared
+  expect not are_within([1, huge], huge) and not are_within([huge, huge, huge], huge)
 }
 
 test "an open claim counts only at worst" {

@@ -62,3 +62,28 @@ Mini, Plain Cover: 2 to 2
 2024-03-01: 6 -> 6
 2024-03-01: 6 -> 7
 END
+
+# A claim that's built from values gets an answer up to its cost, and none for a penny more.
+cat > src/main.stet <<'END'
+import json
+import time { Date }
+import broker/ncd { Claim, History, Money }
+
+const client_json: [u8] = embed "client.json"
+
+fn main() {
+  client = json.decode_strict<History>(client_json)
+  for pennies in 29999..=30001 {
+    item = Claim { ..client.claims[1], cost: 900, recoveries: [600, Money.units(pennies)] }
+    _ = ncd.compare([], History { ..client, claims: [item] }, Date { year: 2027, month: 1, day: 7 })
+    Console.print("answered for {item.recoveries[1]}")
+  }
+}
+END
+
+if stet run src/main.stet > out 2> err; then exit 1; fi
+grep -q '`where` clause' err
+diff - out <<'END'
+answered for 299.99
+answered for 300.00
+END
