@@ -86,12 +86,17 @@ and `claims`?, in any order:
 | `id`, `vehicle`, `date` | Your reference, and the vehicle and date of the incident. |
 | `fault` | `at_fault`, `not_at_fault` or `undecided`. |
 | `kind`? | `accident` (the default), `glass`, `theft`, `fire`, `vandalism`, `weather` or `uninsured_driver`. |
-| `cost`?, `recoveries`? | What the insurer paid, and a list of the amounts that it got back from other parties. If they add up to the cost, the claim leaves no trace, whatever its fault or term. A claim whose recoveries add up to more is refused, so leave out any surplus, such as interest. |
+| `cost`?, `recoveries`? | The claim's final cost to the insurer, and a list of the amounts that it got back from other parties. If they add up to the cost, the claim leaves no trace, whatever its fault or term. A claim whose recoveries add up to more is refused, so leave out any surplus, such as interest. |
 | `recovery_pending`? | `true` if the cost is still being sought from another party. It doesn't need a `cost`. |
 
 Until it's fully recovered, a claim is open if it's `undecided` or has `recovery_pending`. At best,
 every open claim is fully recovered. At worst, nothing more is recovered, an undecided claim is at
 fault, and a decided fault stays as it is.
+
+**Leave out `cost` and `recoveries` until the final cost is known.** Once the recoveries equal the
+cost that you entered, the claim is taken as fully recovered, even if it's `undecided` or has
+`recovery_pending`. So 100 paid so far and 100 recovered would show no open claim and no worst
+outcome, though the level could still fall when the cost rises.
 
 NOTES.md has the finer rules.
 

@@ -17,7 +17,7 @@ pub data Claim {
   date: Date,
   fault: Fault,
   kind: Kind = :accident,
-  cost: Amount? = none,            // what the insurer paid out, if that's known
+  cost: Amount? = none,            // all that the insurer pays out, once that's final
   recoveries: List<Amount> = [],   // what it got back from other parties
   recovery_pending: Bool = false,  // whether the cost is still being sought from another party
 }
