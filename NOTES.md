@@ -1,11 +1,7 @@
 # Notes
 
 ## Open questions about the spec
-- Should `keeps_earning` earn a level in a year of under 365 days, or in one that also has a claim
-  that pauses? Its ticket says that a policy year goes up if every claim that counts is forgiven,
-  and makes no exception. But those two years earn nothing without the forgiven claim, so making it
-  would leave the client better off, and an open one could put the worst above the best. Rules 4
-  and 5 forbid that, so both years hold their level.
+None.
 
 ## Rules that must always hold
 1. One earned entitlement never supports two vehicles at the same time, however a policy names it.
@@ -30,6 +26,7 @@
     that pauses never steps me back in its year or uses my protection.
 14. A forgiven claim uses up my protection just the same, whether or not its year earns a level.
 15. `keeps_earning` never gives me a lower level than the same insurer would give me without it.
+16. Recoveries of more than a claim's cost never get me an answer.
 
 ## Other rules
 - Every insurer replays the whole history from level 0, as if it had written every policy.
