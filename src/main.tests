@@ -911,3 +911,25 @@ test "recoveries above the cost exit with 1, even by a penny or after the date" 
     expect run_command("insurers client --on {date}") == CommandResult { exit_code: 1, stderr }
   })
 }
+
+test "a car is without cover from when its own cover ended, and lapses from its entitlement's date"
+    with scenarios {
+  stdout = """
+    Polo (entitlement since 2015-01-01), at renewal on 2027-01-01
+    Insurer         Standing
+    Kestrel Direct  level 7, 70% off
+
+    Mini (entitlement since 2021-01-01), without cover from 2026-01-07, if insured again on 2026-01-07
+    This entitlement has been unused from 2022-01-01 (policy M1).
+    Insurer         Standing
+    Kestrel Direct  level 0, 0% off (lapsed)
+
+    """
+  moved = Policy { ..cover("M2", "Mini", "2022-01-01", "2026-12-31"), bonus_from: "Golf" }
+  policies: List<Policy> = [
+    cover("G1", "Golf", "2015-01-01", "2021-12-31"),
+    cover("M1", "Mini", "2021-01-01", "2021-12-31"),
+    samples.changed_to("Polo", "2026-01-07", moved),
+  ]
+  expect_with_kestrel(policies, CommandResult { stdout }, "--on 2026-01-07")
+}
