@@ -251,6 +251,75 @@ test "what the report says of a car is true of that car" (seed: u64) {
   }
 }
 
+// The lines above each table.
+fn printed_headings(draw: Draw, asked: Date) -> List<List<Text>> {
+  text = report.render(compare([draw.insurer], draw.history, asked), asked, false)
+  text.split_text("\n\n").filter_map(section => {
+    (heading, some(_)) = section.cut_text("\nInsurer ") else return none
+    heading.lines().map(line => "{line}")
+  })
+}
+
+fn modeled_heading(history: History, views: [View], view: View, asked: Date) -> List<Text> {
+  View { vehicle, policy_id, since, renewal, .. } = view
+  is_spare = views.any(other => other.vehicle == vehicle and other.renewal > renewal)
+  title = "{vehicle} (entitlement since {since})"
+  var lines = List<Text>()
+  if is_spare {
+    lines.push("Spare entitlement since {since}, unused from {renewal}, as of {asked}")
+    lines.push("It was last used on {vehicle} (policy {policy_id}), which has taken another since.")
+  } else if daily.uncovered_from(history, vehicle, asked) is some(from) {
+    lines.push("{title}, without cover from {from}, if insured again on {asked}")
+    if from != renewal {
+      lines.push("This entitlement has been unused from {renewal} (policy {policy_id}).")
+    }
+  } else {
+    lines.push("{title}, at renewal on {renewal}")
+  }
+
+  for id in view.open_claims {
+    item = history.claims.first_where(each => each.id == id) else panic("it's from this history")
+    state = if item.fault == :undecided { "open" } else { "awaiting recovery" }
+    lines.push("Claim {id} of {item.date} is {state}.")
+  }
+
+  lines
+}
+
+// Policies of a few days, whose bonuses and cars change far more often than those of `drawn` do.
+// Its `dates` are all the days from before the first of them to after the last.
+fn drawn_busy(seed: u64) -> Draw {
+  var draw = Draw.new(seed)
+  days = draw.dates[0].through(days_after(draw.dates[0], 25))
+  for n in 0..40 {
+    covered = days[1 + n / 2..].first_items(1 + draw.rng.below(4))
+    changes = covered[1..].filter(_ => draw.rng.below(3) == 0)
+    draw.add_policy(Policy {
+      ..draw.policy("P{n}"),
+      first_day: covered[0],
+      last_day: covered[covered.size - 1],
+      vehicle_changes: changes.map(date => VehicleChange {
+        date,
+        vehicle: pick(edit draw.rng, cars),
+      }),
+    })
+  }
+
+  for n in 0..8 { draw.add_claim("C{n}") }
+  draw.rng.shuffle(edit draw.history.policies)
+  Draw { ..draw, dates: days }
+}
+
+test "every line of every heading is what the day-by-day model gives" (seed: u64) {
+  set_time_limit(120s)
+  draw = drawn_busy(seed)
+  for asked in draw.dates {
+    views = daily.views(draw.insurer, draw.history, asked, false)
+    expect printed_headings(draw, asked)
+      == views.map(view => modeled_heading(draw.history, views, view, asked))
+  }
+}
+
 // Names the awkward things in a history, as they're seen from one date.
 fn features(draw: Draw, asked: Date) -> List<Text> {
   all = draw.history.policies

@@ -73,6 +73,13 @@ pub fn times_insured(history: History, vehicle: Str, day: Date) -> Int {
   history.policies.count(policy => vehicle_of(policy, day) is some(found) and found == vehicle)
 }
 
+// Walks back from `asked` to the car's last day of cover. Returns none if that's `asked` itself.
+pub fn uncovered_from(history: History, vehicle: Str, asked: Date) -> Date? {
+  var day = asked
+  while times_insured(history, vehicle, day) == 0 { day = days_after(day, -1) }
+  if day == asked { none } else { days_after(day, 1) }
+}
+
 pub fn doubles_cover(history: History, policy: Policy) -> Bool {
   policy.first_day.through(policy.last_day).any(
     day => vehicle_of(policy, day) is some(vehicle) and times_insured(history, vehicle, day) > 0
