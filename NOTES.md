@@ -16,8 +16,8 @@ None.
    policy year.
 8. If I'm shown no open claim, there's no worse outcome than the one that I'm shown.
 9. A higher level never gives me a smaller discount.
-10. An insured car is never shown as without cover, and a car without cover is shown only the level
-    that new cover would give it.
+10. A car is never shown as without cover on a day when it was insured, and a car without cover is
+    shown only the level that new cover would give it.
 11. A policy that names an earlier one continues just that policy's entitlement, or the history is
     refused.
 12. A claim-free policy year of 365 days or more always earns a level, up to the top of the ladder,

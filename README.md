@@ -31,6 +31,13 @@ listed if it has no entitlement left. If a car has taken over another entitlemen
 is listed as a spare, with the level that it would bring to a policy on that date, and the last
 policy to have used it by then. That's the id to give in `bonus_from_policy`.
 
+A car is "without cover from" the day after its last day of cover before the date, under any policy.
+If the entitlement shown went out of use earlier than that, a line gives its own date, from which a
+lapse is counted:
+
+    Mini (entitlement since 2021-01-01), without cover from 2026-01-07, if insured again on 2026-01-07
+    This entitlement has been unused from 2022-01-01 (policy M1).
+
 Add `--explain` to see each year's step. It gives the number of claims that count with that insurer,
 and in brackets those whose term isn't `by_fault`, unless they're fully recovered:
 
@@ -125,6 +132,9 @@ pub fn print_levels(insurers_json: [u8], client_json: [u8], date: Date) {
 Give terms as `ClaimTerms { theft: :pauses }`. Each `Step` of an outcome says whether its year
 `is_paused`, and its `noted` lists the claims that the workings put in brackets. Give protection as
 `Protection { min_level: 3, claims: 1, window_months: 36, keeps_earning: true }`.
+
+A `Comparison`'s `uncovered_from` is the date from which its car is without cover, or none if that's
+insured. Its `renewal` and `policy_id` are the entitlement's own.
 
 A `Claim` can't hold recoveries of more than its cost. Reading such a claim from JSON fails, and
 building one from values panics.

@@ -14,6 +14,8 @@ import ./src/protection
 import ./src/replay
 import ./src/standings
 
+pub type Spell = policies.Spell
+
 // An insurer's terms.
 pub type Insurer = insurers.Insurer
 pub type Ladder = ladder.Ladder

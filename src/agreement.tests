@@ -320,6 +320,19 @@ test "every line of every heading is what the day-by-day model gives" (seed: u64
   }
 }
 
+test "the busy histories often have each kind of line" {
+  set_time_limit(120s)
+  var printed = List<Text>()
+  for seed in 0..100 {
+    draw = drawn_busy(u64(seed))
+    printed.push("{draw.dates.map(asked => printed_headings(draw, asked))}")
+  }
+
+  for words in ["without cover", "Spare", "has been unused", "is open"] {
+    expect printed.count(text => text.contains(words)) >= 20
+  }
+}
+
 // Names the awkward things in a history, as they're seen from one date.
 fn features(draw: Draw, asked: Date) -> List<Text> {
   all = draw.history.policies

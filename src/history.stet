@@ -141,6 +141,18 @@ fn History.policies_on(self, vehicle: Str, date: Date) -> Int {
   @policies.count(policy => policy.insures(vehicle, date))
 }
 
+// For each vehicle, the end of the last spell of cover that it had begun by `date`.
+pub fn History.cover_ends(self, date: Date) -> Map<Text, Date> {
+  var ends = Map<Text, Date>()
+  for spell in @policies.flat_map(policy => policy.spells()) {
+    if spell.start > date { continue }
+    if ends.get(spell.vehicle) is some(end) and end >= spell.end { continue }
+    ends[spell.vehicle] = spell.end
+  }
+
+  ends
+}
+
 fn first_repeat(names: [Name]) -> Text? {
   claim (result is none) == has_no_repeats(names)
 

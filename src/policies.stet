@@ -106,6 +106,19 @@ pub fn Policy.expiry(self) -> Date {
   @last_day.plus_days(1) else panic("a policy ends before the calendar does")
 }
 
+// One vehicle's cover under a policy, up to the day before `end`.
+pub data Spell { vehicle: Name, start: Date, end: Date }
+
+pub fn Policy.spells(self) -> List<Spell> {
+  var spells = List<Spell>(), vehicle = @vehicle, start = @first_day
+  for change in @vehicle_changes {
+    spells.push(Spell { vehicle, start, end: change.date })
+    (vehicle, start) = (change.vehicle, change.date)
+  }
+
+  spells + [Spell { vehicle, start, end: @expiry() }]
+}
+
 pub fn Policy.years(self) -> List<PolicyYear> {
   claim are_consecutive(result)
   claim every year in result { @first_day <= year.start and year.renewal <= @expiry() }

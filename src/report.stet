@@ -36,14 +36,15 @@ fn heading(comparison: Comparison, date: Date) -> Text {
   text
 }
 
-fn car_title(comparison: Comparison, date: Date) -> Text {
-  timing = if comparison.renewal > date {
-    "at renewal on {comparison.renewal}"
-  } else {
-    "without cover from {comparison.renewal}, if insured again on {date}"
+fn car_title(car: Comparison, date: Date) -> Text {
+  subject = "{car.vehicle} (entitlement since {car.since})"
+  from = car.uncovered_from else return line("{subject}, at renewal on {car.renewal}")
+  var text = line("{subject}, without cover from {from}, if insured again on {date}")
+  if car.renewal < from {
+    text.add(line("This entitlement has been unused from {car.renewal} (policy {car.policy_id})."))
   }
 
-  line("{comparison.vehicle} (entitlement since {comparison.since}), {timing}")
+  text
 }
 
 fn spare_title(spare: Comparison, date: Date) -> Text {

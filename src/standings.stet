@@ -17,6 +17,11 @@ pub data Comparison {
   since: Date,
   renewal: Date,           // when its cover runs out, or ran out
   is_spare: Bool = false,  // whether its vehicle has since taken another entitlement
+
+  // The day after the vehicle's last day of cover before the date, under any entitlement. It's none
+  // if the vehicle is insured on the date.
+  uncovered_from: Date? = none,
+
   open_claims: List<Claim>,
   standings: List<Standing>,  // in the order that the insurers were given
 }
@@ -104,7 +109,16 @@ pub fn compare(insurers: [Insurer], history: History, date: Date) -> List<Compar
     if compare_one(insurers, entitlement, date) is some(comparison) { found.push(comparison) }
   }
 
-  found.map(each => Comparison { ..each, is_spare: found.any(other => other.supersedes(each)) })
+  cover_ends = history.cover_ends(date)
+  found.map(each => Comparison {
+    ..each,
+    is_spare: found.any(other => other.supersedes(each)),
+    uncovered_from: if cover_ends.get(each.vehicle) is some(end) and end <= date {
+      end
+    } else {
+      none
+    },
+  })
 }
 
 // A transfer or a change of vehicle can leave a car with several entitlements. Its own is the one
