@@ -933,3 +933,73 @@ test "a car is without cover from when its own cover ended, and lapses from its 
   ]
   expect_with_kestrel(policies, CommandResult { stdout }, "--on 2026-01-07")
 }
+
+test "a car without cover is told that its bonus is promised to another" with scenarios {
+  stdout = """
+    Golf (entitlement since 2020-01-01), without cover from 2026-01-01, if insured again on 2026-01-07
+    Policy P1 takes this entitlement for Polo on 2026-02-01.
+    Insurer         Standing
+    Kestrel Direct  level 6, 67.5% off
+
+    """
+  policies: List<Policy> = [
+    cover("G1", "Golf", "2020-01-01", "2025-12-31"),
+    Policy { ..cover("P1", "Polo", "2026-02-01", "2027-01-31"), bonus_from: "Golf" },
+  ]
+  expect_with_kestrel(policies, CommandResult { stdout }, "--on 2026-01-07")
+}
+
+test "an insured car is told too, and so is a spare that goes back to its own car" with scenarios {
+  stdout = """
+    Mini (entitlement since 2021-03-01), at renewal on 2026-03-01
+    Policy P1 takes this entitlement for Polo on 2026-03-01.
+    Insurer         Standing
+    Kestrel Direct  level 5, 62.5% off
+
+    Spare entitlement since 2023-03-01, unused from 2025-03-01, as of 2026-01-07
+    It was last used on Mini (policy M1), which has taken another since.
+    Policy M3 takes this entitlement for Mini on 2026-03-01.
+    Insurer         Standing
+    Kestrel Direct  level 2, 35% off
+
+    """
+  policies: List<Policy> = [
+    cover("G1", "Golf", "2021-03-01", "2025-02-28"),
+    cover("M1", "Mini", "2023-03-01", "2025-02-28"),
+    Policy { ..cover("M2", "Mini", "2025-03-01", "2026-02-28"), bonus_from: "Golf" },
+    in_2026("M3", "Mini", "M1"),
+    in_2026("P1", "Polo", "M2"),
+  ]
+  expect_with_kestrel(policies, CommandResult { stdout }, "--on 2026-01-07")
+}
+
+test "a promised bonus is given last before the open claims, and a renewal isn't" with scenarios {
+  stdout = """
+    Polo (entitlement since 2019-01-01), at renewal on 2026-03-01
+    Insurer         Standing
+    Kestrel Direct  level 7, 70% off
+
+    Mini (entitlement since 2021-01-01), without cover from 2025-01-01, if insured again on 2026-01-07
+    This entitlement has been unused from 2024-01-01 (policy M1).
+    Policy K1 takes this entitlement for Ka on 2026-02-01.
+    Claim C1 of 2023-06-10 is open.
+    Insurer         Best              Worst
+    Kestrel Direct  level 3, 45% off  level 0, 0% off
+
+    """
+  history = History {
+    vehicles: ["Golf", "Ka", "Mini", "Polo"],
+    policies: [
+      cover("G1", "Golf", "2019-01-01", "2023-12-31"),
+      cover("M1", "Mini", "2021-01-01", "2023-12-31"),
+      Policy { ..cover("M2", "Mini", "2024-01-01", "2024-12-31"), bonus_from: "Golf" },
+      Policy { ..cover("P1", "Polo", "2025-03-01", "2026-02-28"), bonus_from: "Mini" },
+      in_2026("P2", "Polo"),
+      Policy { ..cover("K1", "Ka", "2026-02-01", "2027-01-31"), bonus_from_policy: "M1" },
+      cover("M3", "Mini", "2026-06-01", "2027-05-31"),
+    ],
+    claims: [Claim { ..crash("Mini", "2023-06-10", :undecided), id: "C1" }],
+  }
+
+  expect_with_insurers([kestrel], history, "--on 2026-01-07", stdout)
+}
