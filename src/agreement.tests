@@ -260,7 +260,8 @@ fn printed_headings(draw: Draw, asked: Date) -> List<List<Text>> {
   })
 }
 
-fn modeled_heading(history: History, views: [View], view: View, asked: Date) -> List<Text> {
+fn modeled_heading(draw: Draw, views: [View], view: View, asked: Date) -> List<Text> {
+  Draw { insurer, history, .. } = draw
   View { vehicle, policy_id, since, renewal, .. } = view
   is_spare = views.any(other => other.vehicle == vehicle and other.renewal > renewal)
   title = "{vehicle} (entitlement since {since})"
@@ -275,6 +276,11 @@ fn modeled_heading(history: History, views: [View], view: View, asked: Date) -> 
     }
   } else {
     lines.push("{title}, at renewal on {renewal}")
+  }
+
+  if daily.successor(insurer, history, policy_id) is some(next) {
+    told = "Policy {next.id} takes this entitlement for {next.vehicle} on {next.first_day}."
+    if is_spare or next.vehicle != vehicle { lines.push(told) }
   }
 
   for id in view.open_claims {
@@ -316,7 +322,7 @@ test "every line of every heading is what the day-by-day model gives" (seed: u64
   for asked in draw.dates {
     views = daily.views(draw.insurer, draw.history, asked, false)
     expect printed_headings(draw, asked)
-      == views.map(view => modeled_heading(draw.history, views, view, asked))
+      == views.map(view => modeled_heading(draw, views, view, asked))
   }
 }
 
@@ -328,7 +334,7 @@ test "the busy histories often have each kind of line" {
     printed.push("{draw.dates.map(asked => printed_headings(draw, asked))}")
   }
 
-  for words in ["without cover", "Spare", "has been unused", "is open"] {
+  for words in ["without cover", "Spare", "has been unused", "takes this", "is open"] {
     expect printed.count(text => text.contains(words)) >= 20
   }
 }

@@ -88,6 +88,21 @@ pub fn doubles_cover(history: History, policy: Policy) -> Bool {
 
 // Returns each entitlement that has begun by `asked`, or fails if a transfer has nothing to take.
 pub fn views(insurer: Insurer, history: History, asked: Date, is_worst: Bool) -> List<View> {
+  lived_through(insurer, history, asked, is_worst).filter_map(bonus => bonus.view)
+}
+
+// The policy that goes on to use the same entitlement straight after this one.
+pub fn successor(insurer: Insurer, history: History, id: Text) -> Policy? {
+  for bonus in lived_through(insurer, history, history.policies[0].first_day, false) {
+    if bonus.used_by.find(id) is some(at) and bonus.used_by.get(at + 1) is some(next) {
+      return history.policies.first_where(policy => policy.id == next)
+    }
+  }
+
+  none
+}
+
+fn lived_through(insurer: Insurer, history: History, asked: Date, is_worst: Bool) -> List<Bonus> {
   first_day = history.policies.map(policy => policy.first_day).min() else return []
   last_day = history.policies.map(policy => policy.last_day).max() else return []
   in_turn = history.policies.sorted_by(policy => policy.id[..])
@@ -108,7 +123,7 @@ pub fn views(insurer: Insurer, history: History, asked: Date, is_worst: Bool) ->
     }
   }
 
-  bonuses.filter_map(bonus => bonus.view)
+  bonuses
 }
 
 fn begin(edit bonuses: List<Bonus>, policy: Policy, history: History) {
