@@ -27,6 +27,7 @@ None.
 14. A forgiven claim uses up my protection just the same, whether or not its year earns a level.
 15. `keeps_earning` never gives me a lower level than the same insurer would give me without it.
 16. Recoveries of more than a claim's cost never get me an answer.
+17. If an entitlement's next policy is on another car, I'm told so.
 
 ## Other rules
 - Every insurer replays the whole history from level 0, as if it had written every policy.
@@ -64,6 +65,7 @@ None.
 - If a named policy's entitlement has been continued more than once, the refusal gives the policy
   that came straight after the named one.
 - A heading names the car that the entitlement is on at the date, even if it changes before renewal.
+  A coming change under `vehicle_changes` gets no line, though a next policy on the new car does.
 - A history is refused if it repeats a vehicle or an id, names an unlisted vehicle, has a vehicle on
   two policies at once, or has a claim without cover. Names have to match exactly.
 - A ladder is refused if a claim raises the level, if more claims land higher than fewer, or if a

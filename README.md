@@ -38,6 +38,11 @@ lapse is counted:
     Mini (entitlement since 2021-01-01), without cover from 2026-01-07, if insured again on 2026-01-07
     This entitlement has been unused from 2022-01-01 (policy M1).
 
+If the entitlement's next policy after the date begins on another car, or takes up a spare, the
+heading says so, whether or not its own car is insured:
+
+    Policy P1 takes this entitlement for Polo on 2026-02-01.
+
 Add `--explain` to see each year's step. It gives the number of claims that count with that insurer,
 and in brackets those whose term isn't `by_fault`, unless they're fully recovered:
 
@@ -134,7 +139,8 @@ Give terms as `ClaimTerms { theft: :pauses }`. Each `Step` of an outcome says wh
 `Protection { min_level: 3, claims: 1, window_months: 36, keeps_earning: true }`.
 
 A `Comparison`'s `uncovered_from` is the date from which its car is without cover, or none if that's
-insured. Its `renewal` and `policy_id` are the entitlement's own.
+insured. Its `renewal` and `policy_id` are the entitlement's own. Its `next_policy` is the
+entitlement's first to begin after the date, and `taken_by()` gives that just when the heading would.
 
 A `Claim` can't hold recoveries of more than its cost. Reading such a claim from JSON fails, and
 building one from values panics.

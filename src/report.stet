@@ -28,6 +28,11 @@ fn heading(comparison: Comparison, date: Date) -> Text {
     car_title(comparison, date)
   }
 
+  if comparison.taken_by() is some(next) {
+    next_use = "for {next.vehicle} on {next.first_day}"
+    text.add(line("Policy {next.id} takes this entitlement {next_use}."))
+  }
+
   for item in comparison.open_claims {
     state = if item.fault == :undecided { "open" } else { "awaiting recovery" }
     text.add(line("Claim {item.id} of {item.date} is {state}."))

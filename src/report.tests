@@ -1,6 +1,7 @@
 import ./claims { Claim }
 import ./insurers { Insurer }
 import ./kinds { ClaimTerms, Kind }
+import ./policies { Policy }
 import ./samples { acme, client, crash, day, policy }
 
 fn blameless(id: Str, date: Str, kind: Kind) -> Claim {
@@ -43,4 +44,19 @@ test "the workings are split just when their lines differ, even if only in the b
 test "an id in the brackets can't control the terminal, or add a line" {
   lines = workings_for([blameless("{Char(u8(27))}[2J\nC1", "2026-05-05", :glass)])
   expect lines.size == 2 and not lines[1].bytes.has(27)
+}
+
+test "nor can a name in the lines about an entitlement's last and next policies" {
+  name = "{Char(u8(27))}[2J\n"
+  golf = policy("Golf", "2020-01-01", "2020-12-31")
+  date = day("2026-01-01")
+  car = Comparison {
+    ..standings.compare([], client([golf]), date)[0],
+    policy_id: name,
+    next_policy: Policy { ..golf, id: name, vehicle: name },
+    uncovered_from: date,
+  }
+
+  text = heading(car, date)
+  expect text.lines().size == 3 and not text.bytes.has(27)
 }

@@ -4,7 +4,7 @@ import ./claims { Claim, held_from, is_open }
 import ./entitlements { Entitlement }
 import ./history { History, is_sound }
 import ./insurers { Insurer }
-import ./policies { PolicyYear }
+import ./policies { Policy, PolicyYear }
 import ./replay { Outcome, is_outcome, keeps_to_allowance }
 
 // The two outcomes are the same unless a claim is open.
@@ -12,8 +12,9 @@ pub data Standing { insurer: Text, best: Outcome, worst: Outcome }
 
 // One entitlement under every insurer's ladder.
 pub data Comparison {
-  vehicle: Text,    // the one that it's on, or was last on
-  policy_id: Text,  // the last policy to have used it by the date
+  vehicle: Text,                // the one that it's on, or was last on
+  policy_id: Text,              // the last policy to have used it by the date
+  next_policy: Policy? = none,  // the first to use it that begins after the date
   since: Date,
   renewal: Date,           // when its cover runs out, or ran out
   is_spare: Bool = false,  // whether its vehicle has since taken another entitlement
@@ -24,6 +25,12 @@ pub data Comparison {
 
   open_claims: List<Claim>,
   standings: List<Standing>,  // in the order that the insurers were given
+}
+
+// The next policy, if that moves the entitlement to another vehicle or takes up a spare.
+pub fn Comparison.taken_by(self) -> Policy? {
+  next = try @next_policy
+  if @is_spare or next.vehicle != @vehicle { next } else { none }
 }
 
 // Whether it's just what the rules give for this entitlement on `date`.
@@ -38,6 +45,7 @@ pub spec fn is_comparison(
     and entitlement.policies.last_where(policy => policy.first_day <= date) is some(policy)
     and found.vehicle == policy.vehicle_on(date)
     and found.policy_id == policy.id
+    and found.next_policy == entitlement.policies.first_where(each => each.first_day > date)
     and found.since == entitlement.policies[0].first_day
     and found.renewal == year.renewal
     and found.open_claims
@@ -136,6 +144,7 @@ fn compare_one(insurers: [Insurer], entitlement: Entitlement, date: Date) -> Com
   Comparison {
     vehicle: policy.vehicle_on(date),
     policy_id: policy.id,
+    next_policy: entitlement.policies.first_where(each => each.first_day > date),
     since: entitlement.policies[0].first_day,
     renewal: year.renewal,
     open_claims: entitlement.claims.filter(

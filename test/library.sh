@@ -47,6 +47,15 @@ fn main() {
       Console.print("{step.year.start}: {step.opening} -> {step.closing}")
     }
   }
+
+  // It can read when a car's cover ended, and which policy takes its bonus away.
+  for year in [2022, 2024] {
+    for car in ncd.compare([], client, Date { ..date, year }) {
+      if car.uncovered_from is some(from) { Console.print("{car.vehicle}: uncovered from {from}") }
+      if car.next_policy is some(next) { Console.print("{car.vehicle}: next is {next.id}") }
+      if car.taken_by() is some(next) { Console.print("for {next.vehicle} on {next.first_day}") }
+    }
+  }
 }
 END
 
@@ -61,6 +70,11 @@ Mini, Plain Cover: 2 to 2
 2026-09-01: C5, weather, pauses
 2024-03-01: 6 -> 6
 2024-03-01: 6 -> 7
+Fiesta: next is P2
+for Golf on 2022-03-01
+Mini: next is P4
+Mini: uncovered from 2023-06-01
+Mini: next is P4
 END
 
 # A claim that's built from values gets an answer up to its cost, and none for a penny more.
