@@ -14,8 +14,6 @@ import ./src/protection
 import ./src/replay
 import ./src/standings
 
-pub type Spell = policies.Spell
-
 // An insurer's terms.
 pub type Insurer = insurers.Insurer
 pub type Ladder = ladder.Ladder

@@ -142,7 +142,7 @@ fn History.policies_on(self, vehicle: Str, date: Date) -> Int {
 }
 
 // For each vehicle, the end of the last spell of cover that it had begun by `date`.
-pub fn History.cover_ends(self, date: Date) -> Map<Text, Date> {
+internal fn History.cover_ends(self, date: Date) -> Map<Text, Date> {
   var ends = Map<Text, Date>()
   for spell in @policies.flat_map(policy => policy.spells()) {
     if spell.start > date { continue }

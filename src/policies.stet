@@ -107,9 +107,9 @@ pub fn Policy.expiry(self) -> Date {
 }
 
 // One vehicle's cover under a policy, up to the day before `end`.
-pub data Spell { vehicle: Name, start: Date, end: Date }
+internal data Spell { vehicle: Name, start: Date, end: Date }
 
-pub fn Policy.spells(self) -> List<Spell> {
+internal fn Policy.spells(self) -> List<Spell> {
   var spells = List<Spell>(), vehicle = @vehicle, start = @first_day
   for change in @vehicle_changes {
     spells.push(Spell { vehicle, start, end: change.date })
