@@ -1003,3 +1003,23 @@ test "a promised bonus is given last before the open claims, and a renewal isn't
 
   expect_with_insurers([kestrel], history, "--on 2026-01-07", stdout)
 }
+
+test "an unknown field is named, even if it's like no known one" with scenarios {
+  (file, source, message) = each(
+    (
+      "insurers",
+      kestrel.replace(`"ladder"`, `"keeps_earning": true, "ladder"`),
+      `line 3: "[0]": keeps_earning isn't allowed here`,
+    ),
+    (
+      "client",
+      golf_with_claim(`"fault": "at_fault", "excess": 250`),
+      `line 3: "claims[0]": excess isn't allowed here`,
+    ),
+  )
+  with_examples(() => {
+    write_file(file, source)
+    expect run_command("insurers client --on 2026-01-07")
+      == CommandResult { exit_code: 1, stderr: "ncd: {file}: {message}\n" }
+  })
+}
