@@ -1023,3 +1023,29 @@ test "an unknown field is named, even if it's like no known one" with scenarios 
       == CommandResult { exit_code: 1, stderr: "ncd: {file}: {message}\n" }
   })
 }
+
+// Adds the field to each object of the file in turn.
+fn expect_named(file: [u8], name: Str, read: fn([u8]) fails json.Error | insurers.Problem) {
+  for at, byte in file {
+    if byte != '{' { continue }
+
+    source = concat([file[..at + 1], json.quote(name), " :\n \"value\",", file[at + 1..]])
+    var message = ""
+    read(source) catch json.Error(error) { message = with_line(error, source) }
+    expect message.starts_with("line {file[..at].count(each => each == '\n') + 1}: ")
+    expect [name, json.quote(name)].any(shown => {
+      (before, some(after)) = message.cut_text(": {shown} isn't allowed here") else return false
+      (before + after).count("line ") == 1
+    })
+  }
+}
+
+test "any unknown field, anywhere in either file, is named and has its line given once" (
+  ending: Text,
+) {
+  name = "x{ending}"  // No known field begins with an x.
+  changes = `"vehicle_changes": [{"date": "2023-01-01", "vehicle": "Fiesta"}], "protected"`
+  client = example_client.replace(`"protected"`, changes)
+  expect_named(client, name, source => { _ = json.decode_strict<History>(source) })
+  expect_named(example_insurers, name, source => { _ = insurers.parse(source) })
+}
