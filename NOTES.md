@@ -70,7 +70,8 @@ None.
   two policies at once, or has a claim without cover. Names have to match exactly.
 - A ladder is refused if a claim raises the level, if more claims land higher than fewer, or if a
   higher level lands lower or has a smaller discount. Rules 4 and 5 depend on that.
-- An unknown field in either file is refused, and so is a `min_level` above the ladder's top.
+- A file is refused if its `min_level` is above the ladder's top.
+- An unknown field in either file is refused by its name, with any control characters escaped.
 - A message about a file's syntax, or one of its fields, begins with the line and gives it once.
   One about a ladder or a history that doesn't hold together gives names or ids instead.
 - A value that isn't JSON, as in `"keeps_earning": yes`, is a syntax error, which names no field.

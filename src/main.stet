@@ -13,6 +13,8 @@ import ./insurers
 import ./report
 import ./standings
 
+const digits = ascii_set("0123456789")
+
 // Shows a client's no-claims discount at renewal under each insurer's ladder.
 data Options {
   insurers: cli.File,  // each insurer's terms, as JSON
@@ -56,7 +58,25 @@ fn compare_files(options: Options) -> Text {
 fn with_line(error: json.Error, source: [u8]) -> Text {
   place = place_of(error, source) else return "{error}"
   message = with_kind(error).replace("{place}: ", "").replace("at {place}, ", "at ")
-  "{place}: {message}"
+  "{place}: {with_name(message, error, source)}"
+}
+
+// json gives a column in place of an unknown field's name, unless that's close to a known one.
+fn with_name(message: Str, error: json.Error, source: [u8]) -> Text {
+  (before, some(from_column)) = message.cut_text("the name at column ") else return message
+  after = from_column[from_column.skip(0, digits)..]
+  value_at = error.offset else panic("json says where an unknown field's value is")
+  name = last_string(source[..value_at])
+  is_word = not name.is_empty() and name.bytes.all(byte => byte.is_letter() or byte == '_')
+  "{before}{if is_word { name } else { json.quote(name) }}{after}"
+}
+
+// Reads the last string in some JSON. An error's path won't do, as it cuts a long name short.
+fn last_string(source: [u8]) -> Text {
+  end = source.find_last('"') else panic("there's a string")
+  var start = end - 1
+  while source[start] != '"' or source[start - 1] == '\\' { start -= 1 }
+  json.decode<Text>(source[start..=end]) catch _ { panic("json has read it already") }
 }
 
 // json's message leaves an unknown name out of the path. This puts it back for a kind in

@@ -339,7 +339,8 @@ test "a misspelled field or a syntax error gives its line once" with scenarios {
 }
 
 fn expect_one_line(error: json.Error, source: [u8]) {
-  message = with_line(error, source)
+  // A field may be called "line 1".
+  message = with_line(error, source).replace(`"line 1" isn't allowed here`, "")
   expect message.starts_with("line ") and message.count("line ") == 1
 }
 
@@ -410,11 +411,8 @@ test "a claim of an unknown kind exits with 1, and gives the line and the field"
 test "an unknown or repeated kind in claim_terms, or an unknown term, does too" with scenarios {
   (terms, message) = each(
     (`"thfet": "counts"`, `"[0].claim_terms.thfet": thfet isn't allowed here. Did you mean theft?`),
-    (
-      `"windscreen": "counts"`,
-      `"[0].claim_terms.windscreen": the name at column 1 isn't allowed here`,
-    ),
-    (`"line 1": "counts"`, `"[0].claim_terms": the name at column 1 isn't allowed here`),
+    (`"windscreen": "counts"`, `"[0].claim_terms.windscreen": windscreen isn't allowed here`),
+    (`"line 1": "counts"`, `"[0].claim_terms": "line 1" isn't allowed here`),
     (`"theft": "holds"`, `"[0].claim_terms.theft": must be by_fault, counts, pauses or ignored`),
     (`"fire": "counts", "fire": "pauses"`, `"[0].claim_terms.fire": appears twice`),
     (`"fire": "by_fault", "fire": "by_fault"`, `"[0].claim_terms.fire": appears twice`),
@@ -1048,4 +1046,23 @@ test "any unknown field, anywhere in either file, is named and has its line give
   client = example_client.replace(`"protected"`, changes)
   expect_named(client, name, source => { _ = json.decode_strict<History>(source) })
   expect_named(example_insurers, name, source => { _ = insurers.parse(source) })
+}
+
+test "an odd name is given whole and in quotes, and can't control the terminal" with scenarios {
+  long = "long ".repeat(40)
+  (written, shown) = each(
+    ("", `"" isn't allowed here`),
+    ("line 3: at line 3, ", `"line 3: at line 3, " isn't allowed here`),
+    (`co\u00fbt total`, `"coût total" isn't allowed here`),
+    (`\"a\\\"b\\`, `"\"a\\\"b\\" isn't allowed here`),
+    (`\u001b[2J\n\u007f\u009b\u202e`, `"\u001b[2J\n\x7f\xc2\x9b\xe2\x80\xae" isn't allowed here`),
+    (`recoveries\t`, `"recoveries\x5ct" isn't allowed here. Did you mean recoveries?`),
+    (`recoverie\u001b`, `"recoverie\u001b" isn't allowed here. Did you mean recoveries?`),
+    (long, "\"{long}\" isn't allowed here"),
+  )
+  with_examples(() => {
+    write_file("client", golf_with_claim("\"{written}\": 0"))
+    expect run_command("insurers client --on 2026-01-07")
+      == CommandResult { exit_code: 1, stderr: "ncd: client: line 3: \"claims[0]\": {shown}\n" }
+  })
 }
