@@ -163,6 +163,10 @@ its claims counts or pauses.
 - Each claim reaches exactly one entitlement: the one that insured its vehicle on its date.
 - A car that's insured on the date is listed with a renewal after it. An entitlement is a spare just
   when another is listed for the same car with a later renewal.
+- A listed car has an `uncovered_from` just when it isn't insured on the date. It was insured on the
+  day before that, and on no day from then to the date.
+- `taken_by()` gives an entitlement's first policy to begin after the date, just when that begins on
+  another car or takes a spare. Printing these two in a heading is only tested.
 
 **Years**
 - Each day of a policy is in exactly one of its years, and no other day is. No year has more than

@@ -370,6 +370,28 @@ pub proof fn insured_car_is_shown_at_renewal(
   }
 }
 
+pub spec fn is_next_after(cover: [Policy], next: Policy, date: Date) -> Bool {
+  cover.has(next)
+    and date < next.first_day
+    and every other in cover { not (date < other.first_day < next.first_day) }
+}
+
+// Nobody is offered a bonus with no word of the policy that takes it away.
+pub proof fn promised_entitlement_is_flagged(
+  insurers: [Insurer],
+  history: History,
+  next: Policy,
+  date: Date,
+) {
+  claim if compare(insurers, history, date) returns found {
+    every car, entitlement in begun_by(from_history(history), date) {
+      is_elsewhere = found[car].is_spare or next.vehicle != found[car].vehicle
+      (found[car].taken_by() == next)
+        == (is_elsewhere and is_next_after(entitlement.policies, next, date))
+    }
+  }
+}
+
 // Whether the policy comes straight after the one with this id, and only once that has ended.
 pub spec fn continues(cover: [Policy], policy: Policy, named: Str) -> Bool {
   any at in 1..cover.size {

@@ -4,7 +4,7 @@ part proofs/history
 import json { Json }
 import time { Date }
 import ./claims { Claim, Name }
-import ./policies { Policy }
+import ./policies { Policy, Spell, is_in_a_spell }
 
 // The lists may be in any order.
 pub data History is Json { vehicles: List<Name>, policies: List<Policy>, claims: List<Claim> = [] }
@@ -141,16 +141,52 @@ fn History.policies_on(self, vehicle: Str, date: Date) -> Int {
   @policies.count(policy => policy.insures(vehicle, date))
 }
 
+// Whether the vehicle has no cover from `from` to `date`, including both.
+pub spec fn is_uncovered(policies: [Policy], vehicle: Str, from: Date, date: Date) -> Bool {
+  every day: Date {
+    if from <= day <= date {
+      every policy in policies { not policy.insures(vehicle, day) }
+    }
+  }
+}
+
 // For each vehicle, the end of the last spell of cover that it had begun by `date`.
 internal fn History.cover_ends(self, date: Date) -> Map<Text, Date> {
+  claim every vehicle: Text, from: Date {
+    if from <= date {
+      is_uncovered(@policies, vehicle, from, date)
+        == not (result.get(vehicle) is some(end) and from < end)
+    }
+  }
+
+  spells = spells_of(@policies)
   var ends = Map<Text, Date>()
-  for spell in @policies.flat_map(policy => policy.spells()) {
+  for at, spell in spells {
+    invariant every vehicle: Text, from: Date {
+      meets_a_spell(spells[..at], vehicle, from, date)
+        == (ends.get(vehicle) is some(end) and from < end)
+    }
+
     if spell.start > date { continue }
     if ends.get(spell.vehicle) is some(end) and end >= spell.end { continue }
     ends[spell.vehicle] = spell.end
   }
 
+  proof gaps_meet_no_spell(@policies, spells, date)
   ends
+}
+
+fn spells_of(policies: [Policy]) -> List<Spell> {
+  claim are_spells_of(policies, result)
+
+  var spells = List<Spell>()
+  for at, policy in policies {
+    invariant are_spells_of(policies[..at], spells)
+
+    spells.append(policy.spells())
+  }
+
+  spells
 }
 
 fn first_repeat(names: [Name]) -> Text? {

@@ -109,9 +109,22 @@ pub fn Policy.expiry(self) -> Date {
 // One vehicle's cover under a policy, up to the day before `end`.
 internal data Spell { vehicle: Name, start: Date, end: Date }
 
+internal spec fn is_in_a_spell(spells: [Spell], vehicle: Str, day: Date) -> Bool {
+  any spell in spells { spell.vehicle == vehicle and spell.start <= day < spell.end }
+}
+
 internal fn Policy.spells(self) -> List<Spell> {
+  claim every spell in result { spell.start < spell.end }
+  claim every car: Text, day: Date { is_in_a_spell(result, car, day) == @insures(car, day) }
+
   var spells = List<Spell>(), vehicle = @vehicle, start = @first_day
-  for change in @vehicle_changes {
+  for at, change in @vehicle_changes {
+    invariant start == if at == 0 { @first_day } else { @vehicle_changes[at - 1].date }
+    invariant vehicle == if at == 0 { @vehicle } else { @vehicle_changes[at - 1].vehicle }
+    invariant every car: Text, day: Date {
+      is_in_a_spell(spells, car, day) == (@insures(car, day) and day < start)
+    }
+
     spells.push(Spell { vehicle, start, end: change.date })
     (vehicle, start) = (change.vehicle, change.date)
   }

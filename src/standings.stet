@@ -1,8 +1,10 @@
 // The library's way in: a client's standing at renewal with every insurer.
+part proofs/standings
+
 import time { Date }
 import ./claims { Claim, held_from, is_open }
 import ./entitlements { Entitlement }
-import ./history { History, is_sound }
+import ./history { History, is_sound, is_uncovered }
 import ./insurers { Insurer }
 import ./policies { Policy, PolicyYear }
 import ./replay { Outcome, is_outcome, keeps_to_allowance }
@@ -88,6 +90,16 @@ pub spec fn has_spares_marked(found: [Comparison]) -> Bool {
   }
 }
 
+// Whether `uncovered_from` is the earliest day from which the vehicle has no cover up to `date`.
+pub spec fn dates_its_gap(found: Comparison, cover: [Policy], date: Date) -> Bool {
+  (if found.uncovered_from is some(from) { from <= date }) and every day: Date {
+    if day <= date {
+      is_uncovered(cover, found.vehicle, day, date)
+        == (found.uncovered_from is some(from) and from <= day)
+    }
+  }
+}
+
 pub spec fn begun_by(all: [Entitlement], date: Date) -> [Entitlement] {
   all.filter(entitlement => entitlement.policies[0].first_day <= date)
 }
@@ -108,6 +120,9 @@ pub fn compare(insurers: [Insurer], history: History, date: Date) -> List<Compar
   }
 
   claim if succeeds { has_spares_marked(result) }
+  claim if succeeds {
+    every each in result { dates_its_gap(each, history.policies, date) }
+  }
 
   all = entitlements.from_history(history)
   var found = List<Comparison>()
@@ -117,6 +132,7 @@ pub fn compare(insurers: [Insurer], history: History, date: Date) -> List<Compar
     if compare_one(insurers, entitlement, date) is some(comparison) { found.push(comparison) }
   }
 
+  proof listed_cars_have_had_cover(found, insurers, all, history.policies, date)
   cover_ends = history.cover_ends(date)
   found.map(each => Comparison {
     ..each,

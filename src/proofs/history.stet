@@ -56,3 +56,28 @@ proof fn insured_once(policies: [Policy], vehicle: Str, date: Date) {
     }
   }
 }
+
+spec fn are_spells_of(policies: [Policy], spells: [Spell]) -> Bool {
+  (every spell in spells { spell.start < spell.end }) and every vehicle: Text, day: Date {
+    is_in_a_spell(spells, vehicle, day) == any policy in policies { policy.insures(vehicle, day) }
+  }
+}
+
+spec fn meets_a_spell(spells: [Spell], vehicle: Str, from: Date, date: Date) -> Bool {
+  any spell in spells {
+    spell.vehicle == vehicle and spell.start <= date and from < spell.end
+  }
+}
+
+proof fn gaps_meet_no_spell(policies: [Policy], spells: [Spell], date: Date) {
+  require are_spells_of(policies, spells)
+
+  claim every vehicle: Text, from: Date {
+    if from <= date {
+      is_uncovered(policies, vehicle, from, date) == not meets_a_spell(spells, vehicle, from, date)
+    }
+  } by {
+    prove every spell in spells { is_in_a_spell(spells, spell.vehicle, spell.start) }
+    cases is_in_a_spell(spells, vehicle, from)
+  }
+}
