@@ -76,8 +76,5 @@ proof fn gaps_meet_no_spell(policies: [Policy], spells: [Spell], date: Date) {
     if from <= date {
       is_uncovered(policies, vehicle, from, date) == not meets_a_spell(spells, vehicle, from, date)
     }
-  } by {
-    prove every spell in spells { is_in_a_spell(spells, spell.vehicle, spell.start) }
-    cases is_in_a_spell(spells, vehicle, from)
   }
 }
