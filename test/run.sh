@@ -40,6 +40,15 @@ awk 'match($0, /"P[0-9]+"/) {
 test "$(grep -c bonus_from_policy named.json)" = 4900
 "$PROGRAM" insurers.json named.json --on 2019-07-01 --explain | cmp - out
 
+# If each car's last policy is put off to March and takes the next car's bonus, every heading says so.
+awk 'match($0, /"P[0-9]+"/) && /2019-01-01/ {
+  n = substr($0, RSTART + 2, RLENGTH - 3)
+  sub(/2019-01-01"/, "2019-03-01\", \"bonus_from_policy\": \"P" (n + 49) % 5000 "\"")
+} { print }' fleet.json > promised.json
+"$PROGRAM" insurers.json promised.json --on 2019-02-01 > out
+test "$(grep -c ', without cover from 2019-01-01, ' out)" = 100
+test "$(grep -c '^Policy P[0-9]* takes this entitlement for car[0-9]* on 2019-03-01\.$' out)" = 100
+
 # If each claim is a theft that's awaiting recovery, every year is paused at worst.
 sed 's/"undecided"/"not_at_fault", "kind": "theft", "recovery_pending": true/' fleet.json > thefts.json
 "$PROGRAM" insurers.json thefts.json --on 2019-07-01 --explain > out
