@@ -13,7 +13,7 @@ import ./insurers
 import ./report
 import ./standings
 
-const digits = ascii_set("0123456789")
+const word_bytes = ascii_set_where(c => c.is_letter() or c.is_digit() or c is '_' | '-' | '.')
 
 // Shows a client's no-claims discount at renewal under each insurer's ladder.
 data Options {
@@ -57,18 +57,21 @@ fn compare_files(options: Options) -> Text {
 // Gives the line once, at the start, though some of json's reasons have it too.
 fn with_line(error: json.Error, source: [u8]) -> Text {
   place = place_of(error, source) else return "{error}"
-  message = with_kind(error).replace("{place}: ", "").replace("at {place}, ", "at ")
-  "{place}: {with_name(message, error, source)}"
+  message = unknown_field(error, source)
+    else with_kind(error).replace("{place}: ", "").replace("at {place}, ", "at ")
+  "{place}: {message}"
 }
 
-// json gives a column in place of an unknown field's name, unless that's close to a known one.
-fn with_name(message: Str, error: json.Error, source: [u8]) -> Text {
-  (before, some(from_column)) = message.cut_text("the name at column ") else return message
-  after = from_column[from_column.skip(0, digits)..]
+// The message without its line, if the error is an unknown field. json only names one that's close
+// to a known field, and then may give just part of it, so the name comes from the file.
+fn unknown_field(error: json.Error, source: [u8]) -> Text? {
+  reason = "{error.reason}"
+  suggestion = try reason.cut_text(" isn't allowed here").1
+  path = with_kind(error).trim_suffix(reason)
   value_at = error.offset else panic("json says where an unknown field's value is")
   name = last_string(source[..value_at])
-  is_word = not name.is_empty() and name.bytes.all(byte => byte.is_letter() or byte == '_')
-  "{before}{if is_word { name } else { json.quote(name) }}{after}"
+  is_word = not name.is_empty() and name.bytes.all(byte => word_bytes.has(byte))
+  "{path}{if is_word { name } else { json.quote(name) }} isn't allowed here{suggestion}"
 }
 
 // Reads the last string in some JSON. An error's path won't do, as it cuts a long name short.

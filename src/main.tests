@@ -1056,8 +1056,9 @@ test "an odd name is given whole and in quotes, and can't control the terminal" 
     (`co\u00fbt total`, `"coût total" isn't allowed here`),
     (`\"a\\\"b\\`, `"\"a\\\"b\\" isn't allowed here`),
     (`\u001b[2J\n\u007f\u009b\u202e`, `"\u001b[2J\n\x7f\xc2\x9b\xe2\x80\xae" isn't allowed here`),
-    (`recoveries\t`, `"recoveries\x5ct" isn't allowed here. Did you mean recoveries?`),
+    (`recoveries\t`, `"recoveries\t" isn't allowed here. Did you mean recoveries?`),
     (`recoverie\u001b`, `"recoverie\u001b" isn't allowed here. Did you mean recoveries?`),
+    (`x\"ecoveries`, `"x\"ecoveries" isn't allowed here. Did you mean recoveries?`),
     (long, "\"{long}\" isn't allowed here"),
   )
   with_examples(() => {
