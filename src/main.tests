@@ -1,25 +1,39 @@
 // These tests run the real main on a simulated machine.
 import server/scenarios { CommandResult, run_command, write_file }
-import ./claims { Claim, Name }
+import ./claims { Claim, Fault, Name }
+import ./kinds { ClaimTerms, Kind }
+import ./ladder { Rung }
 import ./policies { Policy }
 import ./samples { crash, day }
 
 const example_insurers: [u8] = embed "../examples/insurers.json"
 const example_client: [u8] = embed "../examples/client.json"
 
-fn with_examples(scene: fn()) {
+// Runs the command on a machine that has just these two files, called "insurers" and "client".
+fn run(
+  terms: [u8],
+  client: [u8],
+  options: Str = "--on 2027-01-07",
+  paths: Str = "insurers client",
+) -> CommandResult {
+  var ended = CommandResult {}
   scenarios.run(main, autostart: false, () => {
-    write_file("insurers", example_insurers)
-    write_file("client", example_client)
-    scene()
+    write_file("insurers", terms)
+    write_file("client", client)
+    ended = run_command("{paths} {options}")
   })
+
+  ended
 }
 
-// Runs the command after one slip has been made in one of the files.
-fn run_with_slip(file: Str, right: Str, wrong: Str) -> CommandResult {
-  source = if file == "client" { example_client } else { example_insurers }
-  write_file(file, source.replace(right, wrong))
-  run_command("insurers client --on 2027-01-07")
+fn client_file(take policies: List<Policy>, take claims: List<Claim> = []) -> Text {
+  json.encode(History { vehicles: ["Golf", "Ka", "Mini", "Polo"], policies, claims })
+}
+
+// Fails the test if there's nothing to replace.
+fn edited(file: [u8], before: Str, after: Str) -> List<u8> {
+  expect file.contains(before)
+  file.replace(before, after)
 }
 
 test "each car is shown with each insurer, at best and at worst if a claim is open" with scenarios {
@@ -39,9 +53,7 @@ test "each car is shown with each insurer, at best and at worst if a claim is op
     Plain Cover     level 2, 35% off  level 2, 35% off
 
     """
-  with_examples(() => {
-    expect run_command("insurers client --on 2027-01-07") == CommandResult { stdout: expected }
-  })
+  expect run(example_insurers, example_client) == CommandResult { stdout: expected }
 }
 
 test "a car without cover is shown as of the date" with scenarios {
@@ -53,50 +65,44 @@ test "a car without cover is shown as of the date" with scenarios {
     Plain Cover     level 0, 0% off (lapsed)
 
     """
-  with_examples(() => {
-    expect run_command("insurers client --on 2025-01-01").stdout.ends_with(expected)
-    expect run_command("insurers client --on 2010-01-01").stdout
-      == "No policy had begun by 2010-01-01.\n"
-  })
+  expect run(example_insurers, example_client, "--on 2025-01-01").stdout.ends_with(expected)
+  expect run(example_insurers, example_client, "--on 2010-01-01").stdout
+    == "No policy had begun by 2010-01-01.\n"
 }
 
-test "a mistake in a file exits with 1, and says where it is" with scenarios {
-  (file, right, wrong, message) = each(
+test "a mistake in an insurer's terms exits with 1, and says where it is" with scenarios {
+  (right, wrong, message) = each(
+    ("[4, 2, 0]", "[4, 5]", "Kestrel Direct: level 7 steps back less far for more claims"),
+    ("62.5", "625", `line 29: "[1].ladder[5].discount": must be 0 to 100`),
+  )
+  expect run(edited(example_insurers, right, wrong), example_client) == refusal("insurers", message)
+}
+
+test "a mistake in a history exits with 1, and says where it is" with scenarios {
+  (right, wrong, message) = each(
+    ("2023-05-31", "2020-05-31", `line 7: "policies[2]": ends before it begins`),
     (
-      "insurers",
-      "[4, 2, 0]",
-      "[4, 5]",
-      "Kestrel Direct: level 7 steps back less far for more claims",
-    ),
-    ("insurers", "62.5", "625", `line 29: "[1].ladder[5].discount": must be 0 to 100`),
-    ("client", "2023-05-31", "2020-05-31", `line 7: "policies[2]": ends before it begins`),
-    (
-      "client",
       "2022-02-28",
       "2022-03-01",
       "policy P2 takes its bonus from Fiesta, which has none that's out of use by then",
     ),
   )
-  with_examples(() => {
-    expect run_with_slip(file, right, wrong)
-      == CommandResult { exit_code: 1, stderr: "ncd: {file}: {message}\n" }
-  })
+  expect run(example_insurers, edited(example_client, right, wrong)) == refusal("client", message)
 }
 
 test "a name can't control the terminal" with scenarios {
-  (file, name) = each(("client", "Golf"), ("client", "C3"), ("insurers", "Plain"))
-  with_examples(() => {
-    run = run_with_slip(file, name, `\u001b[2J`)
-    expect run.exit_code == 0 and not run.stdout.bytes.has(27)
-  })
+  ended = each(
+    run(example_insurers, edited(example_client, "Golf", `\u001b[2J`)),
+    run(example_insurers, edited(example_client, "C3", `\u001b[2J`)),
+    run(edited(example_insurers, "Plain", `\u001b[2J`), example_client),
+  )
+  expect ended.exit_code == 0 and not ended.stdout.bytes.has(27)
 }
 
 test "a missing file or a wrong option exits with 2" with scenarios {
-  with_examples(() => {
-    expect run_command("insurers nobody --on 2027-01-07")
-      == CommandResult { exit_code: 2, stderr: "ncd: \"nobody\": no such file or folder\n" }
-    expect run_command("insurers client --on 2027-02-30").exit_code == 2
-  })
+  expect run(example_insurers, example_client, paths: "insurers nobody")
+    == CommandResult { exit_code: 2, stderr: "ncd: \"nobody\": no such file or folder\n" }
+  expect run(example_insurers, example_client, "--on 2027-02-30").exit_code == 2
 }
 
 test "--explain shows each year, and both outlooks where they differ" with scenarios {
@@ -119,27 +125,25 @@ test "--explain shows each year, and both outlooks where they differ" with scena
         the gap in cover is too long, so the level returns to 0
 
     """
-  with_examples(() => {
-    output = run_command("insurers client --on 2027-01-07 --explain").stdout
-    expect output.contains(held)
-    expect output.contains("    2026-03-01 to 2027-03-01  7 -> 4  1 claim (C3 accident: counts)\n")
-    expect output.contains(lapsed + "    2025-09-01 to 2026-09-01  0 -> 1  claim-free\n")
-    expect run_command("insurers client --on 2025-01-01 --explain").stdout.ends_with(lapsed)
+  output = run(example_insurers, example_client, "--on 2027-01-07 --explain").stdout
+  expect output.contains(held)
+  expect output.contains("    2026-03-01 to 2027-03-01  7 -> 4  1 claim (C3 accident: counts)\n")
+  expect output.contains(lapsed + "    2025-09-01 to 2026-09-01  0 -> 1  claim-free\n")
+  expect run(example_insurers, example_client, "--on 2025-01-01 --explain").stdout.ends_with(lapsed)
 
-    write_file("client", example_client.replace("2027-08-31", "2027-01-31"))
-    output_if_cancelled = run_command("insurers client --on 2027-01-07 --explain").stdout
-    expect output_if_cancelled.ends_with("2026-09-01 to 2027-02-01  1 -> 1  less than a year\n")
-  })
+  cancelled = edited(example_client, "2027-08-31", "2027-01-31")
+  output_if_cancelled = run(example_insurers, cancelled, "--on 2027-01-07 --explain").stdout
+  expect output_if_cancelled.ends_with("2026-09-01 to 2027-02-01  1 -> 1  less than a year\n")
 }
 
 // The Golf earns seven years of its own, and is then insured with the Mini's one.
-const swapped = `
-  {"vehicles": ["Golf", "Mini"], "policies": [
-    {"id": "P1", "vehicle": "Golf", "first_day": "2018-01-01", "last_day": "2024-12-31"},
-    {"id": "P2", "vehicle": "Mini", "first_day": "2024-01-01", "last_day": "2024-12-31"},
-    {"id": "P3", "vehicle": "Golf", "first_day": "2025-01-01", "last_day": "2025-06-30",
-     "bonus_from": "Mini"}]}
-  `
+fn swapped() -> List<Policy> {
+  [
+    cover("P1", "Golf", "2018-01-01", "2024-12-31"),
+    cover("P2", "Mini", "2024-01-01", "2024-12-31"),
+    Policy { ..cover("P3", "Golf", "2025-01-01", "2025-06-30"), bonus_from: "Mini" },
+  ]
+}
 
 test "an entitlement that a transfer set aside isn't shown as its car's" with scenarios {
   (date, timing) = each(
@@ -161,42 +165,62 @@ test "an entitlement that a transfer set aside isn't shown as its car's" with sc
     Plain Cover     level 1, 20% off
 
     """
-  with_examples(() => {
-    write_file("client", swapped)
-    expect run_command("insurers client --on {date}") == CommandResult { stdout: expected }
-  })
+  expect run(example_insurers, client_file(swapped()), "--on {date}")
+    == CommandResult { stdout: expected }
 }
 
 test "a name in a spare's heading can't control the terminal" with scenarios {
   name = each("Golf", "P1")
-  with_examples(() => {
-    write_file("client", swapped.replace(name, `\u001b[2J`))
-    output = run_command("insurers client --on 2027-01-07").stdout
-    expect output.starts_with("Spare") and not output.bytes.has(27)
-  })
+  output = run(example_insurers, edited(client_file(swapped()), name, `\u001b[2J`)).stdout
+  expect output.starts_with("Spare") and not output.bytes.has(27)
 }
 
-const kestrel = `
-  [{"name": "Kestrel Direct", "lapse_months": 36,
-    "protection": {"min_level": 3, "claims": 1, "window_months": 36},
-    "ladder": [
-      {"discount": 0, "step_back": [0]}, {"discount": 25, "step_back": [0]},
-      {"discount": 35, "step_back": [0]}, {"discount": 45, "step_back": [1, 0]},
-      {"discount": 55, "step_back": [2, 0]}, {"discount": 62.5, "step_back": [3, 1, 0]},
-      {"discount": 67.5, "step_back": [3, 1, 0]}, {"discount": 70, "step_back": [4, 2, 0]}]}]
-  `
+// An insurer as a file has it. A field that's none is left out.
+data InsurerEntry is json.Json {
+  name: Text,
+  lapse_months: Int,
+  protection: ProtectionEntry? = none,
+  claim_terms: ClaimTerms? = none,
+  ladder: List<Rung>,
+}
 
-fn expect_with_kestrel(
-  take policies: List<Policy>,
-  expected: CommandResult,
-  options: Str = "--on 2027-01-07",
-) {
-  history = History { vehicles: ["Golf", "Ka", "Mini", "Polo"], policies }
-  scenarios.run(main, autostart: false, () => {
-    write_file("insurers", kestrel)
-    write_file("client", json.encode(history))
-    expect run_command("insurers client {options}") == expected
-  })
+// The defaults are Kestrel's.
+data ProtectionEntry {
+  min_level: Int = 3,
+  claims: Int = 1,
+  window_months: Int = 36,
+  keeps_earning: Bool? = none,
+}
+
+const kestrel = InsurerEntry {
+  name: "Kestrel Direct",
+  lapse_months: 36,
+  protection: ProtectionEntry {},
+  ladder: [
+    Rung { discount: 0, step_back: [0] },
+    Rung { discount: 25, step_back: [0] },
+    Rung { discount: 35, step_back: [0] },
+    Rung { discount: 45, step_back: [1, 0] },
+    Rung { discount: 55, step_back: [2, 0] },
+    Rung { discount: 62.5, step_back: [3, 1, 0] },
+    Rung { discount: 67.5, step_back: [3, 1, 0] },
+    Rung { discount: 70, step_back: [4, 2, 0] },
+  ],
+}
+
+fn insurers_file(entries: List<InsurerEntry>) -> Text { json.encode(entries) }
+
+const earning = ProtectionEntry { keeps_earning: true }
+const osprey = InsurerEntry { ..kestrel, name: "Osprey", protection: earning }
+
+const wren = InsurerEntry {
+  ..kestrel,
+  name: "Wren",
+  protection: ProtectionEntry { keeps_earning: false },
+}
+
+fn refusal(file: Str, message: Str) -> CommandResult {
+  CommandResult { exit_code: 1, stderr: "ncd: {file}: {message}\n" }
 }
 
 fn cover(id: Str, vehicle: Str, first_day: Str, last_day: Str) -> Policy {
@@ -229,7 +253,7 @@ test "a new car can take the spare on the day that the other car renews" with sc
 
     """
   policies = golf_sold() + [in_2026("M3", "Mini"), in_2026("P1", "Polo", "M1")]
-  expect_with_kestrel(policies, CommandResult { stdout })
+  expect run(insurers_file([kestrel]), client_file(policies)) == CommandResult { stdout }
 }
 
 test "a car can go back to its own spare" with scenarios {
@@ -246,7 +270,7 @@ test "a car can go back to its own spare" with scenarios {
     """
   moved = Policy { ..cover("G2", "Golf", "2025-03-01", "2026-02-28"), bonus_from: "Mini" }
   policies = golf_and_mini() + [moved, in_2026("G3", "Golf", "G1")]
-  expect_with_kestrel(policies, CommandResult { stdout })
+  expect run(insurers_file([kestrel]), client_file(policies)) == CommandResult { stdout }
 }
 
 test "a policy that names its bonus goes before one that names the car" with scenarios {
@@ -261,7 +285,8 @@ test "a policy that names its bonus goes before one that names the car" with sce
 
     """
   ka = Policy { ..in_2026("A1", "Ka"), bonus_from: "Mini" }
-  expect_with_kestrel(golf_sold() + [ka, in_2026("P1", "Polo", "M2")], CommandResult { stdout })
+  policies = golf_sold() + [ka, in_2026("P1", "Polo", "M2")]
+  expect run(insurers_file([kestrel]), client_file(policies)) == CommandResult { stdout }
 }
 
 test "a named bonus that can't be taken exits with 1, and says why" with scenarios {
@@ -277,10 +302,8 @@ test "a named bonus that can't be taken exits with 1, and says why" with scenari
     (in_2026("P1", "Polo", "M1"), "{takes} M1, whose entitlement policy K1 has already continued"),
     (Policy { ..polo, bonus_from: "Mini" }, "can't have both bonus_from and bonus_from_policy"),
   )
-  expect_with_kestrel(golf_sold() + [in_2026("K1", "Ka", "M1"), refused], CommandResult {
-    exit_code: 1,
-    stderr: "ncd: client: policy P1 {reason}\n",
-  })
+  client = client_file(golf_sold() + [in_2026("K1", "Ka", "M1"), refused])
+  expect run(insurers_file([kestrel]), client) == refusal("client", "policy P1 {reason}")
 }
 
 test "four years from a leap day earn four levels, as one policy or as four" with scenarios {
@@ -303,7 +326,9 @@ test "four years from a leap day earn four levels, as one policy or as four" wit
     cover("P3", "Golf", "2022-03-01", "2023-02-28"),
     cover("P4", "Golf", "2023-03-01", "2024-02-28"),
   ]
-  expect_with_kestrel(each(as_one, as_four), CommandResult { stdout }, "--on 2024-02-01 --explain")
+  policies = each(as_one, as_four)
+  expect run(insurers_file([kestrel]), client_file(policies), "--on 2024-02-01 --explain")
+    == CommandResult { stdout }
 }
 
 test "365 days that include a leap day earn a level, and 364 days don't" with scenarios {
@@ -321,21 +346,23 @@ test "365 days that include a leap day earn a level, and 364 days don't" with sc
     cover("P1", "Golf", "2023-06-01", "2024-05-30"),
     cover("P2", "Golf", "2024-05-31", "2025-05-29"),
   ]
-  expect_with_kestrel(policies, CommandResult { stdout }, "--on 2025-05-01 --explain")
+  expect run(insurers_file([kestrel]), client_file(policies), "--on 2025-05-01 --explain")
+    == CommandResult { stdout }
 }
 
 test "a misspelled field or a syntax error gives its line once" with scenarios {
   misspelled = `line 6: "policies[1]": protectd isn't allowed here. Did you mean protected?`
-  (file, right, wrong, message) = each(
-    ("client", "protected", "protectd", misspelled),
-    ("client", `protected":`, "protectd\":\n", misspelled),
-    ("client", "true", "tru", "line 6: must be JSON, but has a syntax error at column 43"),
-    ("insurers", "62.5", "62.5.", "line 29: must be JSON, but has a syntax error at column 20"),
+  (right, wrong, message) = each(
+    ("protected", "protectd", misspelled),
+    (`protected":`, "protectd\":\n", misspelled),
+    ("true", "tru", "line 6: must be JSON, but has a syntax error at column 43"),
   )
-  with_examples(() => {
-    expect run_with_slip(file, right, wrong)
-      == CommandResult { exit_code: 1, stderr: "ncd: {file}: {message}\n" }
-  })
+  expect run(example_insurers, edited(example_client, right, wrong)) == refusal("client", message)
+}
+
+test "so does a syntax error among the insurers" with scenarios {
+  expect run(edited(example_insurers, "62.5", "62.5."), example_client)
+    == refusal("insurers", "line 29: must be JSON, but has a syntax error at column 20")
 }
 
 fn expect_one_line(error: json.Error, source: [u8]) {
@@ -370,8 +397,8 @@ test "--help prints the usage, and exits with 0" with scenarios {
       -h, --help
 
     """
-  arguments = each("--help", "-h", "insurers client --help")
-  with_examples(() => { expect run_command(arguments) == CommandResult { stdout } })
+  (paths, option) = each(("", "--help"), ("", "-h"), ("insurers client", "--help"))
+  expect run(example_insurers, example_client, option, paths) == CommandResult { stdout }
 }
 
 test "a claim that awaits recovery is listed, even if no level depends on it" with scenarios {
@@ -384,28 +411,23 @@ test "a claim that awaits recovery is listed, even if no level depends on it" wi
     Plain Cover     level 3, 50% off  level 3, 50% off
 
     """
-  with_examples(() => {
-    // Every insurer here takes a fire by its fault.
-    blameless = run_with_slip(
-      "client",
-      `"undecided"`,
-      `"not_at_fault", "kind": "fire", "recovery_pending": true`,
-    )
-    expect blameless.stdout.starts_with(expected)
 
-    // An undecided claim is open already.
-    expect run_with_slip("client", `"undecided"`, `"undecided", "recovery_pending": true`)
-      == run_with_slip("client", `"undecided"`, `"undecided", "recovery_pending": false`)
-  })
+  // Every insurer here takes a fire by its fault.
+  fire = `"not_at_fault", "kind": "fire", "recovery_pending": true`
+  blameless = edited(example_client, `"undecided"`, fire)
+  expect run(example_insurers, blameless).stdout.starts_with(expected)
+
+  // An undecided claim is open already.
+  pending = edited(example_client, `"undecided"`, `"undecided", "recovery_pending": true`)
+  not_pending = edited(example_client, `"undecided"`, `"undecided", "recovery_pending": false`)
+  expect run(example_insurers, pending) == run(example_insurers, not_pending)
 }
 
 test "a claim of an unknown kind exits with 1, and gives the line and the field" with scenarios {
   kinds = "accident, glass, theft, fire, vandalism, weather or uninsured_driver"
-  stderr = "ncd: client: line 14: \"claims[2].kind\": must be {kinds}\n"
-  with_examples(() => {
-    expect run_with_slip("client", `"C3",`, `"C3", "kind": "windscreen",`)
-      == CommandResult { exit_code: 1, stderr }
-  })
+  client = edited(example_client, `"C3",`, `"C3", "kind": "windscreen",`)
+  expect run(example_insurers, client)
+    == refusal("client", "line 14: \"claims[2].kind\": must be {kinds}")
 }
 
 test "an unknown or repeated kind in claim_terms, or an unknown term, does too" with scenarios {
@@ -417,46 +439,33 @@ test "an unknown or repeated kind in claim_terms, or an unknown term, does too" 
     (`"fire": "counts", "fire": "pauses"`, `"[0].claim_terms.fire": appears twice`),
     (`"fire": "by_fault", "fire": "by_fault"`, `"[0].claim_terms.fire": appears twice`),
   )
-  with_examples(() => {
-    write_file(
-      "insurers",
-      kestrel.replace(`"ladder"`, "\"claim_terms\": \{\n{terms}},\n\"ladder\""),
-    )
-    expect run_command("insurers client --on 2027-01-07")
-      == CommandResult { exit_code: 1, stderr: "ncd: insurers: line 4: {message}\n" }
-  })
+
+  // The file is on one line, apart from these terms.
+  file = edited(insurers_file([kestrel]), `"ladder"`, "\"claim_terms\": \{\n{terms}},\n\"ladder\"")
+  expect run(file, example_client) == refusal("insurers", "line 2: {message}")
 }
 
 test "an unknown kind can't control the terminal" with scenarios {
-  with_examples(() => {
-    write_file("insurers", kestrel.replace(`"ladder"`, `"claim_terms": {"\u001b[2J": 0}, "ladder"`))
-    run = run_command("insurers client --on 2027-01-07")
-    expect run.exit_code == 1 and not run.stderr.bytes.has(27)
-  })
+  terms = edited(insurers_file([kestrel]), `"ladder"`, `"claim_terms": {"\u001b[2J": 0}, "ladder"`)
+  ended = run(terms, example_client)
+  expect ended.exit_code == 1 and not ended.stderr.bytes.has(27)
 }
 
-// Uses the first few insurers of the example, and a client who only has a Golf.
-fn expect_for_golf(
-  insurer_count: Int,
-  policies: List<Policy>,
-  claims: Str,
-  stdout: Str,
-  options: Str = "--explain",
-) {
-  terms = json.decode<List<json.RawJson>>(example_insurers)[..insurer_count].map(entry => entry)
-  client = json.encode(History { vehicles: ["Golf"], policies })
-  on_golf = claims.replace(`{`, `{"vehicle": "Golf", `)
-  scenarios.run(main, autostart: false, () => {
-    write_file("insurers", json.encode(terms))
-    write_file("client", client.replace(`"claims":[]`, "\"claims\": [{on_golf}]"))
-    expect run_command("insurers client --on 2027-01-07 {options}") == CommandResult { stdout }
-  })
+// A file with just the first few insurers of the example.
+fn first_insurers(count: Int) -> Text {
+  var entries = json.decode<List<json.RawJson>>(example_insurers)
+  entries.truncate(count)
+  json.encode(entries)
+}
+
+fn incident(id: Str, vehicle: Str, date: Str, fault: Fault, kind: Kind = :accident) -> Claim {
+  Claim { ..crash(vehicle, date, fault), id, kind }
 }
 
 test "one theft holds the level, steps back or is overlooked, as each insurer says" with scenarios {
-  claims = `
-    {"id": "C1", "date": "2026-06-10", "fault": "not_at_fault", "kind": "theft", "cost": 5000}
-    `
+  claims: List<Claim> = [
+    Claim { ..incident("C1", "Golf", "2026-06-10", :not_at_fault, :theft), cost: 5000 },
+  ]
   stdout = """
     Golf (entitlement since 2022-03-01), at renewal on 2027-03-01
     Insurer         Standing
@@ -486,18 +495,19 @@ test "one theft holds the level, steps back or is overlooked, as each insurer sa
         2026-03-01 to 2027-03-01  3 -> 3  claim-free
 
     """
-  expect_for_golf(3, [cover("G1", "Golf", "2022-03-01", "2027-02-28")], claims, stdout)
+  client = client_file([cover("G1", "Golf", "2022-03-01", "2027-02-28")], claims)
+  expect run(example_insurers, client, "--on 2027-01-07 --explain") == CommandResult { stdout }
 }
 
 test "only the claims that count with an insurer use its protection" with scenarios {
-  claims = `
-    {"id": "C1", "date": "2023-05-01", "fault": "at_fault", "kind": "glass"},
-    {"id": "C2", "date": "2024-05-01", "fault": "not_at_fault", "kind": "theft"},
-    {"id": "C3", "date": "2025-05-01", "fault": "at_fault"},
-    {"id": "C9", "date": "2026-05-01", "fault": "not_at_fault", "kind": "vandalism"},
-    {"id": "C10", "date": "2026-05-01", "fault": "not_at_fault", "kind": "glass"},
-    {"id": "C11", "date": "2026-08-01", "fault": "at_fault", "kind": "fire"}
-    `
+  claims: List<Claim> = [
+    incident("C1", "Golf", "2023-05-01", :at_fault, :glass),
+    incident("C2", "Golf", "2024-05-01", :not_at_fault, :theft),
+    incident("C3", "Golf", "2025-05-01", :at_fault),
+    incident("C9", "Golf", "2026-05-01", :not_at_fault, :vandalism),
+    incident("C10", "Golf", "2026-05-01", :not_at_fault, :glass),
+    incident("C11", "Golf", "2026-08-01", :at_fault, :fire),
+  ]
   stdout = """
     Golf (entitlement since 2019-03-01), at renewal on 2027-03-01
     Insurer         Standing
@@ -528,14 +538,19 @@ test "only the claims that count with an insurer use its protection" with scenar
   policies: List<Policy> = [
     Policy { ..cover("G1", "Golf", "2019-03-01", "2027-02-28"), protected: true },
   ]
-  expect_for_golf(2, policies, claims, stdout)
+  client = client_file(policies, claims)
+  expect run(first_insurers(2), client, "--on 2027-01-07 --explain") == CommandResult { stdout }
 }
 
 test "a blameless client is shown that her bonus depends on a recovery" with scenarios {
-  claims = `
-    {"id": "C1", "date": "2026-06-10", "fault": "not_at_fault",
-     "cost": 5000, "recoveries": [2000], "recovery_pending": true}
-    `
+  claims: List<Claim> = [
+    Claim {
+      ..incident("C1", "Golf", "2026-06-10", :not_at_fault),
+      cost: 5000,
+      recoveries: [2000],
+      recovery_pending: true,
+    },
+  ]
   stdout = """
     Golf (entitlement since 2022-03-01), at renewal on 2027-03-01
     Claim C1 of 2026-06-10 is awaiting recovery.
@@ -545,16 +560,24 @@ test "a blameless client is shown that her bonus depends on a recovery" with sce
     Plain Cover     level 3, 50% off    level 3, 50% off
 
     """
-  expect_for_golf(3, [cover("G1", "Golf", "2022-03-01", "2027-02-28")], claims, stdout, options: "")
+  client = client_file([cover("G1", "Golf", "2022-03-01", "2027-02-28")], claims)
+  expect run(example_insurers, client) == CommandResult { stdout }
 }
 
 test "a fully recovered claim isn't open or in the workings, under any term" with scenarios {
-  claims = `
-    {"id": "C1", "date": "2025-06-10", "fault": "not_at_fault", "kind": "theft",
-     "cost": 900, "recoveries": [400, 500], "recovery_pending": true},
-    {"id": "C2", "date": "2026-06-10", "fault": "undecided", "kind": "glass",
-     "cost": 300, "recoveries": [300]}
-    `
+  claims: List<Claim> = [
+    Claim {
+      ..incident("C1", "Golf", "2025-06-10", :not_at_fault, :theft),
+      cost: 900,
+      recoveries: [400, 500],
+      recovery_pending: true,
+    },
+    Claim {
+      ..incident("C2", "Golf", "2026-06-10", :undecided, :glass),
+      cost: 300,
+      recoveries: [300],
+    },
+  ]
   stdout = """
     Golf (entitlement since 2022-03-01), at renewal on 2027-03-01
     Insurer         Standing
@@ -576,14 +599,15 @@ test "a fully recovered claim isn't open or in the workings, under any term" wit
         2026-03-01 to 2027-03-01  4 -> 5  claim-free
 
     """
-  expect_for_golf(2, [cover("G1", "Golf", "2022-03-01", "2027-02-28")], claims, stdout)
+  client = client_file([cover("G1", "Golf", "2022-03-01", "2027-02-28")], claims)
+  expect run(first_insurers(2), client, "--on 2027-01-07 --explain") == CommandResult { stdout }
 }
 
 test "undecided and pending claims are both recovered at best" with scenarios {
-  claims = `
-    {"id": "C2", "date": "2026-06-10", "fault": "at_fault", "recovery_pending": true},
-    {"id": "C1", "date": "2025-06-10", "fault": "undecided", "kind": "theft"}
-    `
+  claims: List<Claim> = [
+    Claim { ..incident("C2", "Golf", "2026-06-10", :at_fault), recovery_pending: true },
+    incident("C1", "Golf", "2025-06-10", :undecided, :theft),
+  ]
   stdout = """
     Golf (entitlement since 2022-03-01), at renewal on 2027-03-01
     Claim C1 of 2025-06-10 is open.
@@ -606,18 +630,18 @@ test "undecided and pending claims are both recovered at best" with scenarios {
         2026-03-01 to 2027-03-01  3 -> 1  1 claim
 
     """
-  expect_for_golf(1, [cover("G1", "Golf", "2022-03-01", "2027-02-28")], claims, stdout)
+  client = client_file([cover("G1", "Golf", "2022-03-01", "2027-02-28")], claims)
+  expect run(first_insurers(1), client, "--on 2027-01-07 --explain") == CommandResult { stdout }
 }
 
 test "a short year is paused too, and an ignored claim leaves its year's reason as it was"
     with scenarios {
-  claims = `
-    {"id": "C1", "date": "2025-08-31", "fault": "not_at_fault", "kind": "vandalism"},
-    {"id": "C2", "date": "2025-09-01", "fault": "at_fault", "kind": "glass"},
-    {"id": "C3", "date": "2026-06-10", "fault": "not_at_fault", "kind": "uninsured_driver",
-     "cost": 4000},
-    {"id": "C4", "date": "2026-07-01", "fault": "not_at_fault", "kind": "weather", "cost": 800}
-    `
+  claims: List<Claim> = [
+    incident("C1", "Golf", "2025-08-31", :not_at_fault, :vandalism),
+    incident("C2", "Golf", "2025-09-01", :at_fault, :glass),
+    Claim { ..incident("C3", "Golf", "2026-06-10", :not_at_fault, :uninsured_driver), cost: 4000 },
+    Claim { ..incident("C4", "Golf", "2026-07-01", :not_at_fault, :weather), cost: 800 },
+  ]
   stdout = """
     Golf (entitlement since 2024-03-01), at renewal on 2027-03-01
     Insurer         Standing
@@ -635,30 +659,12 @@ test "a short year is paused too, and an ignored claim leaves its year's reason 
     cover("G2", "Golf", "2025-09-01", "2026-02-28"),
     cover("G3", "Golf", "2026-03-01", "2027-02-28"),
   ]
-  expect_for_golf(1, policies, claims, stdout)
+  client = client_file(policies, claims)
+  expect run(first_insurers(1), client, "--on 2027-01-07 --explain") == CommandResult { stdout }
 }
-
-// Kestrel's entry under another name, with this value for keeps_earning.
-fn like_kestrel(name: Str, keeps_earning: Str) -> Text {
-  kestrel.replace("Kestrel Direct", name).replace("36}", "36, \"keeps_earning\": {keeps_earning}}")
-}
-
-const osprey = like_kestrel("Osprey", "true")
-const heron = like_kestrel("Heron", "true")
-const wren = like_kestrel("Wren", "false")
 
 fn protected_from(first_day: Str, vehicle: Str = "Golf") -> Policy {
   Policy { ..samples.policy(vehicle, first_day, "2027-02-28"), protected: true }
-}
-
-// Each of the entries is a JSON list of one insurer.
-fn expect_with_insurers(entries: List<Text>, history: History, options: Str, stdout: Str) {
-  terms = entries.flat_map(entry => json.decode<List<json.RawJson>>(entry))
-  scenarios.run(main, autostart: false, () => {
-    write_file("insurers", json.encode(terms))
-    write_file("client", json.encode(history))
-    expect run_command("insurers client {options}") == CommandResult { stdout }
-  })
 }
 
 test "a forgiven year earns a level only where keeps_earning is true" with scenarios {
@@ -692,8 +698,9 @@ test "a forgiven year earns a level only where keeps_earning is true" with scena
 
     """
   policy = Policy { ..protected_from("2021-03-01"), last_day: day("2026-02-28") }
-  history = samples.client([policy], [crash("Golf", "2025-06-10")])
-  expect_with_insurers([kestrel, osprey, wren], history, "--on 2026-01-07 --explain", stdout)
+  client = client_file([policy], [crash("Golf", "2025-06-10")])
+  expect run(insurers_file([kestrel, osprey, wren]), client, "--on 2026-01-07 --explain")
+    == CommandResult { stdout }
 }
 
 test "keeps_earning reaches the top of the ladder, and stops there" with scenarios {
@@ -709,11 +716,12 @@ test "keeps_earning reaches the top of the ladder, and stops there" with scenari
     Osprey          level 7, 70% off
 
     """
-  history = samples.client(
+  client = client_file(
     [protected_from("2019-03-01"), protected_from("2020-03-01", "Mini")],
     [crash("Golf", "2026-06-10"), crash("Mini", "2026-07-01")],
   )
-  expect_with_insurers([kestrel, osprey], history, "--on 2027-01-07", stdout)
+  expect run(insurers_file([kestrel, osprey]), client, "--on 2027-01-07")
+    == CommandResult { stdout }
 }
 
 test "two forgiven claims earn one level, and one of two still steps back" with scenarios {
@@ -738,12 +746,14 @@ test "two forgiven claims earn one level, and one of two still steps back" with 
         2026-03-01 to 2027-03-01  4 -> 5  2 claims, 2 forgiven
 
     """
-  history = samples.client(
+  client = client_file(
     [protected_from("2022-03-01")],
     [crash("Golf", "2026-04-02"), crash("Golf", "2026-11-20")],
   )
-  forgives_two = heron.replace(`"claims": 1`, `"claims": 2`)
-  expect_with_insurers([osprey, forgives_two], history, "--on 2027-01-07 --explain", stdout)
+  protection = ProtectionEntry { ..earning, claims: 2 }
+  heron = InsurerEntry { ..kestrel, name: "Heron", protection }
+  expect run(insurers_file([osprey, heron]), client, "--on 2027-01-07 --explain")
+    == CommandResult { stdout }
 }
 
 test "a forgiven claim uses up protection though its year earned a level" with scenarios {
@@ -768,12 +778,14 @@ test "a forgiven claim uses up protection though its year earned a level" with s
         2026-03-01 to 2027-03-01  4 -> 5  1 claim, 1 forgiven
 
     """
-  history = samples.client(
+  client = client_file(
     [protected_from("2022-03-01")],
     [crash("Golf", "2025-06-10"), crash("Golf", "2026-06-10")],
   )
-  forgives_yearly = heron.replace(`"window_months": 36`, `"window_months": 12`)
-  expect_with_insurers([osprey, forgives_yearly], history, "--on 2027-01-07 --explain", stdout)
+  protection = ProtectionEntry { ..earning, window_months: 12 }
+  heron = InsurerEntry { ..kestrel, name: "Heron", protection }
+  expect run(insurers_file([osprey, heron]), client, "--on 2027-01-07 --explain")
+    == CommandResult { stdout }
 }
 
 test "keeps_earning does nothing without protection, or below min_level" with scenarios {
@@ -799,11 +811,12 @@ test "keeps_earning does nothing without protection, or below min_level" with sc
         2026-03-01 to 2027-03-01  2 -> 0  1 claim
 
     """
-  history = samples.client(
+  client = client_file(
     [samples.policy("Mini", "2022-03-01", "2027-02-28"), protected_from("2024-03-01")],
     [crash("Golf", "2026-06-10"), crash("Mini", "2026-07-01")],
   )
-  expect_with_insurers([osprey], history, "--on 2027-01-07 --explain", stdout)
+  expect run(insurers_file([osprey]), client, "--on 2027-01-07 --explain")
+    == CommandResult { stdout }
 }
 
 test "an open claim that's forgiven earns at worst too, and is still listed" with scenarios {
@@ -839,9 +852,10 @@ test "an open claim that's forgiven earns at worst too, and is still listed" wit
         2026-03-01 to 2027-03-01  3 -> 4  1 claim, 1 forgiven
 
     """
-  open = Claim { ..crash("Golf", "2026-10-02", :undecided), id: "C1" }
-  history = samples.client([protected_from("2023-03-01")], [open])
-  expect_with_insurers([kestrel, osprey], history, "--on 2027-01-07 --explain", stdout)
+  open = incident("C1", "Golf", "2026-10-02", :undecided)
+  client = client_file([protected_from("2023-03-01")], [open])
+  expect run(insurers_file([kestrel, osprey]), client, "--on 2027-01-07 --explain")
+    == CommandResult { stdout }
 }
 
 test "a forgiven theft earns a level, and later years build on it" with scenarios {
@@ -868,32 +882,21 @@ test "a forgiven theft earns a level, and later years build on it" with scenario
         2026-03-01 to 2027-03-01  4 -> 5  claim-free
 
     """
-  stolen = Claim { ..crash("Golf", "2024-08-15", :not_at_fault), id: "C1", kind: :theft }
-  history = samples.client([protected_from("2021-03-01")], [stolen])
-  terms = `"claim_terms": {"theft": "counts"}, "ladder"`
-  entries = [osprey, wren].map(entry => entry.replace(`"ladder"`, terms))
-  expect_with_insurers(entries, history, "--on 2027-01-07 --explain", stdout)
+  stolen = incident("C1", "Golf", "2024-08-15", :not_at_fault, :theft)
+  client = client_file([protected_from("2021-03-01")], [stolen])
+  claim_terms = ClaimTerms { theft: :counts }
+  entries = [osprey, wren].map(entry => InsurerEntry { ..entry, claim_terms })
+  expect run(insurers_file(entries), client, "--on 2027-01-07 --explain")
+    == CommandResult { stdout }
 }
 
 test "any other value for keeps_earning exits with 1, and gives the line and the field"
     with scenarios {
   value = each(`"yes"`, `"true"`, "1", "0", "null", "[]", `{}`)
   reason = if value == "null" { "is null" } else { "must be true or false" }
-  stderr = "ncd: insurers: line 2: \"[0].protection.keeps_earning\": {reason}\n"
-  with_examples(() => {
-    write_file("insurers", like_kestrel("Osprey", value))
-    expect run_command("insurers client --on 2027-01-07") == CommandResult { exit_code: 1, stderr }
-  })
-}
-
-// A Golf with five years of cover, and a claim on line 3 that has these fields too.
-fn golf_with_claim(fields: Str) -> Text {
-  client = `
-    {"vehicles": ["Golf"], "policies": [
-     {"id": "G1", "vehicle": "Golf", "first_day": "2021-03-01", "last_day": "2026-02-28"}],
-     "claims": [{"id": "C1", "vehicle": "Golf", "date": "2025-06-10", FIELDS}]}
-    `
-  client.replace("FIELDS", fields)
+  terms = edited(example_insurers, `"min_level": 4`, "\"min_level\": 4, \"keeps_earning\": {value}")
+  expect run(terms, example_client)
+    == refusal("insurers", "line 5: \"[0].protection.keeps_earning\": {reason}")
 }
 
 test "recoveries above the cost exit with 1, even by a penny or after the date" with scenarios {
@@ -901,13 +904,10 @@ test "recoveries above the cost exit with 1, even by a penny or after the date" 
     `"fault": "at_fault", "cost": 2000, "recoveries": [50000]`,
     `"fault": "not_at_fault", "cost": 2000, "recoveries": [1500, 500, 0.01]`,
   )
-  date = each("2026-01-07", "2020-01-01")
-  stderr = "ncd: client: line 3: \"claims[0]\": has recoveries of more than its cost\n"
-  with_examples(() => {
-    write_file("insurers", kestrel)
-    write_file("client", golf_with_claim(fields))
-    expect run_command("insurers client --on {date}") == CommandResult { exit_code: 1, stderr }
-  })
+  date = each("2026-01-07", "2010-01-01")
+  client = edited(example_client, `"fault": "at_fault", "cost": 3200`, fields)
+  expect run(example_insurers, client, "--on {date}")
+    == refusal("client", `line 13: "claims[1]": has recoveries of more than its cost`)
 }
 
 test "a car is without cover from when its own cover ended, and lapses from its entitlement's date"
@@ -929,7 +929,8 @@ test "a car is without cover from when its own cover ended, and lapses from its 
     cover("M1", "Mini", "2021-01-01", "2021-12-31"),
     samples.changed_to("Polo", "2026-01-07", moved),
   ]
-  expect_with_kestrel(policies, CommandResult { stdout }, "--on 2026-01-07")
+  expect run(insurers_file([kestrel]), client_file(policies), "--on 2026-01-07")
+    == CommandResult { stdout }
 }
 
 test "a car without cover is told that its bonus is promised to another" with scenarios {
@@ -944,7 +945,8 @@ test "a car without cover is told that its bonus is promised to another" with sc
     cover("G1", "Golf", "2020-01-01", "2025-12-31"),
     Policy { ..cover("P1", "Polo", "2026-02-01", "2027-01-31"), bonus_from: "Golf" },
   ]
-  expect_with_kestrel(policies, CommandResult { stdout }, "--on 2026-01-07")
+  expect run(insurers_file([kestrel]), client_file(policies), "--on 2026-01-07")
+    == CommandResult { stdout }
 }
 
 test "an insured car is told too, and so is a spare that goes back to its own car" with scenarios {
@@ -968,7 +970,8 @@ test "an insured car is told too, and so is a spare that goes back to its own ca
     in_2026("M3", "Mini", "M1"),
     in_2026("P1", "Polo", "M2"),
   ]
-  expect_with_kestrel(policies, CommandResult { stdout }, "--on 2026-01-07")
+  expect run(insurers_file([kestrel]), client_file(policies), "--on 2026-01-07")
+    == CommandResult { stdout }
 }
 
 test "a promised bonus is given last before the open claims, and a renewal isn't" with scenarios {
@@ -985,41 +988,27 @@ test "a promised bonus is given last before the open claims, and a renewal isn't
     Kestrel Direct  level 3, 45% off  level 0, 0% off
 
     """
-  history = History {
-    vehicles: ["Golf", "Ka", "Mini", "Polo"],
-    policies: [
-      cover("G1", "Golf", "2019-01-01", "2023-12-31"),
-      cover("M1", "Mini", "2021-01-01", "2023-12-31"),
-      Policy { ..cover("M2", "Mini", "2024-01-01", "2024-12-31"), bonus_from: "Golf" },
-      Policy { ..cover("P1", "Polo", "2025-03-01", "2026-02-28"), bonus_from: "Mini" },
-      in_2026("P2", "Polo"),
-      Policy { ..cover("K1", "Ka", "2026-02-01", "2027-01-31"), bonus_from_policy: "M1" },
-      cover("M3", "Mini", "2026-06-01", "2027-05-31"),
-    ],
-    claims: [Claim { ..crash("Mini", "2023-06-10", :undecided), id: "C1" }],
-  }
-
-  expect_with_insurers([kestrel], history, "--on 2026-01-07", stdout)
+  policies: List<Policy> = [
+    cover("G1", "Golf", "2019-01-01", "2023-12-31"),
+    cover("M1", "Mini", "2021-01-01", "2023-12-31"),
+    Policy { ..cover("M2", "Mini", "2024-01-01", "2024-12-31"), bonus_from: "Golf" },
+    Policy { ..cover("P1", "Polo", "2025-03-01", "2026-02-28"), bonus_from: "Mini" },
+    in_2026("P2", "Polo"),
+    Policy { ..cover("K1", "Ka", "2026-02-01", "2027-01-31"), bonus_from_policy: "M1" },
+    cover("M3", "Mini", "2026-06-01", "2027-05-31"),
+  ]
+  client = client_file(policies, [incident("C1", "Mini", "2023-06-10", :undecided)])
+  expect run(insurers_file([kestrel]), client, "--on 2026-01-07") == CommandResult { stdout }
 }
 
 test "an unknown field is named, even if it's like no known one" with scenarios {
-  (file, source, message) = each(
-    (
-      "insurers",
-      kestrel.replace(`"ladder"`, `"keeps_earning": true, "ladder"`),
-      `line 3: "[0]": keeps_earning isn't allowed here`,
-    ),
-    (
-      "client",
-      golf_with_claim(`"fault": "at_fault", "excess": 250`),
-      `line 3: "claims[0]": excess isn't allowed here`,
-    ),
-  )
-  with_examples(() => {
-    write_file(file, source)
-    expect run_command("insurers client --on 2026-01-07")
-      == CommandResult { exit_code: 1, stderr: "ncd: {file}: {message}\n" }
-  })
+  terms = edited(example_insurers, `"ladder"`, `"keeps_earning": true, "ladder"`)
+  expect run(terms, example_client)
+    == refusal("insurers", `line 8: "[0]": keeps_earning isn't allowed here`)
+
+  client = edited(example_client, `"cost": 3200`, `"cost": 3200, "excess": 250`)
+  expect run(example_insurers, client)
+    == refusal("client", `line 13: "claims[1]": excess isn't allowed here`)
 }
 
 // Adds the field to each object of the file in turn.
@@ -1061,9 +1050,6 @@ test "an odd name is given whole and in quotes, and can't control the terminal" 
     (`x\"ecoveries`, `"x\"ecoveries" isn't allowed here. Did you mean recoveries?`),
     (long, "\"{long}\" isn't allowed here"),
   )
-  with_examples(() => {
-    write_file("client", golf_with_claim("\"{written}\": 0"))
-    expect run_command("insurers client --on 2026-01-07")
-      == CommandResult { exit_code: 1, stderr: "ncd: client: line 3: \"claims[0]\": {shown}\n" }
-  })
+  client = edited(example_client, `"fault": "at_fault", "cost": 3200`, "\"{written}\": 0")
+  expect run(example_insurers, client) == refusal("client", "line 13: \"claims[1]\": {shown}")
 }
