@@ -1,16 +1,17 @@
-// These tests run the real main on a simulated machine.
+// These tests run the real main on a simulated machine. Those here try its options, and command/
+// has a file for each other subject.
 import server/scenarios { CommandResult, run_command, write_file }
-import ./claims { Claim, Fault, Name }
-import ./kinds { ClaimTerms, Kind }
-import ./ladder { Rung }
+import ./claims { Claim }
+import ./command/inputs {
+  InsurerEntry, ProtectionEntry, client_file, edited, example_client, example_insurers,
+  first_insurers, insurers_file, kestrel,
+}
+import ./kinds { ClaimTerms }
 import ./policies { Policy }
-import ./samples { crash, day }
-
-const example_insurers: [u8] = embed "../examples/insurers.json"
-const example_client: [u8] = embed "../examples/client.json"
+import ./samples { cover, crash, day, golf_and_mini, golf_sold, in_2026, incident }
 
 // Runs the command on a machine that has just these two files, called "insurers" and "client".
-fn run(
+pub fn run(
   terms: [u8],
   client: [u8],
   options: Str = "--on 2027-01-07",
@@ -24,16 +25,6 @@ fn run(
   })
 
   ended
-}
-
-fn client_file(take policies: List<Policy>, take claims: List<Claim> = []) -> Text {
-  json.encode(History { vehicles: ["Golf", "Ka", "Mini", "Polo"], policies, claims })
-}
-
-// Fails the test if there's nothing to replace.
-fn edited(file: [u8], before: Str, after: Str) -> List<u8> {
-  expect file.contains(before)
-  file.replace(before, after)
 }
 
 test "each car is shown with each insurer, at best and at worst if a claim is open" with scenarios {
@@ -68,26 +59,6 @@ test "a car without cover is shown as of the date" with scenarios {
   expect run(example_insurers, example_client, "--on 2025-01-01").stdout.ends_with(expected)
   expect run(example_insurers, example_client, "--on 2010-01-01").stdout
     == "No policy had begun by 2010-01-01.\n"
-}
-
-test "a mistake in an insurer's terms exits with 1, and says where it is" with scenarios {
-  (right, wrong, message) = each(
-    ("[4, 2, 0]", "[4, 5]", "Kestrel Direct: level 7 steps back less far for more claims"),
-    ("62.5", "625", `line 29: "[1].ladder[5].discount": must be 0 to 100`),
-  )
-  expect run(edited(example_insurers, right, wrong), example_client) == refusal("insurers", message)
-}
-
-test "a mistake in a history exits with 1, and says where it is" with scenarios {
-  (right, wrong, message) = each(
-    ("2023-05-31", "2020-05-31", `line 7: "policies[2]": ends before it begins`),
-    (
-      "2022-02-28",
-      "2022-03-01",
-      "policy P2 takes its bonus from Fiesta, which has none that's out of use by then",
-    ),
-  )
-  expect run(example_insurers, edited(example_client, right, wrong)) == refusal("client", message)
 }
 
 test "a name can't control the terminal" with scenarios {
@@ -175,41 +146,6 @@ test "a name in a spare's heading can't control the terminal" with scenarios {
   expect output.starts_with("Spare") and not output.bytes.has(27)
 }
 
-// An insurer as a file has it. A field that's none is left out.
-data InsurerEntry is json.Json {
-  name: Text,
-  lapse_months: Int,
-  protection: ProtectionEntry? = none,
-  claim_terms: ClaimTerms? = none,
-  ladder: List<Rung>,
-}
-
-// The defaults are Kestrel's.
-data ProtectionEntry {
-  min_level: Int = 3,
-  claims: Int = 1,
-  window_months: Int = 36,
-  keeps_earning: Bool? = none,
-}
-
-const kestrel = InsurerEntry {
-  name: "Kestrel Direct",
-  lapse_months: 36,
-  protection: ProtectionEntry {},
-  ladder: [
-    Rung { discount: 0, step_back: [0] },
-    Rung { discount: 25, step_back: [0] },
-    Rung { discount: 35, step_back: [0] },
-    Rung { discount: 45, step_back: [1, 0] },
-    Rung { discount: 55, step_back: [2, 0] },
-    Rung { discount: 62.5, step_back: [3, 1, 0] },
-    Rung { discount: 67.5, step_back: [3, 1, 0] },
-    Rung { discount: 70, step_back: [4, 2, 0] },
-  ],
-}
-
-fn insurers_file(entries: List<InsurerEntry>) -> Text { json.encode(entries) }
-
 const earning = ProtectionEntry { keeps_earning: true }
 const osprey = InsurerEntry { ..kestrel, name: "Osprey", protection: earning }
 
@@ -217,28 +153,6 @@ const wren = InsurerEntry {
   ..kestrel,
   name: "Wren",
   protection: ProtectionEntry { keeps_earning: false },
-}
-
-fn refusal(file: Str, message: Str) -> CommandResult {
-  CommandResult { exit_code: 1, stderr: "ncd: {file}: {message}\n" }
-}
-
-fn cover(id: Str, vehicle: Str, first_day: Str, last_day: Str) -> Policy {
-  Policy { ..samples.policy(vehicle, first_day, last_day), id }
-}
-
-fn in_2026(id: Str, vehicle: Str, take bonus_from_policy: Name? = none) -> Policy {
-  Policy { ..cover(id, vehicle, "2026-03-01", "2027-02-28"), bonus_from_policy }
-}
-
-fn golf_and_mini() -> List<Policy> {
-  [cover("G1", "Golf", "2018-03-01", "2025-02-28"), cover("M1", "Mini", "2024-03-01", "2025-02-28")]
-}
-
-// The Golf's seven years move to the Mini, whose own year becomes a spare.
-fn golf_sold() -> List<Policy> {
-  moved = Policy { ..cover("M2", "Mini", "2025-03-01", "2026-02-28"), bonus_from: "Golf" }
-  golf_and_mini() + [moved]
 }
 
 test "a new car can take the spare on the day that the other car renews" with scenarios {
@@ -289,23 +203,6 @@ test "a policy that names its bonus goes before one that names the car" with sce
   expect run(insurers_file([kestrel]), client_file(policies)) == CommandResult { stdout }
 }
 
-test "a named bonus that can't be taken exits with 1, and says why" with scenarios {
-  polo = in_2026("P1", "Polo", "M2")
-  takes = "takes its bonus from policy"
-  (refused, reason) = each(
-    (in_2026("P1", "Polo", "M9"), "{takes} M9, which doesn't exist"),
-    (
-      Policy { ..polo, first_day: day("2026-02-28"), last_day: day("2027-02-27") },
-      "{takes} M2, which hasn't ended before P1 begins",
-    ),
-    (in_2026("P1", "Polo", "G1"), "{takes} G1, whose entitlement policy M2 has already continued"),
-    (in_2026("P1", "Polo", "M1"), "{takes} M1, whose entitlement policy K1 has already continued"),
-    (Policy { ..polo, bonus_from: "Mini" }, "can't have both bonus_from and bonus_from_policy"),
-  )
-  client = client_file(golf_sold() + [in_2026("K1", "Ka", "M1"), refused])
-  expect run(insurers_file([kestrel]), client) == refusal("client", "policy P1 {reason}")
-}
-
 test "four years from a leap day earn four levels, as one policy or as four" with scenarios {
   stdout = """
     Golf (entitlement since 2020-02-29), at renewal on 2024-02-29
@@ -348,21 +245,6 @@ test "365 days that include a leap day earn a level, and 364 days don't" with sc
   ]
   expect run(insurers_file([kestrel]), client_file(policies), "--on 2025-05-01 --explain")
     == CommandResult { stdout }
-}
-
-test "a misspelled field or a syntax error gives its line once" with scenarios {
-  misspelled = `line 6: "policies[1]": protectd isn't allowed here. Did you mean protected?`
-  (right, wrong, message) = each(
-    ("protected", "protectd", misspelled),
-    (`protected":`, "protectd\":\n", misspelled),
-    ("true", "tru", "line 6: must be JSON, but has a syntax error at column 43"),
-  )
-  expect run(example_insurers, edited(example_client, right, wrong)) == refusal("client", message)
-}
-
-test "so does a syntax error among the insurers" with scenarios {
-  expect run(edited(example_insurers, "62.5", "62.5."), example_client)
-    == refusal("insurers", "line 29: must be JSON, but has a syntax error at column 20")
 }
 
 fn expect_one_line(error: json.Error, source: [u8]) {
@@ -421,45 +303,6 @@ test "a claim that awaits recovery is listed, even if no level depends on it" wi
   pending = edited(example_client, `"undecided"`, `"undecided", "recovery_pending": true`)
   not_pending = edited(example_client, `"undecided"`, `"undecided", "recovery_pending": false`)
   expect run(example_insurers, pending) == run(example_insurers, not_pending)
-}
-
-test "a claim of an unknown kind exits with 1, and gives the line and the field" with scenarios {
-  kinds = "accident, glass, theft, fire, vandalism, weather or uninsured_driver"
-  client = edited(example_client, `"C3",`, `"C3", "kind": "windscreen",`)
-  expect run(example_insurers, client)
-    == refusal("client", "line 14: \"claims[2].kind\": must be {kinds}")
-}
-
-test "an unknown or repeated kind in claim_terms, or an unknown term, does too" with scenarios {
-  (terms, message) = each(
-    (`"thfet": "counts"`, `"[0].claim_terms.thfet": thfet isn't allowed here. Did you mean theft?`),
-    (`"windscreen": "counts"`, `"[0].claim_terms.windscreen": windscreen isn't allowed here`),
-    (`"line 1": "counts"`, `"[0].claim_terms": "line 1" isn't allowed here`),
-    (`"theft": "holds"`, `"[0].claim_terms.theft": must be by_fault, counts, pauses or ignored`),
-    (`"fire": "counts", "fire": "pauses"`, `"[0].claim_terms.fire": appears twice`),
-    (`"fire": "by_fault", "fire": "by_fault"`, `"[0].claim_terms.fire": appears twice`),
-  )
-
-  // The file is on one line, apart from these terms.
-  file = edited(insurers_file([kestrel]), `"ladder"`, "\"claim_terms\": \{\n{terms}},\n\"ladder\"")
-  expect run(file, example_client) == refusal("insurers", "line 2: {message}")
-}
-
-test "an unknown kind can't control the terminal" with scenarios {
-  terms = edited(insurers_file([kestrel]), `"ladder"`, `"claim_terms": {"\u001b[2J": 0}, "ladder"`)
-  ended = run(terms, example_client)
-  expect ended.exit_code == 1 and not ended.stderr.bytes.has(27)
-}
-
-// A file with just the first few insurers of the example.
-fn first_insurers(count: Int) -> Text {
-  var entries = json.decode<List<json.RawJson>>(example_insurers)
-  entries.truncate(count)
-  json.encode(entries)
-}
-
-fn incident(id: Str, vehicle: Str, date: Str, fault: Fault, kind: Kind = :accident) -> Claim {
-  Claim { ..crash(vehicle, date, fault), id, kind }
 }
 
 test "one theft holds the level, steps back or is overlooked, as each insurer says" with scenarios {
@@ -890,26 +733,6 @@ test "a forgiven theft earns a level, and later years build on it" with scenario
     == CommandResult { stdout }
 }
 
-test "any other value for keeps_earning exits with 1, and gives the line and the field"
-    with scenarios {
-  value = each(`"yes"`, `"true"`, "1", "0", "null", "[]", `{}`)
-  reason = if value == "null" { "is null" } else { "must be true or false" }
-  terms = edited(example_insurers, `"min_level": 4`, "\"min_level\": 4, \"keeps_earning\": {value}")
-  expect run(terms, example_client)
-    == refusal("insurers", "line 5: \"[0].protection.keeps_earning\": {reason}")
-}
-
-test "recoveries above the cost exit with 1, even by a penny or after the date" with scenarios {
-  fields = each(
-    `"fault": "at_fault", "cost": 2000, "recoveries": [50000]`,
-    `"fault": "not_at_fault", "cost": 2000, "recoveries": [1500, 500, 0.01]`,
-  )
-  date = each("2026-01-07", "2010-01-01")
-  client = edited(example_client, `"fault": "at_fault", "cost": 3200`, fields)
-  expect run(example_insurers, client, "--on {date}")
-    == refusal("client", `line 13: "claims[1]": has recoveries of more than its cost`)
-}
-
 test "a car is without cover from when its own cover ended, and lapses from its entitlement's date"
     with scenarios {
   stdout = """
@@ -1001,16 +824,6 @@ test "a promised bonus is given last before the open claims, and a renewal isn't
   expect run(insurers_file([kestrel]), client, "--on 2026-01-07") == CommandResult { stdout }
 }
 
-test "an unknown field is named, even if it's like no known one" with scenarios {
-  terms = edited(example_insurers, `"ladder"`, `"keeps_earning": true, "ladder"`)
-  expect run(terms, example_client)
-    == refusal("insurers", `line 8: "[0]": keeps_earning isn't allowed here`)
-
-  client = edited(example_client, `"cost": 3200`, `"cost": 3200, "excess": 250`)
-  expect run(example_insurers, client)
-    == refusal("client", `line 13: "claims[1]": excess isn't allowed here`)
-}
-
 // Adds the field to each object of the file in turn.
 fn expect_named(file: [u8], name: Str, read: fn([u8]) fails json.Error | insurers.Problem) {
   for at, byte in file {
@@ -1035,21 +848,4 @@ test "any unknown field, anywhere in either file, is named and has its line give
   client = example_client.replace(`"protected"`, changes)
   expect_named(client, name, source => { _ = json.decode_strict<History>(source) })
   expect_named(example_insurers, name, source => { _ = insurers.parse(source) })
-}
-
-test "an odd name is given whole and in quotes, and can't control the terminal" with scenarios {
-  long = "long ".repeat(40)
-  (written, shown) = each(
-    ("", `"" isn't allowed here`),
-    ("line 3: at line 3, ", `"line 3: at line 3, " isn't allowed here`),
-    (`co\u00fbt total`, `"coût total" isn't allowed here`),
-    (`\"a\\\"b\\`, `"\"a\\\"b\\" isn't allowed here`),
-    (`\u001b[2J\n\u007f\u009b\u202e`, `"\u001b[2J\n\x7f\xc2\x9b\xe2\x80\xae" isn't allowed here`),
-    (`recoveries\t`, `"recoveries\t" isn't allowed here. Did you mean recoveries?`),
-    (`recoverie\u001b`, `"recoverie\u001b" isn't allowed here. Did you mean recoveries?`),
-    (`x\"ecoveries`, `"x\"ecoveries" isn't allowed here. Did you mean recoveries?`),
-    (long, "\"{long}\" isn't allowed here"),
-  )
-  client = edited(example_client, `"fault": "at_fault", "cost": 3200`, "\"{written}\": 0")
-  expect run(example_insurers, client) == refusal("client", "line 13: \"claims[1]\": {shown}")
 }

@@ -1,8 +1,9 @@
 // Short ways to write the values that many tests need.
 import time { Date }
-import ./claims { Claim, Fault }
+import ./claims { Claim, Fault, Name }
 import ./history { History }
 import ./insurers { Insurer }
+import ./kinds { Kind }
 import ./ladder { Ladder, Rung }
 import ./policies { Policy, VehicleChange }
 import ./protection { Protection }
@@ -18,6 +19,14 @@ pub fn policy(vehicle: Str, first_day: Str, last_day: Str) -> Policy {
   }
 }
 
+pub fn cover(id: Str, vehicle: Str, first_day: Str, last_day: Str) -> Policy {
+  Policy { ..policy(vehicle, first_day, last_day), id }
+}
+
+pub fn in_2026(id: Str, vehicle: Str, take bonus_from_policy: Name? = none) -> Policy {
+  Policy { ..cover(id, vehicle, "2026-03-01", "2027-02-28"), bonus_from_policy }
+}
+
 pub fn changed_to(vehicle: Str, date: Str, take before: Policy) -> Policy {
   change = VehicleChange { date: day(date), vehicle }
   Policy { ..before, vehicle_changes: before.vehicle_changes + [change] }
@@ -27,8 +36,22 @@ pub fn crash(vehicle: Str, date: Str, fault: Fault = :at_fault) -> Claim {
   Claim { id: "{vehicle}/{date}", vehicle, date: day(date), fault }
 }
 
+pub fn incident(id: Str, vehicle: Str, date: Str, fault: Fault, kind: Kind = :accident) -> Claim {
+  Claim { ..crash(vehicle, date, fault), id, kind }
+}
+
 pub fn client(take policies: List<Policy>, take claims: List<Claim> = []) -> History {
   History { vehicles: ["Golf", "Mini", "Polo"], policies, claims }
+}
+
+pub fn golf_and_mini() -> List<Policy> {
+  [cover("G1", "Golf", "2018-03-01", "2025-02-28"), cover("M1", "Mini", "2024-03-01", "2025-02-28")]
+}
+
+// The Golf's seven years move to the Mini, whose own year becomes a spare.
+pub fn golf_sold() -> List<Policy> {
+  moved = Policy { ..cover("M2", "Mini", "2025-03-01", "2026-02-28"), bonus_from: "Golf" }
+  golf_and_mini() + [moved]
 }
 
 // Has levels 0 to 5, and takes off two for each claim. From level 4, it forgives 1 claim in 3
