@@ -1,14 +1,13 @@
 // These tests run the real main on a simulated machine. Those here try its options, and command/
 // has a file for each other subject.
 import server/scenarios { CommandResult, run_command, write_file }
-import ./claims { Claim }
 import ./command/inputs {
-  InsurerEntry, ProtectionEntry, client_file, edited, example_client, example_insurers,
-  first_insurers, insurers_file, kestrel,
+  InsurerEntry, ProtectionEntry, client_file, example_client, example_insurers, insurers_file,
+  kestrel,
 }
 import ./kinds { ClaimTerms }
 import ./policies { Policy }
-import ./samples { cover, crash, day, incident }
+import ./samples { crash, day, incident }
 
 // Runs the command on a machine that has just these two files, called "insurers" and "client".
 pub fn run(
@@ -53,37 +52,6 @@ test "a missing file or a wrong option exits with 2" with scenarios {
   expect run(example_insurers, example_client, "--on 2027-02-30").exit_code == 2
 }
 
-test "--explain shows each year, and both outlooks where they differ" with scenarios {
-  held = """
-      Harbour Mutual, at worst
-        2018-03-01 to 2019-03-01  0 -> 1  claim-free
-        2019-03-01 to 2020-03-01  1 -> 2  claim-free
-        2020-03-01 to 2021-03-01  2 -> 3  claim-free
-        2021-03-01 to 2022-03-01  3 -> 4  claim-free
-        2022-03-01 to 2023-03-01  4 -> 5  claim-free
-        2023-03-01 to 2024-03-01  5 -> 5  claim-free
-        2024-03-01 to 2025-03-01  5 -> 5  1 claim, 1 forgiven
-        2025-03-01 to 2026-03-01  5 -> 5  claim-free
-        2026-03-01 to 2027-03-01  5 -> 5  1 claim, 1 forgiven
-    """
-  lapsed = """
-      Plain Cover
-        2021-06-01 to 2022-06-01  0 -> 1  claim-free
-        2022-06-01 to 2023-06-01  1 -> 2  claim-free
-        the gap in cover is too long, so the level returns to 0
-
-    """
-  output = run(example_insurers, example_client, "--on 2027-01-07 --explain").stdout
-  expect output.contains(held)
-  expect output.contains("    2026-03-01 to 2027-03-01  7 -> 4  1 claim (C3 accident: counts)\n")
-  expect output.contains(lapsed + "    2025-09-01 to 2026-09-01  0 -> 1  claim-free\n")
-  expect run(example_insurers, example_client, "--on 2025-01-01 --explain").stdout.ends_with(lapsed)
-
-  cancelled = edited(example_client, "2027-08-31", "2027-01-31")
-  output_if_cancelled = run(example_insurers, cancelled, "--on 2027-01-07 --explain").stdout
-  expect output_if_cancelled.ends_with("2026-09-01 to 2027-02-01  1 -> 1  less than a year\n")
-}
-
 const earning = ProtectionEntry { keeps_earning: true }
 const osprey = InsurerEntry { ..kestrel, name: "Osprey", protection: earning }
 
@@ -91,50 +59,6 @@ const wren = InsurerEntry {
   ..kestrel,
   name: "Wren",
   protection: ProtectionEntry { keeps_earning: false },
-}
-
-test "four years from a leap day earn four levels, as one policy or as four" with scenarios {
-  stdout = """
-    Golf (entitlement since 2020-02-29), at renewal on 2024-02-29
-    Insurer         Standing
-    Kestrel Direct  level 4, 55% off
-
-      Kestrel Direct
-        2020-02-29 to 2021-03-01  0 -> 1  claim-free
-        2021-03-01 to 2022-03-01  1 -> 2  claim-free
-        2022-03-01 to 2023-03-01  2 -> 3  claim-free
-        2023-03-01 to 2024-02-29  3 -> 4  claim-free
-
-    """
-  as_one: List<Policy> = [cover("P1", "Golf", "2020-02-29", "2024-02-28")]
-  as_four: List<Policy> = [
-    cover("P1", "Golf", "2020-02-29", "2021-02-28"),
-    cover("P2", "Golf", "2021-03-01", "2022-02-28"),
-    cover("P3", "Golf", "2022-03-01", "2023-02-28"),
-    cover("P4", "Golf", "2023-03-01", "2024-02-28"),
-  ]
-  policies = each(as_one, as_four)
-  expect run(insurers_file([kestrel]), client_file(policies), "--on 2024-02-01 --explain")
-    == CommandResult { stdout }
-}
-
-test "365 days that include a leap day earn a level, and 364 days don't" with scenarios {
-  stdout = """
-    Golf (entitlement since 2023-06-01), at renewal on 2025-05-30
-    Insurer         Standing
-    Kestrel Direct  level 1, 25% off
-
-      Kestrel Direct
-        2023-06-01 to 2024-05-31  0 -> 1  claim-free
-        2024-05-31 to 2025-05-30  1 -> 1  less than a year
-
-    """
-  policies: List<Policy> = [
-    cover("P1", "Golf", "2023-06-01", "2024-05-30"),
-    cover("P2", "Golf", "2024-05-31", "2025-05-29"),
-  ]
-  expect run(insurers_file([kestrel]), client_file(policies), "--on 2025-05-01 --explain")
-    == CommandResult { stdout }
 }
 
 fn expect_one_line(error: json.Error, source: [u8]) {
@@ -171,229 +95,6 @@ test "--help prints the usage, and exits with 0" with scenarios {
     """
   (paths, option) = each(("", "--help"), ("", "-h"), ("insurers client", "--help"))
   expect run(example_insurers, example_client, option, paths) == CommandResult { stdout }
-}
-
-test "a claim that awaits recovery is listed, even if no level depends on it" with scenarios {
-  expected = """
-    Golf (entitlement since 2018-03-01), at renewal on 2027-03-01
-    Claim C3 of 2026-10-02 is awaiting recovery.
-    Insurer         Best              Worst
-    Harbour Mutual  level 5, 65% off  level 5, 65% off
-    Kestrel Direct  level 7, 70% off  level 7, 70% off
-    Plain Cover     level 3, 50% off  level 3, 50% off
-
-    """
-
-  // Every insurer here takes a fire by its fault.
-  fire = `"not_at_fault", "kind": "fire", "recovery_pending": true`
-  blameless = edited(example_client, `"undecided"`, fire)
-  expect run(example_insurers, blameless).stdout.starts_with(expected)
-
-  // An undecided claim is open already.
-  pending = edited(example_client, `"undecided"`, `"undecided", "recovery_pending": true`)
-  not_pending = edited(example_client, `"undecided"`, `"undecided", "recovery_pending": false`)
-  expect run(example_insurers, pending) == run(example_insurers, not_pending)
-}
-
-test "one theft holds the level, steps back or is overlooked, as each insurer says" with scenarios {
-  claims: List<Claim> = [
-    Claim { ..incident("C1", "Golf", "2026-06-10", :not_at_fault, :theft), cost: 5000 },
-  ]
-  stdout = """
-    Golf (entitlement since 2022-03-01), at renewal on 2027-03-01
-    Insurer         Standing
-    Harbour Mutual  level 4, 60% off
-    Kestrel Direct  level 2, 35% off
-    Plain Cover     level 3, 50% off
-
-      Harbour Mutual
-        2022-03-01 to 2023-03-01  0 -> 1  claim-free
-        2023-03-01 to 2024-03-01  1 -> 2  claim-free
-        2024-03-01 to 2025-03-01  2 -> 3  claim-free
-        2025-03-01 to 2026-03-01  3 -> 4  claim-free
-        2026-03-01 to 2027-03-01  4 -> 4  paused (C1 theft: pauses)
-
-      Kestrel Direct
-        2022-03-01 to 2023-03-01  0 -> 1  claim-free
-        2023-03-01 to 2024-03-01  1 -> 2  claim-free
-        2024-03-01 to 2025-03-01  2 -> 3  claim-free
-        2025-03-01 to 2026-03-01  3 -> 4  claim-free
-        2026-03-01 to 2027-03-01  4 -> 2  1 claim (C1 theft: counts)
-
-      Plain Cover
-        2022-03-01 to 2023-03-01  0 -> 1  claim-free
-        2023-03-01 to 2024-03-01  1 -> 2  claim-free
-        2024-03-01 to 2025-03-01  2 -> 3  claim-free
-        2025-03-01 to 2026-03-01  3 -> 3  claim-free
-        2026-03-01 to 2027-03-01  3 -> 3  claim-free
-
-    """
-  client = client_file([cover("G1", "Golf", "2022-03-01", "2027-02-28")], claims)
-  expect run(example_insurers, client, "--on 2027-01-07 --explain") == CommandResult { stdout }
-}
-
-test "only the claims that count with an insurer use its protection" with scenarios {
-  claims: List<Claim> = [
-    incident("C1", "Golf", "2023-05-01", :at_fault, :glass),
-    incident("C2", "Golf", "2024-05-01", :not_at_fault, :theft),
-    incident("C3", "Golf", "2025-05-01", :at_fault),
-    incident("C9", "Golf", "2026-05-01", :not_at_fault, :vandalism),
-    incident("C10", "Golf", "2026-05-01", :not_at_fault, :glass),
-    incident("C11", "Golf", "2026-08-01", :at_fault, :fire),
-  ]
-  stdout = """
-    Golf (entitlement since 2019-03-01), at renewal on 2027-03-01
-    Insurer         Standing
-    Harbour Mutual  level 5, 65% off
-    Kestrel Direct  level 0, 0% off
-
-      Harbour Mutual
-        2019-03-01 to 2020-03-01  0 -> 1  claim-free
-        2020-03-01 to 2021-03-01  1 -> 2  claim-free
-        2021-03-01 to 2022-03-01  2 -> 3  claim-free
-        2022-03-01 to 2023-03-01  3 -> 4  claim-free
-        2023-03-01 to 2024-03-01  4 -> 5  claim-free (C1 glass: ignored)
-        2024-03-01 to 2025-03-01  5 -> 5  paused (C2 theft: pauses)
-        2025-03-01 to 2026-03-01  5 -> 5  1 claim, 1 forgiven
-        2026-03-01 to 2027-03-01  5 -> 5  1 claim, 1 forgiven (C10 glass: ignored, C9 vandalism: pauses)
-
-      Kestrel Direct
-        2019-03-01 to 2020-03-01  0 -> 1  claim-free
-        2020-03-01 to 2021-03-01  1 -> 2  claim-free
-        2021-03-01 to 2022-03-01  2 -> 3  claim-free
-        2022-03-01 to 2023-03-01  3 -> 4  claim-free
-        2023-03-01 to 2024-03-01  4 -> 4  paused (C1 glass: pauses)
-        2024-03-01 to 2025-03-01  4 -> 4  1 claim, 1 forgiven (C2 theft: counts)
-        2025-03-01 to 2026-03-01  4 -> 2  1 claim (C3 accident: counts)
-        2026-03-01 to 2027-03-01  2 -> 0  1 claim (C10 glass: pauses)
-
-    """
-  policies: List<Policy> = [
-    Policy { ..cover("G1", "Golf", "2019-03-01", "2027-02-28"), protected: true },
-  ]
-  client = client_file(policies, claims)
-  expect run(first_insurers(2), client, "--on 2027-01-07 --explain") == CommandResult { stdout }
-}
-
-test "a blameless client is shown that her bonus depends on a recovery" with scenarios {
-  claims: List<Claim> = [
-    Claim {
-      ..incident("C1", "Golf", "2026-06-10", :not_at_fault),
-      cost: 5000,
-      recoveries: [2000],
-      recovery_pending: true,
-    },
-  ]
-  stdout = """
-    Golf (entitlement since 2022-03-01), at renewal on 2027-03-01
-    Claim C1 of 2026-06-10 is awaiting recovery.
-    Insurer         Best                Worst
-    Harbour Mutual  level 5, 65% off    level 5, 65% off
-    Kestrel Direct  level 5, 62.5% off  level 2, 35% off
-    Plain Cover     level 3, 50% off    level 3, 50% off
-
-    """
-  client = client_file([cover("G1", "Golf", "2022-03-01", "2027-02-28")], claims)
-  expect run(example_insurers, client) == CommandResult { stdout }
-}
-
-test "a fully recovered claim isn't open or in the workings, under any term" with scenarios {
-  claims: List<Claim> = [
-    Claim {
-      ..incident("C1", "Golf", "2025-06-10", :not_at_fault, :theft),
-      cost: 900,
-      recoveries: [400, 500],
-      recovery_pending: true,
-    },
-    Claim {
-      ..incident("C2", "Golf", "2026-06-10", :undecided, :glass),
-      cost: 300,
-      recoveries: [300],
-    },
-  ]
-  stdout = """
-    Golf (entitlement since 2022-03-01), at renewal on 2027-03-01
-    Insurer         Standing
-    Harbour Mutual  level 5, 65% off
-    Kestrel Direct  level 5, 62.5% off
-
-      Harbour Mutual
-        2022-03-01 to 2023-03-01  0 -> 1  claim-free
-        2023-03-01 to 2024-03-01  1 -> 2  claim-free
-        2024-03-01 to 2025-03-01  2 -> 3  claim-free
-        2025-03-01 to 2026-03-01  3 -> 4  claim-free
-        2026-03-01 to 2027-03-01  4 -> 5  claim-free
-
-      Kestrel Direct
-        2022-03-01 to 2023-03-01  0 -> 1  claim-free
-        2023-03-01 to 2024-03-01  1 -> 2  claim-free
-        2024-03-01 to 2025-03-01  2 -> 3  claim-free
-        2025-03-01 to 2026-03-01  3 -> 4  claim-free
-        2026-03-01 to 2027-03-01  4 -> 5  claim-free
-
-    """
-  client = client_file([cover("G1", "Golf", "2022-03-01", "2027-02-28")], claims)
-  expect run(first_insurers(2), client, "--on 2027-01-07 --explain") == CommandResult { stdout }
-}
-
-test "undecided and pending claims are both recovered at best" with scenarios {
-  claims: List<Claim> = [
-    Claim { ..incident("C2", "Golf", "2026-06-10", :at_fault), recovery_pending: true },
-    incident("C1", "Golf", "2025-06-10", :undecided, :theft),
-  ]
-  stdout = """
-    Golf (entitlement since 2022-03-01), at renewal on 2027-03-01
-    Claim C1 of 2025-06-10 is open.
-    Claim C2 of 2026-06-10 is awaiting recovery.
-    Insurer         Best              Worst
-    Harbour Mutual  level 5, 65% off  level 1, 30% off
-
-      Harbour Mutual, at best
-        2022-03-01 to 2023-03-01  0 -> 1  claim-free
-        2023-03-01 to 2024-03-01  1 -> 2  claim-free
-        2024-03-01 to 2025-03-01  2 -> 3  claim-free
-        2025-03-01 to 2026-03-01  3 -> 4  claim-free
-        2026-03-01 to 2027-03-01  4 -> 5  claim-free
-
-      Harbour Mutual, at worst
-        2022-03-01 to 2023-03-01  0 -> 1  claim-free
-        2023-03-01 to 2024-03-01  1 -> 2  claim-free
-        2024-03-01 to 2025-03-01  2 -> 3  claim-free
-        2025-03-01 to 2026-03-01  3 -> 3  paused (C1 theft: pauses)
-        2026-03-01 to 2027-03-01  3 -> 1  1 claim
-
-    """
-  client = client_file([cover("G1", "Golf", "2022-03-01", "2027-02-28")], claims)
-  expect run(first_insurers(1), client, "--on 2027-01-07 --explain") == CommandResult { stdout }
-}
-
-test "a short year is paused too, and an ignored claim leaves its year's reason as it was"
-    with scenarios {
-  claims: List<Claim> = [
-    incident("C1", "Golf", "2025-08-31", :not_at_fault, :vandalism),
-    incident("C2", "Golf", "2025-09-01", :at_fault, :glass),
-    Claim { ..incident("C3", "Golf", "2026-06-10", :not_at_fault, :uninsured_driver), cost: 4000 },
-    Claim { ..incident("C4", "Golf", "2026-07-01", :not_at_fault, :weather), cost: 800 },
-  ]
-  stdout = """
-    Golf (entitlement since 2024-03-01), at renewal on 2027-03-01
-    Insurer         Standing
-    Harbour Mutual  level 2, 40% off
-
-      Harbour Mutual
-        2024-03-01 to 2025-03-01  0 -> 1  claim-free
-        2025-03-01 to 2025-09-01  1 -> 1  paused (C1 vandalism: pauses)
-        2025-09-01 to 2026-03-01  1 -> 1  less than a year (C2 glass: ignored)
-        2026-03-01 to 2027-03-01  1 -> 2  claim-free (C3 uninsured_driver: ignored)
-
-    """
-  policies: List<Policy> = [
-    cover("G1", "Golf", "2024-03-01", "2025-08-31"),
-    cover("G2", "Golf", "2025-09-01", "2026-02-28"),
-    cover("G3", "Golf", "2026-03-01", "2027-02-28"),
-  ]
-  client = client_file(policies, claims)
-  expect run(first_insurers(1), client, "--on 2027-01-07 --explain") == CommandResult { stdout }
 }
 
 fn protected_from(first_day: Str, vehicle: Str = "Golf") -> Policy {
