@@ -3,7 +3,7 @@ import server/scenarios { CommandResult }
 import ../kinds { ClaimTerms }
 import ../main { run }
 import ../policies { Policy }
-import ../samples { crash, day, incident }
+import ../samples { cover, crash, day, incident }
 import ./inputs { InsurerEntry, ProtectionEntry, client_file, insurers_file, kestrel }
 
 const earning = ProtectionEntry { keeps_earning: true }
@@ -17,6 +17,57 @@ const wren = InsurerEntry {
 
 fn protected_from(first_day: Str, vehicle: Str = "Golf") -> Policy {
   Policy { ..samples.policy(vehicle, first_day, "2027-02-28"), protected: true }
+}
+
+test "a claim from before protection was bought fills the window, to the day" with scenarios {
+  stdout = """
+    Golf (entitlement since 2018-03-01), at renewal on 2027-03-01
+    Insurer         Standing
+    Kestrel Direct  level 3, 45% off
+
+      Kestrel Direct
+        2018-03-01 to 2019-03-01  0 -> 1  claim-free
+        2019-03-01 to 2020-03-01  1 -> 2  claim-free
+        2020-03-01 to 2021-03-01  2 -> 3  claim-free
+        2021-03-01 to 2022-03-01  3 -> 4  claim-free
+        2022-03-01 to 2023-03-01  4 -> 5  claim-free
+        2023-03-01 to 2024-03-01  5 -> 3  1 claim
+        2024-03-01 to 2025-03-01  3 -> 4  claim-free
+        2025-03-01 to 2026-03-01  4 -> 5  claim-free
+        2026-03-01 to 2027-03-01  5 -> 3  1 claim
+
+    Mini (entitlement since 2018-04-01), at renewal on 2027-04-01
+    Insurer         Standing
+    Kestrel Direct  level 5, 62.5% off
+
+      Kestrel Direct
+        2018-04-01 to 2019-04-01  0 -> 1  claim-free
+        2019-04-01 to 2020-04-01  1 -> 2  claim-free
+        2020-04-01 to 2021-04-01  2 -> 3  claim-free
+        2021-04-01 to 2022-04-01  3 -> 4  claim-free
+        2022-04-01 to 2023-04-01  4 -> 5  claim-free
+        2023-04-01 to 2024-04-01  5 -> 3  1 claim
+        2024-04-01 to 2025-04-01  3 -> 4  claim-free
+        2025-04-01 to 2026-04-01  4 -> 5  claim-free
+        2026-04-01 to 2027-04-01  5 -> 5  1 claim, 1 forgiven
+
+    """
+  client = client_file(
+    [
+      cover("G1", "Golf", "2018-03-01", "2024-02-29"),
+      Policy { ..cover("G2", "Golf", "2024-03-01", "2027-02-28"), protected: true },
+      cover("M1", "Mini", "2018-04-01", "2024-03-31"),
+      Policy { ..cover("M2", "Mini", "2024-04-01", "2027-03-31"), protected: true },
+    ],
+    [
+      incident("C1", "Golf", "2023-06-10", :at_fault),
+      incident("C2", "Golf", "2026-06-09", :at_fault),
+      incident("C3", "Mini", "2023-06-10", :at_fault),
+      incident("C4", "Mini", "2026-06-10", :at_fault),
+    ],
+  )
+  expect run(insurers_file([kestrel]), client, "--on 2027-01-07 --explain")
+    == CommandResult { stdout }
 }
 
 test "a forgiven year earns a level only where keeps_earning is true" with scenarios {

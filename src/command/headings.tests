@@ -5,6 +5,12 @@ import ../policies { Policy }
 import ../samples { changed_to, cover, in_2026, incident }
 import ./inputs { client_file, edited, example_client, example_insurers, insurers_file, kestrel }
 
+test "nothing is listed on the day before the first policy" with scenarios {
+  client = client_file([in_2026("G1", "Golf")])
+  expect run(insurers_file([kestrel]), client, "--on 2026-02-28")
+    == CommandResult { stdout: "No policy had begun by 2026-02-28.\n" }
+}
+
 test "a car without cover is shown as of the date" with scenarios {
   expected = """
     Mini (entitlement since 2021-06-01), without cover from 2023-06-01, if insured again on 2025-01-01

@@ -1,9 +1,12 @@
 // What the command says about a mistake in a file.
 import server/scenarios { CommandResult }
+import ../ladder { Rung }
 import ../main { run }
 import ../policies { Policy }
-import ../samples { day, golf_sold, in_2026 }
-import ./inputs { client_file, edited, example_client, example_insurers, insurers_file, kestrel }
+import ../samples { cover, day, golf_sold, in_2026, incident }
+import ./inputs {
+  InsurerEntry, client_file, edited, example_client, example_insurers, insurers_file, kestrel,
+}
 
 fn refusal(file: Str, message: Str) -> CommandResult {
   CommandResult { exit_code: 1, stderr: "ncd: {file}: {message}\n" }
@@ -17,6 +20,22 @@ test "a mistake in an insurer's terms exits with 1, and says where it is" with s
   expect run(edited(example_insurers, right, wrong), example_client) == refusal("insurers", message)
 }
 
+test "a discount that shrinks is refused, with its insurer's name" with scenarios {
+  tern = InsurerEntry {
+    name: "Tern",
+    lapse_months: 24,
+    ladder: [
+      Rung { discount: 0, step_back: [0] },
+      Rung { discount: 20, step_back: [0] },
+      Rung { discount: 3, step_back: [1, 0] },
+      Rung { discount: 40, step_back: [2, 1] },
+    ],
+  }
+
+  expect run(insurers_file([kestrel, tern]), client_file([in_2026("G1", "Golf")]))
+    == refusal("insurers", "Tern: level 2 has a smaller discount than the level below it")
+}
+
 test "a mistake in a history exits with 1, and says where it is" with scenarios {
   (right, wrong, message) = each(
     ("2023-05-31", "2020-05-31", `line 7: "policies[2]": ends before it begins`),
@@ -27,6 +46,19 @@ test "a mistake in a history exits with 1, and says where it is" with scenarios 
     ),
   )
   expect run(example_insurers, edited(example_client, right, wrong)) == refusal("client", message)
+}
+
+test "policies that overlap by a day are refused, with the date" with scenarios {
+  client = client_file([cover("G1", "Golf", "2025-03-01", "2026-03-01"), in_2026("G2", "Golf")])
+  expect run(insurers_file([kestrel]), client)
+    == refusal("client", "Golf is on two policies on 2026-03-01")
+}
+
+test "a claim on the day after cover ended is refused, with its id" with scenarios {
+  late = incident("C7", "Golf", "2026-03-01", :at_fault)
+  client = client_file([cover("G1", "Golf", "2025-03-01", "2026-02-28")], [late])
+  expect run(insurers_file([kestrel]), client)
+    == refusal("client", "no policy covers the vehicle of claim C7 on its date")
 }
 
 test "a named bonus that can't be taken exits with 1, and says why" with scenarios {

@@ -2,7 +2,7 @@
 import server/scenarios { CommandResult }
 import ../main { run }
 import ../policies { Policy }
-import ../samples { cover, golf_and_mini, golf_sold, in_2026 }
+import ../samples { changed_to, cover, golf_and_mini, golf_sold, in_2026, incident }
 import ./inputs { client_file, insurers_file, kestrel }
 
 test "a new car can take the spare on the day that the other car renews" with scenarios {
@@ -51,4 +51,29 @@ test "a policy that names its bonus goes before one that names the car" with sce
   ka = Policy { ..in_2026("A1", "Ka"), bonus_from: "Mini" }
   policies = golf_sold() + [ka, in_2026("P1", "Polo", "M2")]
   expect run(insurers_file([kestrel]), client_file(policies)) == CommandResult { stdout }
+}
+
+test "a change of car takes the bonus along, and the old car starts again" with scenarios {
+  stdout = """
+    Polo (entitlement since 2020-03-01), at renewal on 2027-03-01
+    Claim C2 of 2026-09-01 is open.
+    Insurer         Best              Worst
+    Kestrel Direct  level 3, 45% off  level 1, 25% off
+
+    Golf (entitlement since 2026-09-01), at renewal on 2027-09-01
+    Insurer         Standing
+    Kestrel Direct  level 1, 25% off
+
+    """
+  client = client_file(
+    [
+      changed_to("Polo", "2026-09-01", cover("G1", "Golf", "2020-03-01", "2027-02-28")),
+      cover("G2", "Golf", "2026-09-01", "2027-08-31"),
+    ],
+    [
+      incident("C1", "Golf", "2026-08-31", :at_fault),
+      incident("C2", "Polo", "2026-09-01", :undecided),
+    ],
+  )
+  expect run(insurers_file([kestrel]), client) == CommandResult { stdout }
 }
