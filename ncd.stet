@@ -13,6 +13,7 @@ import ./src/policies
 import ./src/protection
 import ./src/replay
 import ./src/standings
+import ./src/names
 
 // An insurer's terms.
 pub type Insurer = insurers.Insurer
@@ -37,7 +38,7 @@ pub type Fault = claims.Fault
 pub type Kind = kinds.Kind
 pub type Amount = claims.Amount
 pub type Money = claims.Money
-pub type Name = claims.Name
+pub type Name = names.Name
 
 // The answer.
 pub type Comparison = standings.Comparison

@@ -2,7 +2,7 @@
 // dates fall on a month's end, or within a day of a renewal, a lapse or the end of a window.
 import random { Rng }
 import time { Date }
-import ./claims { Claim, Fault, Name }
+import ./claims { Claim, Fault }
 import ./daily { View, days_after, months_after }
 import ./history { History }
 import ./insurers { Insurer }
@@ -14,6 +14,7 @@ import ./replay { Outcome, Step }
 import ./report
 import ./samples { client, day }
 import ./standings { Comparison, Standing, compare }
+import ./names { Name }
 
 const cars: List<Name> = ["Golf", "Mini", "Polo"]
 

@@ -2,8 +2,8 @@
 import json { Json }
 import time { Date }
 import ./kinds { ClaimTerms, Kind, Term }
+import ./names { Name }
 
-pub type Name = Text where not it.is_blank(), "can't be blank"
 pub type Money = Decimal(2)
 
 // Never zero, or a claim that hasn't been paid yet would look fully recovered.

@@ -1,4 +1,5 @@
 import ./samples { changed_to, client, crash, policy }
+import ./names { Name }
 
 // Lists each entitlement's policies.
 fn chains(take policies: List<Policy>) -> List<Text> {
@@ -29,7 +30,7 @@ test "the history is checked first" {
   expect from_history(client([], [crash("Golf", "2020-07-07")])) fails :claim_without_cover(_)
 }
 
-fn year_of(vehicle: Str, year: Int, take bonus_from: claims.Name? = none) -> Policy {
+fn year_of(vehicle: Str, year: Int, take bonus_from: Name? = none) -> Policy {
   Policy { ..policy(vehicle, "{year}-01-01", "{year}-12-31"), id: "{vehicle}{year}", bonus_from }
 }
 
@@ -79,7 +80,7 @@ test "an entitlement follows a change of vehicle, and leaves the old car with no
     == ["Golf2020 Mini2021", "Golf2021"]
 }
 
-fn naming(take named: claims.Name, vehicle: Str, year: Int) -> Policy {
+fn naming(take named: Name, vehicle: Str, year: Int) -> Policy {
   Policy { ..year_of(vehicle, year), bonus_from_policy: named }
 }
 

@@ -4,8 +4,8 @@ part proofs/earning
 
 import time { Date }
 import ./claims {
-  Claim, Held, Name, Outlook, Penalty, held_dates, held_from, is_held_against, is_made_good,
-  is_open, is_unrecovered, noted_among,
+  Claim, Held, Outlook, Penalty, held_dates, held_from, is_held_against, is_made_good, is_open,
+  is_unrecovered, noted_among,
 }
 import ./entitlements {
   Entitlement, are_oldest_first, claims_on, comes_before, from_history, has_its_claims,
@@ -21,6 +21,7 @@ import ./policies {
 import ./protection { Protection, within_allowance }
 import ./replay { Outcome, Step, has_walked, is_outcome }
 import ./standings { Comparison, Standing, begun_by, compare, is_comparison }
+import ./names { Name }
 
 // The report relies on this when it leaves out the Worst column.
 pub proof fn only_an_open_claim_splits_best_from_worst(

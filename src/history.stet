@@ -3,7 +3,8 @@ part proofs/history
 
 import json { Json }
 import time { Date }
-import ./claims { Claim, Name }
+import ./claims { Claim }
+import ./names { Name }
 import ./policies { Policy, Spell, is_in_a_spell }
 
 // The lists may be in any order.

@@ -1,10 +1,10 @@
 // Each insurer's terms.
 import json { Json }
 import ./calendar { Months }
-import ./claims { Name }
 import ./kinds { ClaimTerms }
 import ./ladder { Ladder, Rungs }
 import ./protection { Protection }
+import ./names { Name }
 
 pub data Insurer {
   name: Name,

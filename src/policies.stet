@@ -2,7 +2,7 @@
 import json { Json }
 import time { Date }
 import ./calendar
-import ./claims { Name }
+import ./names { Name }
 
 const end_of_calendar = Date { year: 9999, month: 12, day: 31 }
 const full_year_days = 365

@@ -1,12 +1,13 @@
 // Short ways to write the values that many tests need.
 import time { Date }
-import ./claims { Claim, Fault, Name }
+import ./claims { Claim, Fault }
 import ./history { History }
 import ./insurers { Insurer }
 import ./kinds { Kind }
 import ./ladder { Ladder, Rung }
 import ./policies { Policy, VehicleChange }
 import ./protection { Protection }
+import ./names { Name }
 
 pub fn day(text: Str) -> Date { Date.parse(text) else panic("a test has a bad date") }
 
