@@ -47,8 +47,10 @@ pub type Outcome = replay.Outcome
 pub type Step = replay.Step
 pub type NotedClaim = claims.NotedClaim
 pub type PolicyYear = policies.PolicyYear
-pub type Effect = claims.Effect
 pub type Outlook = claims.Outlook
+
+// What `Claim.effect` gives. That takes no account of an insurer's `claim_terms`.
+pub type Effect = claims.Effect
 
 // Why something was refused.
 pub type HistoryProblem = history.Problem

@@ -39,9 +39,6 @@ fn are_within(recoveries: [Amount], cost: Money) -> Bool {
   outstanding >= 0
 }
 
-// What a claim does where the term is `by_fault`. One that's open is open under any term.
-pub type Effect = counts | cleared | open
-
 // At best, every open claim is fully recovered. At worst, nothing more is recovered, and an
 // undecided claim is at fault.
 pub type Outlook = best | worst
@@ -109,22 +106,18 @@ pub fn Claim.is_fully_recovered(self) -> Bool {
   @cost is some(cost) and @recoveries.sum(amount => amount.units) == cost.units
 }
 
-pub fn Claim.effect(self) -> Effect {
-  if @is_fully_recovered() { return :cleared }
-  if @recovery_pending { return :open }
+// Whether its fault or a recovery has yet to be settled. No insurer's terms change that.
+internal fn Claim.is_open(self) -> Bool {
+  claim result == is_open(self)
 
-  match @fault {
-    :at_fault => :counts
-    :not_at_fault => :cleared
-    :undecided => :open
-  }
+  (@fault == :undecided or @recovery_pending) and not @is_fully_recovered()
 }
 
 // Whether it's still short of a full recovery under this outlook.
 pub fn Claim.stands(self, outlook: Outlook) -> Bool {
   claim result == is_unrecovered(self, outlook)
 
-  if @effect() == :open { outlook == :worst } else { not @is_fully_recovered() }
+  if @is_open() { outlook == :worst } else { not @is_fully_recovered() }
 }
 
 pub fn Claim.counts(self, outlook: Outlook, terms: ClaimTerms = ClaimTerms {}) -> Bool {
@@ -145,4 +138,24 @@ pub fn Claim.pauses(self, outlook: Outlook, terms: ClaimTerms) -> Bool {
 
 pub fn Claim.with_term(self, terms: ClaimTerms) -> NotedClaim {
   NotedClaim { id: @id, date: @date, kind: @kind, term: terms.for_kind(@kind) }
+}
+
+pub type Effect = counts | cleared | open
+
+// What a claim does where its term is `by_fault`. Only `open` is true under every term: a claim
+// that's `cleared` by its fault can still count or pause, and one that `counts` may not. The
+// library decides nothing by this. To ask about an insurer, give its terms to `counts` and
+// `pauses`.
+pub fn Claim.effect(self) -> Effect {
+  claim (result == :open) == is_open(self)
+  claim (result == :counts) == is_held_against(self, :best, ClaimTerms {}, :counts)
+
+  if @is_fully_recovered() { return :cleared }
+  if @recovery_pending { return :open }
+
+  match @fault {
+    :at_fault => :counts
+    :not_at_fault => :cleared
+    :undecided => :open
+  }
 }

@@ -163,9 +163,7 @@ fn compare_one(insurers: [Insurer], entitlement: Entitlement, date: Date) -> Com
     next_policy: entitlement.policies.first_where(each => each.first_day > date),
     since: entitlement.policies[0].first_day,
     renewal: year.renewal,
-    open_claims: entitlement.claims.filter(
-      item => item.date < year.renewal and item.effect() == :open
-    ),
+    open_claims: entitlement.claims.filter(item => item.date < year.renewal and item.is_open()),
     standings: insurers.map(insurer => standing(insurer, entitlement, date)),
   }
 }
