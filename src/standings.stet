@@ -1,4 +1,4 @@
-// The library's way in: a client's standing at renewal with every insurer.
+// A client's standing at renewal, for each entitlement and with every insurer.
 part proofs/standings
 
 import time { Date }
@@ -124,46 +124,78 @@ pub fn compare(insurers: [Insurer], history: History, date: Date) -> List<Compar
     every each in result { dates_its_gap(each, history.policies, date) }
   }
 
-  all = entitlements.from_history(history)
-  var found = List<Comparison>()
-  for at, entitlement in all {
-    invariant are_comparisons(found, insurers, begun_by(all[..at], date), date)
+  var begun = entitlements.from_history(history)
+  spec all = begun
+  begun.retain(entitlement => entitlement.policies[0].first_day <= date)
+  usages = begun.map(entitlement => usage_of(entitlement, date))
+  cover_ends = history.cover_ends(date)
+  proof listed_cars_have_had_cover(usages, all, history.policies, date)
 
-    if compare_one(insurers, entitlement, date) is some(comparison) { found.push(comparison) }
+  var found = List<Comparison>()
+  for at, usage in usages {
+    invariant are_comparisons(found, insurers, begun[..at], date)
+    invariant every i, each in found {
+      (each.vehicle, each.renewal) == (usages[i].vehicle, usages[i].renewal)
+        and each.is_spare == usages.any(other => other.supersedes(usages[i]))
+    }
+
+    invariant every each in found { dates_its_gap(each, history.policies, date) }
+
+    is_spare = usages.any(other => other.supersedes(usage))
+    uncovered_from = gap_start(cover_ends, usage.vehicle, date)
+    found.push(compare_one(insurers, begun[at], usage, is_spare, uncovered_from, date))
   }
 
-  proof listed_cars_have_had_cover(found, insurers, all, history.policies, date)
-  cover_ends = history.cover_ends(date)
-  found.map(each => Comparison {
-    ..each,
-    is_spare: found.any(other => other.supersedes(each)),
-    uncovered_from: if cover_ends.get(each.vehicle) is some(end) and end <= date {
-      end
-    } else {
-      none
-    },
-  })
+  found
+}
+
+// How an entitlement is being used on a date, or was last used before it.
+data Usage { vehicle: Text, policy_id: Text, renewal: Date }
+
+fn usage_of(entitlement: Entitlement, date: Date) -> Usage {
+  claim is_usage(result, entitlement, date)
+
+  policy = entitlement.policies.last_where(policy => policy.first_day <= date)
+    else panic("the entitlement has begun")
+  year = entitlement.years_begun_by(date).last() else panic("the policy has begun")
+  Usage { vehicle: policy.vehicle_on(date), policy_id: policy.id, renewal: year.renewal }
 }
 
 // A transfer or a change of vehicle can leave a car with several entitlements. Its own is the one
 // that it used most recently.
-fn Comparison.supersedes(self, other: Comparison) -> Bool {
+fn Usage.supersedes(self, other: Usage) -> Bool {
   @vehicle == other.vehicle and @renewal > other.renewal
 }
 
-fn compare_one(insurers: [Insurer], entitlement: Entitlement, date: Date) -> Comparison? {
-  claim (result is none) == (date < entitlement.policies[0].first_day)
-  claim if result is some(found) { is_comparison(found, insurers, entitlement, date) }
+// Returns none if the vehicle is insured on `date`.
+fn gap_start(cover_ends: Map<Text, Date>, vehicle: Str, date: Date) -> Date? {
+  end = try cover_ends.get(vehicle)
+  if end <= date { end } else { none }
+}
 
-  policy = try entitlement.policies.last_where(policy => policy.first_day <= date)
-  year = entitlement.years_begun_by(date).last() else panic("the policy has begun")
+// Whether it's a spare, and when its vehicle's cover ended, depend on the other entitlements.
+fn compare_one(
+  insurers: [Insurer],
+  entitlement: Entitlement,
+  usage: Usage,
+  is_spare: Bool,
+  uncovered_from: Date?,
+  date: Date,
+) -> Comparison {
+  proved require is_usage(usage, entitlement, date)
+
+  claim is_comparison(result, insurers, entitlement, date)
+  claim result.is_spare == is_spare and result.uncovered_from == uncovered_from
+
   Comparison {
-    vehicle: policy.vehicle_on(date),
-    policy_id: policy.id,
+    vehicle: usage.vehicle,
+    policy_id: usage.policy_id,
     next_policy: entitlement.policies.first_where(each => each.first_day > date),
     since: entitlement.policies[0].first_day,
-    renewal: year.renewal,
-    open_claims: entitlement.claims.filter(item => item.date < year.renewal and item.is_open()),
+    renewal: usage.renewal,
+    is_spare,
+    uncovered_from,
+    open_claims: entitlement.claims.filter(item => item.date < usage.renewal and item.is_open()),
     standings: insurers.map(insurer => standing(insurer, entitlement, date)),
   }
 }

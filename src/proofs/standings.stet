@@ -1,46 +1,57 @@
+// Shows that each listed car has had cover, so that any gap in it has a first day.
 part of standings
 
+spec fn is_usage(usage: Usage, entitlement: Entitlement, date: Date) -> Bool {
+  entitlement.years_begun_by(date) returns _
+    and entitlement.years_begun_by(date).last() is some(year)
+    and entitlement.policies.last_where(policy => policy.first_day <= date) is some(policy)
+    and usage.vehicle == policy.vehicle_on(date)
+    and usage.policy_id == policy.id
+    and usage.renewal == year.renewal
+}
+
+spec fn has_had_cover(cover: [Policy], vehicle: Str, date: Date) -> Bool {
+  any day: Date { day <= date and not is_uncovered(cover, vehicle, day, date) }
+}
+
 proof fn listed_cars_have_had_cover(
-  found: [Comparison],
-  insurers: [Insurer],
+  usages: [Usage],
   all: [Entitlement],
   cover: [Policy],
   date: Date,
 ) {
-  require are_comparisons(found, insurers, begun_by(all, date), date)
+  spec begun = begun_by(all, date)
+
+  require usages.size == begun.size, every at, usage in usages { is_usage(usage, begun[at], date) }
   require every policy: Policy {
     entitlements.times_used(all, policy) == cover.count(each => each == policy)
   }
 
-  claim every each in found { has_had_cover(each, cover, date) }
+  claim every usage in usages { has_had_cover(cover, usage.vehicle, date) }
 
-  spec begun = begun_by(all, date)
   prove every entitlement in all {
     every policy in entitlement.policies { cover.has(policy) }
   }
 
-  prove every at in 0..found.size { has_had_cover(found[at], cover, date) } by {
-    listed_car_has_had_cover(found[at], insurers, begun[at], cover, date)
+  prove every at in 0..usages.size { has_had_cover(cover, usages[at].vehicle, date) } by {
+    listed_car_has_had_cover(usages[at], begun[at], cover, date)
   }
 }
 
-spec fn has_had_cover(found: Comparison, cover: [Policy], date: Date) -> Bool {
-  found.since <= date and not is_uncovered(cover, found.vehicle, found.since, date)
-}
-
 proof fn listed_car_has_had_cover(
-  found: Comparison,
-  insurers: [Insurer],
+  usage: Usage,
   entitlement: Entitlement,
   cover: [Policy],
   date: Date,
 ) {
-  require is_comparison(found, insurers, entitlement, date)
+  require is_usage(usage, entitlement, date)
   require every policy in entitlement.policies { cover.has(policy) }
 
-  claim has_had_cover(found, cover, date)
+  claim has_had_cover(cover, usage.vehicle, date)
 
   if entitlement.policies.last_where(each => each.first_day <= date) is some(policy) {
-    prove policy.insures(found.vehicle, if policy.last_day < date { policy.last_day } else { date })
+    spec day = if policy.last_day < date { policy.last_day } else { date }
+    prove policy.insures(usage.vehicle, day)
+    prove not is_uncovered(cover, usage.vehicle, day, date)
   }
 }
