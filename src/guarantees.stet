@@ -445,6 +445,44 @@ pub proof fn claim_free_year_earns_a_level(
   }
 }
 
+// `counted` has the dates of all the entitlement's claims that count, oldest first.
+pub spec fn forgives_by_the_terms(found: Outcome, insurer: Insurer, counted: [Date]) -> Bool {
+  every step in found.steps {
+    step.forgiven.is_empty()
+      or (step.year.is_protected
+        and insurer.protection is some(terms)
+        and step.forgiven.size <= in_year(step.year, within_allowance(terms, counted)))
+  }
+}
+
+// So a forgiven year can't earn a level unless it was protected, and within the allowance.
+pub proof fn only_protection_forgives(
+  insurers: [Insurer],
+  history: History,
+  date: Date,
+  outlook: Outlook,
+) {
+  claim if compare(insurers, history, date) returns found {
+    every car, entitlement in begun_by(from_history(history), date) {
+      every at, each in found[car].standings {
+        counted = held_dates(entitlement.claims, outlook, insurers[at].claim_terms, :counts)
+        forgives_by_the_terms(at_outlook(each, outlook), insurers[at], counted)
+      }
+    }
+  }
+
+  if compare(insurers, history, date) returns found {
+    prove every car, entitlement in begun_by(from_history(history), date) {
+      every at, each in found[car].standings {
+        counted = held_dates(entitlement.claims, outlook, insurers[at].claim_terms, :counts)
+        forgives_by_the_terms(at_outlook(each, outlook), insurers[at], counted)
+      }
+    } by {
+      car_forgives_by_the_terms(found[car], insurers, entitlement, outlook, date)
+    }
+  }
+}
+
 pub spec fn rewards_forgiven_years(found: Outcome, insurer: Insurer) -> Bool {
   every step in found.steps { is_rewarded_if_forgiven(step, insurer) }
 }

@@ -1,6 +1,56 @@
 // Shows what `keeps_earning` changes, and what it leaves alone.
 part of guarantees
 
+proof fn car_forgives_by_the_terms(
+  found: Comparison,
+  insurers: [Insurer],
+  entitlement: Entitlement,
+  outlook: Outlook,
+  date: Date,
+) {
+  require is_comparison(found, insurers, entitlement, date)
+
+  claim every at, each in found.standings {
+    counted = held_dates(entitlement.claims, outlook, insurers[at].claim_terms, :counts)
+    forgives_by_the_terms(at_outlook(each, outlook), insurers[at], counted)
+  } by {
+    spec held = held_from(entitlement.claims, outlook, insurers[at].claim_terms)
+    spec years = entitlement.years_begun_by(date)
+    steps_forgive_by_the_terms(at_outlook(each, outlook), insurers[at], years, held)
+  }
+}
+
+proof fn steps_forgive_by_the_terms(
+  found: Outcome,
+  insurer: Insurer,
+  years: [PolicyYear],
+  held: Held,
+) {
+  require has_walked(found.steps, insurer, years, held)
+
+  claim forgives_by_the_terms(found, insurer, held.counted)
+
+  if insurer.protection is some(terms) {
+    spec allowed = within_allowance(terms, held.counted)
+    prove every at, step in found.steps { step.forgiven.size <= in_year(step.year, allowed) } by {
+      forgiven_are_allowed(insurer, terms, years[at], held.counted, step.opening)
+    }
+  }
+}
+
+proof fn forgiven_are_allowed(
+  insurer: Insurer,
+  terms: Protection,
+  year: PolicyYear,
+  dates: [Date],
+  level: Int,
+) {
+  require insurer.protection == terms
+
+  claim levels.forgiven(insurer, year, dates, level).size
+    <= in_year(year, within_allowance(terms, dates))
+}
+
 proof fn car_rewards_forgiven_years(
   found: Comparison,
   insurers: [Insurer],

@@ -12,68 +12,6 @@ pub spec fn is_no_heavier(fewer: Held, more: Held) -> Bool {
   is_among(fewer.counted, more.counted) and is_among(fewer.paused, more.paused)
 }
 
-proof fn split_at(items: [Claim], at: Int, outlook: Outlook, terms: ClaimTerms, penalty: Penalty) {
-  require 0 <= at < items.size, not is_held_against(items[at], outlook, terms, penalty)
-
-  claim held_dates(items, outlook, terms, penalty)
-    == held_dates(items[..at] + items[at + 1..], outlook, terms, penalty)
-}
-
-proof fn held_is_among(
-  a: [Claim],
-  a_outlook: Outlook,
-  b: [Claim],
-  b_outlook: Outlook,
-  terms: ClaimTerms,
-  penalty: Penalty,
-) {
-  require a.size == b.size
-  require every at, item in a {
-    item.date == b[at].date
-      and (not is_held_against(item, a_outlook, terms, penalty)
-        or is_held_against(b[at], b_outlook, terms, penalty))
-  }
-
-  claim is_among(held_dates(a, a_outlook, terms, penalty), held_dates(b, b_outlook, terms, penalty))
-
-  if a.size > 0 {
-    held_is_among(a[..a.size - 1], a_outlook, b[..b.size - 1], b_outlook, terms, penalty)
-    last_is_held(a, a_outlook, terms, penalty)
-  }
-}
-
-proof fn last_is_held(items: [Claim], outlook: Outlook, terms: ClaimTerms, penalty: Penalty) {
-  require items.size > 0
-
-  spec last = items[items.size - 1]
-  claim held_dates(items, outlook, terms, penalty)
-    == held_dates(items[..items.size - 1], outlook, terms, penalty)
-      + if is_held_against(last, outlook, terms, penalty) { [last.date] } else { [] }
-}
-
-proof fn removal_is_among(
-  items: [Claim],
-  at: Int,
-  outlook: Outlook,
-  terms: ClaimTerms,
-  penalty: Penalty,
-) {
-  require 0 <= at < items.size
-
-  claim is_among(
-    held_dates(items[..at] + items[at + 1..], outlook, terms, penalty),
-    held_dates(items, outlook, terms, penalty),
-  )
-
-  spec earlier = items[..items.size - 1]
-  last_is_held(items, outlook, terms, penalty)
-  if at == earlier.size {
-    held_is_among(earlier, outlook, earlier, outlook, terms, penalty)
-  } else {
-    removal_is_among(earlier, at, outlook, terms, penalty)
-  }
-}
-
 proof fn fewer_are_recent(terms: Protection, fewer: [Date], more: [Date], date: Date) {
   require is_among(fewer, more)
 
@@ -168,26 +106,6 @@ pub proof fn years_keep_order(insurer: Insurer, years: [PolicyYear], fewer: Held
     spec high = on_date(insurer, earlier, fewer, year.start)
     spec low = on_date(insurer, earlier, more, year.start)
     one_year_keeps_order(insurer, year, fewer, more, high, low)
-  }
-}
-
-proof fn fewer_claims_never_hurt(insurer: Insurer, fewer: Held, more: Held) {
-  require is_no_heavier(fewer, more)
-
-  claim every years: [PolicyYear] {
-    after_years(insurer, years, more) <= after_years(insurer, years, fewer)
-  } by {
-    years_keep_order(insurer, years, fewer, more)
-  }
-}
-
-proof fn earned(insurer: Insurer, years: [PolicyYear], held: Held) {
-  claim after_years(insurer, years, held) <= years.count(year => could_earn(insurer, year, held))
-
-  if years.last() is some(year) {
-    spec earlier = years[..years.size - 1]
-    earned(insurer, earlier, held)
-    if insurer.protection is some(terms) { excess_is_bounded(terms, year, held.counted) }
   }
 }
 
