@@ -9,11 +9,11 @@ import ./src/history
 import ./src/insurers
 import ./src/kinds
 import ./src/ladder
+import ./src/names
 import ./src/policies
 import ./src/protection
 import ./src/replay
 import ./src/standings
-import ./src/names
 
 // An insurer's terms.
 pub type Insurer = insurers.Insurer

@@ -8,13 +8,13 @@ import ./history { History }
 import ./insurers { Insurer }
 import ./kinds { ClaimTerms, Kind, Term }
 import ./ladder { Ladder, Rung }
+import ./names { Name }
 import ./policies { Policy, VehicleChange }
 import ./protection { Protection }
 import ./replay { Outcome, Step }
 import ./report
 import ./samples { client, day }
 import ./standings { Comparison, Standing, compare }
-import ./names { Name }
 
 const cars: List<Name> = ["Golf", "Mini", "Polo"]
 

@@ -1,5 +1,5 @@
-import ./samples { changed_to, client, crash, policy }
 import ./names { Name }
+import ./samples { changed_to, client, crash, policy }
 
 // Lists each entitlement's policies.
 fn chains(take policies: List<Policy>) -> List<Text> {

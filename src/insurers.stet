@@ -3,8 +3,8 @@ import json { Json }
 import ./calendar { Months }
 import ./kinds { ClaimTerms }
 import ./ladder { Ladder, Rungs }
-import ./protection { Protection }
 import ./names { Name }
+import ./protection { Protection }
 
 pub data Insurer {
   name: Name,

@@ -5,9 +5,9 @@ import ./history { History }
 import ./insurers { Insurer }
 import ./kinds { Kind }
 import ./ladder { Ladder, Rung }
+import ./names { Name }
 import ./policies { Policy, VehicleChange }
 import ./protection { Protection }
-import ./names { Name }
 
 pub fn day(text: Str) -> Date { Date.parse(text) else panic("a test has a bad date") }
 

@@ -161,7 +161,7 @@ proof fn step_shows_its_causes(
   claim step.claims - step.forgiven.size
     == levels.unforgiven(insurer, year, held.counted, step.opening)
 
-  if insurer.protection is some(terms) { laws.excess_is_bounded(terms, year, held.counted) }
+  if insurer.protection is some(terms) { excess_is_bounded(terms, year, held.counted) }
 }
 
 proof fn years_share_out(years: [PolicyYear], dates: [Date], end: Date) {

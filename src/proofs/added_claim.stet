@@ -280,7 +280,7 @@ proof fn pause_only_lowers_later_levels(
   if years.last() is some(year) {
     spec earlier = years[..years.size - 1]
     pause_only_lowers_later_levels(insurer, earlier, more, fewer, day)
-    laws.one_year_keeps_order(
+    one_year_keeps_order(
       insurer,
       year,
       fewer,

@@ -154,7 +154,7 @@ proof fn earning_year_ends_no_lower(
 
   claim levels.after_year(plain, year, held, low) <= levels.after_year(earning, year, held, high)
 
-  laws.one_year_keeps_order(plain, year, held, held, high, low)
+  one_year_keeps_order(plain, year, held, held, high, low)
 
   // So opening higher never hurts. From the same opening, `keeps_earning` can only add a level.
   prove levels.after_year(plain, year, held, high) <= levels.after_year(earning, year, held, high)

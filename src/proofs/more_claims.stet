@@ -162,7 +162,7 @@ proof fn car_keeps_order(
     at_outlook(low.standings[at], low_outlook).level
       <= at_outlook(high.standings[at], high_outlook).level
   } by {
-    laws.years_keep_order(
+    years_keep_order(
       insurer,
       fewer.years_begun_by(date),
       held_from(fewer.claims, high_outlook, insurer.claim_terms),

@@ -1,14 +1,15 @@
-part of laws
+// Shows that leaving out some claims never gives a lower level.
+part of guarantees
 
 // Whether `fewer` is `more` with some dates left out.
-pub spec fn is_among(fewer: [Date], more: [Date]) -> Bool {
+spec fn is_among(fewer: [Date], more: [Date]) -> Bool {
   kept = fewer.last() else return true
   last = more.last() else return false
   is_among(fewer, more[..more.size - 1])
     or (kept == last and is_among(fewer[..fewer.size - 1], more[..more.size - 1]))
 }
 
-pub spec fn is_no_heavier(fewer: Held, more: Held) -> Bool {
+spec fn is_no_heavier(fewer: Held, more: Held) -> Bool {
   is_among(fewer.counted, more.counted) and is_among(fewer.paused, more.paused)
 }
 
@@ -47,7 +48,7 @@ spec fn excess(terms: Protection, year: PolicyYear, dates: [Date]) -> Int {
   in_year(year, dates) - in_year(year, within_allowance(terms, dates))
 }
 
-pub proof fn excess_is_bounded(terms: Protection, year: PolicyYear, dates: [Date]) {
+proof fn excess_is_bounded(terms: Protection, year: PolicyYear, dates: [Date]) {
   claim 0 <= excess(terms, year, dates) <= in_year(year, dates)
 
   if dates.size > 0 { excess_is_bounded(terms, year, dates[..dates.size - 1]) }
@@ -70,7 +71,7 @@ proof fn fewer_are_in_excess(terms: Protection, year: PolicyYear, fewer: [Date],
   }
 }
 
-pub proof fn one_year_keeps_order(
+proof fn one_year_keeps_order(
   insurer: Insurer,
   year: PolicyYear,
   fewer: Held,
@@ -94,7 +95,7 @@ pub proof fn one_year_keeps_order(
   if few > 0 { ladder.table_is_fair(insurer.ladder, high, low, few, many) }
 }
 
-pub proof fn years_keep_order(insurer: Insurer, years: [PolicyYear], fewer: Held, more: Held) {
+proof fn years_keep_order(insurer: Insurer, years: [PolicyYear], fewer: Held, more: Held) {
   require is_no_heavier(fewer, more)
 
   claim after_years(insurer, years, more) <= after_years(insurer, years, fewer)
