@@ -7,8 +7,11 @@ part guarantees/cover, guarantees/earning, guarantees/forgiveness
 part guarantees/added_claim, guarantees/open_claims
 
 // These only hold lemmas, and promise nothing more.
-part proofs/open_claims, proofs/more_claims, proofs/added_claim, proofs/accounts, proofs/cover
-part proofs/earning, proofs/level_order
+part proofs/cover, proofs/earning, proofs/accounts, proofs/forgiveness
+part proofs/added_claim, proofs/open_claims
+
+// These lemmas serve more than one law.
+part proofs/claim_dates, proofs/level_order, proofs/more_claims, proofs/pairs, proofs/steps
 
 import time { Date }
 import ./claims {
@@ -25,7 +28,8 @@ import ./ladder
 import ./levels { after_year, after_years, in_year, is_too_long, keeps_earning, on_date }
 import ./names { Name }
 import ./policies {
-  Policy, PolicyYear, are_consecutive, has_fair_length, is_year_of, times_included,
+  Policy, PolicyYear, are_consecutive, has_fair_length, is_year_of, last_renewal_is_latest,
+  times_included,
 }
 import ./protection { Protection, recent, within_allowance }
 import ./replay { Outcome, Step, has_walked, is_outcome, outcome }

@@ -168,3 +168,11 @@ pub fn Policy.years(self) -> List<PolicyYear> {
 
   years
 }
+
+internal proof fn last_renewal_is_latest(years: [PolicyYear]) {
+  require are_consecutive(years)
+
+  claim every year in years { year.renewal <= years[years.size - 1].renewal }
+
+  if years.size > 0 { last_renewal_is_latest(years[..years.size - 1]) }
+}

@@ -84,20 +84,6 @@ proof fn outcome_is_accounted_for(
   steps_earn_the_level(found.steps, insurer, years, held)
 }
 
-// Whether a year's brackets list a claim that pauses just when it has one.
-spec fn notes_its_pauses(held: Held) -> Bool {
-  every year: PolicyYear {
-    noted = held.noted.filter(item => year.start <= item.date < year.renewal)
-    noted.any(item => item.term == :pauses) == (in_year(year, held.paused) > 0)
-  }
-}
-
-proof fn pauses_are_noted(items: [Claim], outlook: Outlook, terms: ClaimTerms) {
-  claim notes_its_pauses(held_from(items, outlook, terms))
-
-  if items.size > 0 { pauses_are_noted(items[..items.size - 1], outlook, terms) }
-}
-
 proof fn claims_have_cover(cover: [Policy], all: [Claim], outlook: Outlook, terms: ClaimTerms) {
   claim every day in held_dates(claims_on(cover, all), outlook, terms, :counts) {
     entitlements.is_covered(cover, day)
@@ -147,23 +133,6 @@ proof fn step_earns_at_most_one(
   step_shows_its_causes(step, insurer, earlier, year, held)
 }
 
-proof fn step_shows_its_causes(
-  step: Step,
-  insurer: Insurer,
-  earlier: [PolicyYear],
-  year: PolicyYear,
-  held: Held,
-) {
-  require replay.is_step(step, insurer, earlier, year, held), notes_its_pauses(held)
-
-  claim has_pause(step) == (in_year(year, held.paused) > 0)
-  claim 0 <= step.claims - step.forgiven.size
-  claim step.claims - step.forgiven.size
-    == levels.unforgiven(insurer, year, held.counted, step.opening)
-
-  if insurer.protection is some(terms) { excess_is_bounded(terms, year, held.counted) }
-}
-
 proof fn years_share_out(years: [PolicyYear], dates: [Date], end: Date) {
   require every day in dates { times_included(years, day) == Int(day < end) }
 
@@ -183,38 +152,4 @@ proof fn last_date_adds(years: [PolicyYear], dates: [Date]) {
       + times_included(years, dates[dates.size - 1])
 
   if years.size > 0 { last_date_adds(years[..years.size - 1], dates) }
-}
-
-proof fn car_is_rewarded(
-  found: Comparison,
-  insurers: [Insurer],
-  entitlement: Entitlement,
-  outlook: Outlook,
-  date: Date,
-) {
-  require is_comparison(found, insurers, entitlement, date)
-
-  claim every at, each in found.standings {
-    rewards_365_days(at_outlook(each, outlook), insurers[at])
-  }
-
-  spec years = entitlement.years_begun_by(date)
-  prove every at, each in found.standings {
-    rewards_365_days(at_outlook(each, outlook), insurers[at])
-  } by {
-    spec held = held_from(entitlement.claims, outlook, insurers[at].claim_terms)
-    fair_years_are_rewarded(at_outlook(each, outlook), insurers[at], years, held)
-  }
-}
-
-proof fn fair_years_are_rewarded(
-  found: Outcome,
-  insurer: Insurer,
-  years: [PolicyYear],
-  held: Held,
-) {
-  require has_walked(found.steps, insurer, years, held),
-    every year in years { has_fair_length(year) }
-
-  claim rewards_365_days(found, insurer)
 }

@@ -1,6 +1,12 @@
 // Follows one added claim through to each insurer, to show that it leaves the others as they were.
 part of guarantees
 
+proof fn one_more_claim(shorter: History, longer: History, item: Claim, outlook: Outlook) {
+  require adds_claim(shorter, longer, item)
+
+  claim holds_no_more(shorter.claims, outlook, longer.claims, outlook)
+}
+
 spec fn others(items: [Claim], item: Claim) -> [Claim] { items.filter(each => each != item) }
 
 // Whether `b` is `a` without this claim.

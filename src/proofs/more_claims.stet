@@ -24,12 +24,6 @@ spec fn holds_no_more(a: [Claim], a_outlook: Outlook, b: [Claim], b_outlook: Out
   }
 }
 
-proof fn one_more_claim(shorter: History, longer: History, item: Claim, outlook: Outlook) {
-  require adds_claim(shorter, longer, item)
-
-  claim holds_no_more(shorter.claims, outlook, longer.claims, outlook)
-}
-
 proof fn filters_count_alike(
   items: [Claim],
   outlook: Outlook,
@@ -61,53 +55,6 @@ proof fn entitlement_counts(
     dates.count_of(day) == held_on(all, outlook, terms, penalty, entitlement.policies, day)
   } by {
     filters_count_alike(all, outlook, terms, penalty, entitlement.policies, day)
-  }
-}
-
-proof fn smaller_counts_are_among(fewer: [Date], more: [Date]) {
-  require are_in_order(fewer), are_in_order(more)
-  require every day: Date { fewer.count_of(day) <= more.count_of(day) }
-
-  claim is_among(fewer, more)
-
-  if fewer.last() is some(kept) {
-    spec last = more[more.size - 1]
-    spec earlier = more[..more.size - 1]
-    if kept == last {
-      smaller_counts_are_among(fewer[..fewer.size - 1], earlier)
-    } else {
-      smaller_counts_are_among(fewer, earlier)
-    }
-  }
-}
-
-// Whether two comparisons are of the same policies, each with its own history's claims.
-spec fn is_pair(a: Entitlement, a_claims: [Claim], b: Entitlement, b_claims: [Claim]) -> Bool {
-  a.policies == b.policies and has_its_claims(a, a_claims) and has_its_claims(b, b_claims)
-}
-
-spec fn are_pairs(
-  a: [Entitlement],
-  a_claims: [Claim],
-  b: [Entitlement],
-  b_claims: [Claim],
-) -> Bool {
-  a.size == b.size and every at in 0..a.size { is_pair(a[at], a_claims, b[at], b_claims) }
-}
-
-proof fn begun_are_pairs(
-  a: [Entitlement],
-  a_claims: [Claim],
-  b: [Entitlement],
-  b_claims: [Claim],
-  date: Date,
-) {
-  require are_pairs(a, a_claims, b, b_claims)
-
-  claim are_pairs(begun_by(a, date), a_claims, begun_by(b, date), b_claims)
-
-  if a.size > 0 {
-    begun_are_pairs(a[..a.size - 1], a_claims, b[..b.size - 1], b_claims, date)
   }
 }
 

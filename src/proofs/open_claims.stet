@@ -1,18 +1,7 @@
+// Shows that the best and the worst agree unless a claim before the renewal is open.
 part of guarantees
 
 spec fn before(dates: [Date], end: Date) -> [Date] { dates.filter(date => date < end) }
-
-spec fn are_in_order(dates: [Date]) -> Bool {
-  every i in 0..dates.size {
-    every j in 0..i { dates[j] <= dates[i] }
-  }
-}
-
-proof fn held_are_in_order(items: [Claim], outlook: Outlook, terms: ClaimTerms, penalty: Penalty) {
-  require are_oldest_first(items)
-
-  claim are_in_order(held_dates(items, outlook, terms, penalty))
-}
 
 proof fn outlooks_agree_before(items: [Claim], terms: ClaimTerms, penalty: Penalty, end: Date) {
   require every item in items { item.date >= end or not is_open(item) }
@@ -129,14 +118,6 @@ proof fn alike_years_give_one_outcome(
   prove every at in 0..years.size { first.steps[at] == second.steps[at] } by {
     alike_years_end_alike(insurer, years[..at], a, b)
   }
-}
-
-proof fn last_renewal_is_latest(years: [PolicyYear]) {
-  require are_consecutive(years)
-
-  claim every year in years { year.renewal <= years[years.size - 1].renewal }
-
-  if years.size > 0 { last_renewal_is_latest(years[..years.size - 1]) }
 }
 
 proof fn settled_is_certain(
