@@ -2,7 +2,7 @@
 // dates fall on a month's end, or within a day of a renewal, a lapse or the end of a window.
 import random { Rng }
 import time { Date }
-import ./claims { Claim, Fault }
+import ./claims { Claim, Fault, Outlook }
 import ./daily { View, days_after, months_after }
 import ./history { History }
 import ./insurers { Insurer }
@@ -116,7 +116,7 @@ fn Draw.add_policy(edit self, policy: Policy) {
     return
   }
 
-  _ = daily.views(@insurer, longer, policy.first_day, false) catch problem {
+  _ = daily.views(@insurer, longer, policy.first_day, :best) catch problem {
     expect compare([], longer, policy.first_day) fails found and found == problem
     return
   }
@@ -181,9 +181,9 @@ fn expect_agreement(take draw: Draw) {
   for _ in 0..4 {
     asked = draw.date()
     found = compare([draw.insurer], draw.history, asked)
-    expect daily.views(draw.insurer, draw.history, asked, false)
+    expect daily.views(draw.insurer, draw.history, asked, :best)
       == found.map(each => view_of(each, each.standings[0].best))
-    expect daily.views(draw.insurer, draw.history, asked, true)
+    expect daily.views(draw.insurer, draw.history, asked, :worst)
       == found.map(each => view_of(each, each.standings[0].worst))
   }
 }
@@ -203,8 +203,8 @@ test "the report prints the model's best and worst, and never hides a worse one"
   set_time_limit(120s)
   var draw = drawn(seed)
   asked = draw.date()
-  best = daily.views(draw.insurer, draw.history, asked, false)
-  worst = daily.views(draw.insurer, draw.history, asked, true)
+  best = daily.views(draw.insurer, draw.history, asked, :best)
+  worst = daily.views(draw.insurer, draw.history, asked, :worst)
   text = report.render(compare([draw.insurer], draw.history, asked), asked, false)
   rows = text.lines().filter(line => line.starts_with("Drawn"))
   expect rows.size == best.size
@@ -219,11 +219,11 @@ test "the report prints the model's best and worst, and never hides a worse one"
 
 // What the model says that new cover for the car would begin with on `date`. A policy of one day
 // shows that, since it earns nothing.
-fn quote(draw: Draw, car: Name, date: Date, is_worst: Bool) -> View {
+fn quote(draw: Draw, car: Name, date: Date, outlook: Outlook) -> View {
   begun = draw.history.policies.filter(policy => policy.first_day <= date)
   one_day = Policy { id: "New", vehicle: car, first_day: date, last_day: date }
   history = History { ..draw.history, policies: begun + [one_day] }
-  views = daily.views(draw.insurer, history, date, is_worst)
+  views = daily.views(draw.insurer, history, date, outlook)
   views.first_where(view => view.vehicle == car and view.renewal > date) else panic("it's insured")
 }
 
@@ -247,8 +247,8 @@ test "what the report says of a car is true of that car" (seed: u64) {
       shown = section.split_text("level ").list()[1..].filter_map(rest => rest.cut(',').0.to_int())
     }
 
-    expect shown.first() == quote(draw, car, asked, false).level
-    expect shown.last() == quote(draw, car, asked, true).level
+    expect shown.first() == quote(draw, car, asked, :best).level
+    expect shown.last() == quote(draw, car, asked, :worst).level
   }
 }
 
@@ -321,7 +321,7 @@ test "every line of every heading is what the day-by-day model gives" (seed: u64
   set_time_limit(120s)
   draw = drawn_busy(seed)
   for asked in draw.dates {
-    views = daily.views(draw.insurer, draw.history, asked, false)
+    views = daily.views(draw.insurer, draw.history, asked, :best)
     expect printed_headings(draw, asked)
       == views.map(view => modeled_heading(draw, views, view, asked))
   }
@@ -405,7 +405,7 @@ test "policies that compete for a bonus get what the model gives them" (seed: u6
     }
 
     found = compare([draw.insurer], draw.history, last_day)
-    expect daily.views(draw.insurer, draw.history, last_day, false)
+    expect daily.views(draw.insurer, draw.history, last_day, :best)
       == found.map(each => view_of(each, each.standings[0].best))
   }
 }

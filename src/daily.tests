@@ -1,7 +1,8 @@
-// A plain model of NOTES.md that lives through a history one day at a time. It shares no code with
-// the library, not even its calendar. agreement.tests compares the two.
+// The day-by-day model: a plain version of the rules that lives through a history one day at a
+// time. It shares no code with monthly.tests or the library, not even a calendar. agreement.tests
+// compares the library with it.
 import time { Date }
-import ./claims { Claim }
+import ./claims { Claim, Outlook }
 import ./history { History, Problem }
 import ./insurers { Insurer }
 import ./kinds { Term }
@@ -20,9 +21,9 @@ pub data View {
 }
 
 // Policies that begin on one day go in this order.
-type Kind = names_policy | names_vehicle | renewal
+type Turn = names_policy | names_vehicle | renewal
 
-fn kind_of(policy: Policy) -> Kind {
+fn turn_of(policy: Policy) -> Turn {
   if policy.bonus_from_policy is not none { return :names_policy }
   if policy.bonus_from is not none { :names_vehicle } else { :renewal }
 }
@@ -87,13 +88,13 @@ pub fn doubles_cover(history: History, policy: Policy) -> Bool {
 }
 
 // Returns each entitlement that has begun by `asked`, or fails if a transfer has nothing to take.
-pub fn views(insurer: Insurer, history: History, asked: Date, is_worst: Bool) -> List<View> {
-  lived_through(insurer, history, asked, is_worst).filter_map(bonus => bonus.view)
+pub fn views(insurer: Insurer, history: History, asked: Date, outlook: Outlook) -> List<View> {
+  lived_through(insurer, history, asked, outlook).filter_map(bonus => bonus.view)
 }
 
 // The policy that goes on to use the same entitlement straight after this one.
 pub fn successor(insurer: Insurer, history: History, id: Text) -> Policy? {
-  for bonus in lived_through(insurer, history, history.policies[0].first_day, false) {
+  for bonus in lived_through(insurer, history, history.policies[0].first_day, :best) {
     if bonus.used_by.find(id) is some(at) and bonus.used_by.get(at + 1) is some(next) {
       return history.policies.first_where(policy => policy.id == next)
     }
@@ -102,23 +103,23 @@ pub fn successor(insurer: Insurer, history: History, id: Text) -> Policy? {
   none
 }
 
-fn lived_through(insurer: Insurer, history: History, asked: Date, is_worst: Bool) -> List<Bonus> {
+fn lived_through(insurer: Insurer, history: History, asked: Date, outlook: Outlook) -> List<Bonus> {
   first_day = history.policies.map(policy => policy.first_day).min() else return []
   last_day = history.policies.map(policy => policy.last_day).max() else return []
   in_turn = history.policies.sorted_by(policy => policy.id[..])
   var bonuses = List<Bonus>()
   for day in first_day.through(days_after(if asked > last_day { asked } else { last_day }, 1)) {
     for edit bonus in bonuses { bonus.wake(insurer, day, asked) }
-    for kind in Kind.all {
+    for turn in Turn.all {
       for policy in in_turn {
-        if policy.first_day == day and kind_of(policy) == kind {
+        if policy.first_day == day and turn_of(policy) == turn {
           begin(edit bonuses, policy, history)
         }
       }
     }
 
     for edit bonus in bonuses {
-      bonus.drive(insurer, history.claims, day, is_worst)
+      bonus.drive(insurer, history.claims, day, outlook)
       if day == asked { bonus.view = bonus.as_of_now() }
     }
   }
@@ -235,7 +236,7 @@ fn term_of(insurer: Insurer, item: Claim) -> Term {
   in_order[Int(item.kind)]
 }
 
-fn Bonus.drive(edit self, insurer: Insurer, claims: [Claim], day: Date, is_worst: Bool) {
+fn Bonus.drive(edit self, insurer: Insurer, claims: [Claim], day: Date, outlook: Outlook) {
   policy = @policy else return
   @vehicle = vehicle_of(policy, day) else panic("the policy is running")
   today = claims.filter(item => item.date == day and item.vehicle == @vehicle)
@@ -246,7 +247,7 @@ fn Bonus.drive(edit self, insurer: Insurer, claims: [Claim], day: Date, is_worst
 
     if item.fault == :undecided or item.recovery_pending {
       @open_claims.push(item.id)
-      if not is_worst { continue }
+      if outlook == :best { continue }
     }
 
     term = term_of(insurer, item)

@@ -1,7 +1,7 @@
-// Compares the library with a plain model, which lives through a history one month at a time.
-// Everything happens on the 15th, so the model needs no calendar. The other tests try the days.
+// The month-by-month model, and the test that compares the library with it. Everything happens on
+// the 15th, so it needs no calendar. daily.tests has a separate model, which tries the days.
 import time { Date }
-import ./claims { Claim, Fault }
+import ./claims { Claim, Fault, Outlook }
 import ./history { History }
 import ./insurers { Insurer }
 import ./kinds { ClaimTerms, Term }
@@ -72,13 +72,13 @@ fn Bonus.lapse_by(edit self, terms: Terms, month: Int) {
   if month - @free_from >= terms.lapse_months() { @level = 0 }
 }
 
-fn Bonus.live_through(edit self, terms: Terms, cover: Cover, is_worst: Bool) {
+fn Bonus.live_through(edit self, terms: Terms, cover: Cover, outlook: Outlook) {
   @lapse_by(terms, cover.start)
   var claimed = 0, charged = 0, is_paused = false
   for month in cover.start..cover.end {
     for crash in cover.booking.crashes {
       if cover.month_of(crash) != month or crash.recovered == :everything { continue }
-      if (crash.fault == :undecided or crash.is_pending) and not is_worst { continue }
+      if (crash.fault == :undecided or crash.is_pending) and outlook == :best { continue }
 
       term = if crash.is_theft { terms.theft } else { Term.by_fault }
       if term == :pauses { is_paused = true }
@@ -110,7 +110,7 @@ fn Bonus.live_through(edit self, terms: Terms, cover: Cover, is_worst: Bool) {
 }
 
 // Returns each entitlement's car and level, or none if a transfer has nothing to take.
-fn model(terms: Terms, covers: [Cover], month: Int, is_worst: Bool) -> List<(Text, Int)>? {
+fn model(terms: Terms, covers: [Cover], month: Int, outlook: Outlook) -> List<(Text, Int)>? {
   var bonuses = List<Bonus>()
   for number, cover in covers {
     source = cover.booking.from_car() else cover.booking.car
@@ -123,11 +123,11 @@ fn model(terms: Terms, covers: [Cover], month: Int, is_worst: Bool) -> List<(Tex
     if free.max_by(bonus => bonus.free_from) is some(newest) {
       at = bonuses.find(newest) else panic("it came from this list")
       bonuses[at].last_cover = number
-      bonuses[at].live_through(terms, cover, is_worst)
+      bonuses[at].live_through(terms, cover, outlook)
     } else {
       if cover.booking.from != :own { return none }
       var bonus = Bonus { car: source, free_from: cover.start, last_cover: number }
-      bonus.live_through(terms, cover, is_worst)
+      bonus.live_through(terms, cover, outlook)
       bonuses.push(bonus)
     }
   }
@@ -218,13 +218,17 @@ fn history_of(covers: [Cover]) -> History {
   entered
 }
 
-test "the library agrees with the model" (terms: Terms, bookings: List<Booking>, wait: Few) {
+test "the library agrees with the month-by-month model" (
+  terms: Terms,
+  bookings: List<Booking>,
+  wait: Few,
+) {
   insurer = insurer_of(terms)
   var covers = List<Cover>()
   for cover in schedule(bookings) {
     covers.push(cover)
     month = (covers.map(each => each.end).max() else 0) + wait
-    best = model(terms, covers, month, false) else {
+    best = model(terms, covers, month, :best) else {
       refused = history_of(covers)
       if cover.booking.from is :car(_) {
         expect standings.compare([insurer], refused, date_of(month)) fails :no_free_entitlement(
@@ -244,7 +248,7 @@ test "the library agrees with the model" (terms: Terms, bookings: List<Booking>,
 
     found = standings.compare([insurer], history_of(covers), date_of(month))
     expect found.map(each => (each.vehicle, Int(each.standings[0].best.level))) == best
-    expect model(terms, covers, month, true)
+    expect model(terms, covers, month, :worst)
       == found.map(each => (each.vehicle, Int(each.standings[0].worst.level)))
   }
 }
