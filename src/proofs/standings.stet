@@ -29,10 +29,6 @@ proof fn listed_cars_have_had_cover(
 
   claim every usage in usages { has_had_cover(cover, usage.vehicle, date) }
 
-  prove every entitlement in all {
-    every policy in entitlement.policies { cover.has(policy) }
-  }
-
   prove every at in 0..usages.size { has_had_cover(cover, usages[at].vehicle, date) } by {
     listed_car_has_had_cover(usages[at], begun[at], cover, date)
   }
