@@ -1,10 +1,28 @@
 # No-Claims Discount Ladder
 
-Replays a driver's policies and claims under each insurer's own discount ladder, and shows the level
-at renewal for each car, at best and at worst if a claim is open. It's a library, with a small
+The same driving history earns a different no-claims discount with every insurer. This program lets
+a broker compare them. You enter each insurer's terms, and a client's policies and claims. It shows
+the discount that each car would have at renewal with each insurer. It's a library, with a small
 command that drives it.
 
-## The command
+These are the words that it uses:
+
+- A **level** is a place on an insurer's **ladder**, and each level has its discount. A client
+  starts at level 0, climbs one level for each claim-free year, and steps back after a claim. After
+  too long a gap in cover, the level **lapses** to 0.
+- An **entitlement** is one no-claims record, which is handed on from policy to policy. **Bonus** is
+  another word for the same thing. It can move to another car, but it supports only one at a time,
+  so a client with two insured cars has two entitlements.
+- A **spare** is an entitlement that's out of use because its car has taken another.
+- **Protection** is something that a client buys with a policy. The insurer then forgives a limited
+  number of claims, which don't step the level back.
+- A claim is **open** while its fault is undecided, or its cost is still being sought from another
+  party. The program then shows both the best and the worst outcome.
+
+## Comparing insurers
+
+Run these commands in this folder. The first file has three insurers' terms, and the second has a
+client's history.
 
     stet build
     tmp/main examples/insurers.json examples/client.json --on 2027-01-07
@@ -25,26 +43,13 @@ Kestrel Direct  level 4, 55% off  level 1, 25% off
 Plain Cover     level 2, 35% off  level 2, 35% off
 ```
 
-It shows the renewal that ends the policy year running on the date, which is today unless you give
-`--on`. A car without cover gets the level that new cover would begin with on that date, and isn't
-listed if it has no entitlement left. If a car has taken over another entitlement, its earlier one
-is listed as a spare, with the level that it would bring to a policy on that date, and the last
-policy to have used it by then. That's the id to give in `bonus_from_policy`.
+Each entitlement has a heading and a table. The table gives the level at the renewal that ends the
+policy year running on the date, which is today unless you give `--on`. Here the Golf gets 70% off
+with Kestrel Direct if claim C3 is fully recovered, and 55% off if it isn't.
 
-A car is "without cover from" the day after its last day of cover before the date, under any policy.
-If the entitlement shown went out of use earlier than that, a line gives its own date, from which a
-lapse is counted:
-
-    Mini (entitlement since 2021-01-01), without cover from 2026-01-07, if insured again on 2026-01-07
-    This entitlement has been unused from 2022-01-01 (policy M1).
-
-If the entitlement's next policy after the date begins on another car, or takes up a spare, the
-heading says so, whether or not its own car is insured:
-
-    Policy P1 takes this entitlement for Polo on 2026-02-01.
-
-Add `--explain` to see each year's step. It gives the number of claims that count with that insurer,
-and in brackets those whose term isn't `by_fault`, unless they're fully recovered:
+Add `--explain` to see the workings, which have a line for each policy year. The line gives the
+level before and after, and the reason, such as the number of claims that count with that insurer.
+In brackets are the claims whose term isn't `by_fault` (see below), unless they're fully recovered:
 
     2026-09-01 to 2027-09-01  1 -> 1  paused (C4 theft: pauses)
 
@@ -77,7 +82,7 @@ The first file is a list of insurers:
 
 With it, a year in which every claim that counts is forgiven goes up one level, however many there
 were, to the top of the ladder at most. They still use up protection. Like any other year, it earns
-nothing if it has under 365 days or a claim that pauses.
+nothing if it has under 365 days or a claim that pauses. A year that does earn is explained like this:
 
     2025-03-01 to 2026-03-01  4 -> 5  1 claim, 1 forgiven
 
@@ -112,6 +117,27 @@ outcome, though the level could still fall when the cost rises.
 
 NOTES.md has the finer rules.
 
+## Less common headings
+
+A car without cover gets the level that new cover would begin with on the date, and isn't listed if
+it has no entitlement left. It's "without cover from" the day after its last day of cover before the
+date, under any policy. If the entitlement shown went out of use earlier than that, a line gives its
+own date, from which a lapse is counted:
+
+    Mini (entitlement since 2021-01-01), without cover from 2026-01-07, if insured again on 2026-01-07
+    This entitlement has been unused from 2022-01-01 (policy M1).
+
+A spare is listed with the level that it would bring to a policy on the date, and the last policy to
+have used it by then. That's the id to give in `bonus_from_policy`:
+
+    Spare entitlement since 2018-01-01, unused from 2025-01-01, as of 2025-03-01
+    It was last used on Golf (policy P1), which has taken another since.
+
+If the entitlement's next policy after the date begins on another car, or takes up a spare, the
+heading says so, whether or not its own car is insured:
+
+    Policy P1 takes this entitlement for Polo on 2026-02-01.
+
 ## The library
 
 ncd.stet is the way in. Its `compare` takes values and a date, and touches no file or clock. Only
@@ -142,14 +168,37 @@ A `Comparison`'s `uncovered_from` is the date from which its car is without cove
 insured. Its `renewal` and `policy_id` are the entitlement's own. Its `next_policy` is the
 entitlement's first to begin after the date, and `taken_by()` gives that just when the heading would.
 
+`Claim.effect()` says whether a claim `counts`, is `cleared` or is `open` under the term `by_fault`.
+Only `open` holds for every insurer, so a `cleared` claim can still count with one. To ask about an
+insurer, give its `claim_terms` to `counts(outlook, terms)` and `pauses(outlook, terms)`.
+
 A `Claim` can't hold recoveries of more than its cost. Reading such a claim from JSON fails, and
 building one from values panics.
 
+## How long it takes
+
+The time grows with the square of a history's size, and depends on its shape and on the machine. As
+a rough guide, 5,000 policies with a claim each take a fraction of a second. Histories of 50,000
+have taken from about 10 to about 40 seconds, and others may take longer.
+
 ## What's proved
 
-These hold of every answer that `compare` gives, on any date. It isn't proved that it always
-answers: some indexes and arithmetic are checked at run time, and could panic. The main claims are
-in src/guarantees.stet and src/laws.stet.
+SPEC.md has three rules, and each is proved. That means that it holds in every answer, for any
+history and any insurer, and not just in the cases that someone has tried.
+
+1. One entitlement never supports two cars on the same day.
+2. Protection never forgives more of an entitlement's claims than the insurer allows within its
+   window, whichever day you count the window from.
+3. A claim that's fully recovered from another party leaves every level and discount exactly where
+   it would have been without that claim.
+
+The proofs are about the calculation. Reading your files and printing the answer are only tested,
+and so is the order in which policies choose their entitlements. Nothing checks that the terms you
+entered are really the insurer's.
+
+The full list follows. It holds of every answer that `compare` gives, on any date. It isn't proved
+that `compare` always answers: some indexes and arithmetic are checked at run time, and could panic.
+To read the laws themselves, start at src/guarantees.stet.
 
 Below, a year is a policy year. It's *full* if it has 365 days or more, and *claim-free* if none of
 its claims counts or pauses.
@@ -198,6 +247,7 @@ its claims counts or pauses.
 - If a car lists no open claim, its best and worst are the same.
 
 **Protection**
+- A claim is only forgiven in a protected year, and by an insurer that offers protection.
 - No window, wherever it starts, holds more of an entitlement's forgiven claims than the insurer
   allows.
 - If a year has claims that count, and all are forgiven, it holds its level. With `keeps_earning` it
@@ -223,27 +273,25 @@ its claims counts or pauses.
 
 ## What's only tested
 
-- That the rules which the proofs start from are the right ones. They say which claims count, pause,
+- The proofs start from rules that are themselves only tested. Those say which claims count, pause,
   are open or are fully recovered (src/claims.stet), which fit a protection window
   (src/protection.stet), what a year or a gap does to the level (src/levels.stet and
   src/ladder.stet), and when a policy covers a car (`Policy.insures`).
-- That each kind of claim gets the term that `claim_terms` gives it. What's proved about claims that
-  count, pause or are ignored relies on that.
-- That policies choose their entitlements in the order that NOTES.md gives. A slip there could
-  refuse a sound transfer. It could also hand the wrong entitlement to a policy without
+- Only tests show that each kind of claim gets the term that `claim_terms` gives it. What's proved
+  about claims that count, pause or are ignored relies on that.
+- Only tests show that policies choose their entitlements in the order that NOTES.md gives. A slip
+  there could refuse a sound transfer. It could also hand the wrong entitlement to a policy without
   `bonus_from_policy`, or restart it at level 0. Each choice by itself is proved: such a policy
   takes the most recently used free entitlement, and only a transfer with none to take is refused.
-- That new cover for a car would begin at the level that it's shown without cover.
-- The id, date and kind of each claim in the workings' brackets (`noted`).
-- The order of the cars in the answer, and which reason a refusal gives.
-- Reading the files, today's date, and all that the command prints.
-- That a file is refused if its `min_level` is above the ladder's top. An `Insurer` that's built
-  from values isn't checked for that at all.
+- Only tests show that new cover for a car would begin at the level that it's shown without cover.
+- The id, date and kind of each claim in the workings' brackets (`noted`) are only tested. So are
+  the order of the cars in the answer, and which reason a refusal gives.
+- Reading the files, finding today's date and all that the command prints are only tested.
+- Only tests show that a file is refused if its `min_level` is above the ladder's top. An `Insurer`
+  that's built from values isn't checked for that at all.
 
-The tests compare generated histories with two separate models. One goes month by month. The other
-goes day by day, with changes of vehicle, policies that begin on the same day, month ends, leap days
-and dates in the middle of a policy. The printed table and each year's reason are compared with that
-one too.
-
-The time taken grows with the square of a history's size: 5,000 policies with a claim each take
-under a second, and 50,000 take up to half a minute.
+The tests compare generated histories with two separate models. The one in src/monthly.tests goes
+month by month. The one in src/daily.tests goes day by day, with changes of vehicle, policies that
+begin on the same day, month ends, leap days and dates in the middle of a policy. The printed
+headings, the table and each year's reason are compared with that one too. The command's own tests
+are in src/main.tests and, by subject, in src/command/.
