@@ -82,7 +82,8 @@ The first file is a list of insurers:
 
 With it, a year in which every claim that counts is forgiven goes up one level, however many there
 were, to the top of the ladder at most. They still use up protection. Like any other year, it earns
-nothing if it has under 365 days or a claim that pauses. A year that does earn is explained like this:
+nothing if it has under 365 days or a claim that pauses. A year that does earn is explained like
+this:
 
     2025-03-01 to 2026-03-01  4 -> 5  1 claim, 1 forgiven
 
@@ -166,7 +167,8 @@ Give terms as `ClaimTerms { theft: :pauses }`. Each `Step` of an outcome says wh
 
 A `Comparison`'s `uncovered_from` is the date from which its car is without cover, or none if that's
 insured. Its `renewal` and `policy_id` are the entitlement's own. Its `next_policy` is the
-entitlement's first to begin after the date, and `taken_by()` gives that just when the heading would.
+entitlement's first to begin after the date, and `taken_by()` gives that just when the heading
+would.
 
 `Claim.effect()` says whether a claim `counts`, is `cleared` or is `open` under the term `by_fault`.
 Only `open` holds for every insurer, so a `cleared` claim can still count with one. To ask about an
@@ -179,7 +181,7 @@ building one from values panics.
 
 The time grows with the square of a history's size, and depends on its shape and on the machine. As
 a rough guide, 5,000 policies with a claim each take a fraction of a second. Histories of 50,000
-have taken from about 10 to about 40 seconds, and others may take longer.
+have taken from about 10 seconds to over a minute.
 
 ## What's proved
 
